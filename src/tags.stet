@@ -1,0 +1,143 @@
+// Reads and writes single tags. Whether one is a shortcode or just prose is decided elsewhere.
+import ./spans { Span, whitespace }
+
+pub type Kind =
+  | opening       // [tab title="Fees"]
+  | closing       // [/tab]
+  | self_closing  // [staff id=7 /]
+  | unreadable    // [tab title="Fees], whose span ends after the name
+
+// The three parts, in order, are exactly the bytes that were read.
+pub data Attribute {
+  space: List<u8>,
+  name: Text?,      // A value may have no name, as in [video intro.mp4].
+  value: List<u8>,  // This includes any equals sign and quotes.
+}
+
+pub data Tag {
+  span: Span,
+  kind: Kind,
+  name: Text,
+  attributes: List<Attribute> = [],
+  ending: List<u8> = [],  // All that follows the attributes, such as " /]".
+}
+
+const name_bytes = ascii_set_where(c => c is 'a'..='z' | 'A'..='Z' | '0'..='9' | '_' | '-')
+
+// A word processor leaves these in place of quotes and spaces.
+const damaged_quotes: List<Text> = ["“", "”", "‘", "’", "„", "&quot;", "&#8220;", "&#8221;"]
+const damaged_spaces: List<Text> = ["\u{a0}", "&nbsp;"]
+
+// Returns everything that's written like a tag, in order, apart from escaped ones such as [[tab]].
+pub fn find_all(page: [u8]) -> List<Tag> {
+  var found = List<Tag>(), at = 0
+  while page[at..].find('[') is some(distance) {
+    at += distance
+    if read_tag(page, at) is some(tag) {
+      at = tag.span.end
+      if not is_escaped(page, tag.span) { found.push(tag) }
+    } else {
+      at += 1
+    }
+  }
+
+  found
+}
+
+// A second pair of brackets makes a page show a shortcode, and not run it.
+pub fn is_escaped(page: [u8], span: Span) -> Bool {
+  page[..span.start].ends_with("[") and page[span.end..].starts_with("]")
+}
+
+pub fn Tag.written(self) -> List<u8> {
+  var out = concat([if @kind is :closing { "[/" } else { "[" }, @name])
+  for attribute in @attributes {
+    out.extend(attribute.space)
+    if attribute.name is some(name) { out.extend(name) }
+    out.extend(attribute.value)
+  }
+
+  out + @ending
+}
+
+fn read_tag(page: [u8], start: Size) -> Tag? {
+  is_closing = page[start..].starts_with("[/")
+  name_start = start + if is_closing { 2 } else { 1 }
+  name = try name_at(page, name_start)
+  if not name[0].is_letter() { return none }
+
+  name_end = name_start + name.size
+  if is_closing {
+    end = try end_of(page, page.skip(name_end, whitespace), "]")
+    return Tag { span: Span { start, end }, kind: :closing, name, ending: page[name_end..end] }
+  }
+
+  if read_opening(page, start, name) is some(tag) { return tag }
+  if not may_begin_attributes(page[name_end..]) { return none }
+  Tag { span: Span { start, end: name_end }, kind: :unreadable, name }
+}
+
+fn may_begin_attributes(rest: [u8]) -> Bool {
+  first = rest.first() else return false
+  whitespace.has(first) or first == '=' or damaged_spaces.any(space => rest.starts_with(space))
+}
+
+fn read_opening(page: [u8], start: Size, name: Str) -> Tag? {
+  var attributes = List<Attribute>(), at = start + 1 + name.size
+  loop {
+    next = page.skip(at, whitespace)
+    if (end_of(page, next, "]") else end_of(page, next, "/]")) is some(end) {
+      kind: Kind = if page[next] == '/' { :self_closing } else { :opening }
+      return Tag { span: Span { start, end }, kind, name, attributes, ending: page[at..end] }
+    }
+
+    if next == at { return none }
+    (attribute, attribute_end) = try read_attribute(page, next, space: page[at..next])
+    attributes.push(attribute)
+    at = attribute_end
+  }
+}
+
+// Returns the attribute, and where it ends.
+fn read_attribute(page: [u8], start: Size, space: [u8]) -> (Attribute, Size)? {
+  if name_at(page, start) is some(name) {
+    name_end = start + name.size
+    if end_of(page, page.skip(name_end, whitespace), "=") is some(after_equals) {
+      end = try value_end(page, page.skip(after_equals, whitespace))
+      return (Attribute { space, name, value: page[name_end..end] }, end)
+    }
+  }
+
+  end = try value_end(page, start)
+
+  // A quotation in bracketed prose mustn't hide the shortcodes that are in it.
+  if page[start..end].has('[') { return none }
+  (Attribute { space, name: none, value: page[start..end] }, end)
+}
+
+// An unquoted value stops at a quote or a bracket. That keeps a page of unfinished tags from being
+// read to its end once for each of them.
+fn value_end(page: [u8], start: Size) -> Size? {
+  first = try page.get(start)
+  if first is '"' | '\'' { return start + 2 + (try page[start + 1..].find(first)) }
+  if damaged_quotes.any(quote => page[start..].starts_with(quote)) { return none }
+
+  var end = start
+  while page.get(end) is some(byte) {
+    if whitespace.has(byte) or byte is '"' | '\'' | '[' | ']' { break }
+    if page[end..].starts_with("/]") { break }
+    end += 1
+  }
+
+  if end > start { end } else { none }
+}
+
+fn name_at(page: [u8], start: Size) -> Str? {
+  end = page.skip(start, name_bytes)
+  if end > start { page[start..end].utf8() } else { none }
+}
+
+// Returns where `text` ends, if the page has it at `start`.
+fn end_of(page: [u8], start: Size, text: Str) -> Size? {
+  if page[start..].starts_with(text) { start + text.size } else { none }
+}

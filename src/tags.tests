@@ -1,0 +1,59 @@
+fn kinds(page: Str) -> Text {
+  find_all(page).map(tag => "{tag.kind.name} {tag.name}").join(", ")
+}
+
+fn attributes(page: Str) -> List<Text> {
+  find_all(page)[0].attributes.map(found => "{found.name else ""}|{found.value.utf8_lossy()}")
+}
+
+test "each kind of tag" {
+  expect kinds("[a]x[/a ] [staff-card/] [b id=7/]")
+    == "opening a, closing a, self_closing staff-card, self_closing b"
+}
+
+test "attributes are quoted, bare or unnamed" {
+  expect attributes(`[a one="x y" Two = 'it"s' url=/a/b?c=d open "last one" none=""]`)
+    == [`one|="x y"`, `Two| = 'it"s'`, "url|=/a/b?c=d", "|open", `|"last one"`, `none|=""`]
+}
+
+test "a named value may hold brackets, but a quotation hides no tags" {
+  expect kinds(`[tab title="Fees [new]"]`) == "opening tab"
+  expect kinds(`[see "the [b]fees[/b]" page]`) == "unreadable see, opening b, closing b"
+}
+
+test "brackets that aren't written like a tag" {
+  expect kinds("[1] [] [ a] […] [a, b] [note: x] [/] [/a b] [[tab]] [[b id=1 /]] [a") == ""
+}
+
+test "a damaged tag is unreadable, and hides nothing after it" {
+  damaged =
+    each(`[a b="c]`, "[a b=]", "[a b=“c d”]", `[a b="c"d=e]`, "[a=b]", "[a&nbsp;b=c]", "[a ")
+  expect kinds("{damaged}[/a]") == "unreadable a, closing a"
+}
+
+const fragments: List<Text> = [
+  "[a",
+  "[/a",
+  "[b c=",
+  "]",
+  "/]",
+  " ",
+  "\r\n",
+  " d",
+  "=",
+  `"`,
+  "'",
+  `"e ]"`,
+  "é",
+  "[",
+]
+
+test "a tag is written exactly as it was read" (picks: List<u8>) {
+  page = picks.map(pick => fragments[pick % fragments.size]).join("")
+  var done = 0
+  for tag in find_all(page) {
+    expect done <= tag.span.start
+    expect tag.written() == page.bytes[tag.span.start..tag.span.end]
+    done = tag.span.end
+  }
+}
