@@ -49,6 +49,10 @@ pub fn is_escaped(page: [u8], span: Span) -> Bool {
   page[..span.start].ends_with("[") and page[span.end..].starts_with("]")
 }
 
+pub fn Tag.has_named_attribute(self) -> Bool {
+  @attributes.any(attribute => attribute.name is not none)
+}
+
 pub fn Tag.written(self) -> List<u8> {
   var out = concat([if @kind is :closing { "[/" } else { "[" }, @name])
   for attribute in @attributes {

@@ -1,0 +1,117 @@
+// Pairs a page's opening and closing tags, to find which enclose text and which stand alone.
+import ./spans { Span }
+import ./tags { Tag }
+
+// Why it isn't safe to rewrite a shortcode, whatever its rule would do.
+pub table Doubt | message: Str {
+  unreadable    | "its attributes can't be read"
+  never_opened  | "it closes a tag that wasn't opened"
+  ambiguous     | "it's unclear which tag a closing tag belongs to"
+  overlapping   | "it overlaps another shortcode"
+}
+
+// `tag` is the opening tag, unless this is a closing tag that has none.
+pub data Shortcode { tag: Tag, closer: Tag? = none, doubt: Doubt? = none }
+  where if closer is some(last) { tag.span.end <= last.span.start }
+
+pub fn Shortcode.span(self) -> Span {
+  Span { start: @tag.span.start, end: @closer?.span.end else @tag.span.end }
+}
+
+pub fn Shortcode.content(self) -> Span {
+  Span { start: @tag.span.end, end: @closer?.span.start else @tag.span.end }
+}
+
+// Returns all that may be a shortcode, in the order that they begin. That includes prose like
+// [sic].
+pub fn find_all(page: [u8]) -> List<Shortcode> {
+  var found = pair(tags.find_all(page))
+  mark_ambiguous(edit found)
+  mark_overlapping(edit found)
+  without_escaped(page, found)
+}
+
+// The first doubt is the one that's reported.
+fn Shortcode.mark(edit self, doubt: Doubt) {
+  if @doubt is none { @doubt = doubt }
+}
+
+// The positions of the shortcodes of one name that a closing tag might belong to.
+type Candidates { unclosed: List<Size> = [], latest: Size? = none }
+
+// Gives each closing tag to the nearest tag of its name that's still open.
+fn pair(take all_tags: List<Tag>) -> List<Shortcode> {
+  var found = List<Shortcode>(), by_name = Map<Text, Candidates>()
+  for tag in take all_tags {
+    edit candidates = by_name.get_or_insert(tag.name, Candidates {})
+    if tag.kind is not :closing {
+      candidates.latest = found.size
+      if tag.kind is not :self_closing { candidates.unclosed.push(found.size) }
+      doubt: Doubt? = if tag.kind is :unreadable { :unreadable } else { none }
+      found.push(Shortcode { tag, doubt })
+    } else if candidates.unclosed.pop() is some(index) {
+      found[index].closer = tag
+    } else {
+      // The slash in [link url=/fees/]Fees[/link] may not have been meant to close the tag.
+      if candidates.latest is some(index) and found[index].tag.kind is :self_closing {
+        found[index].mark(:ambiguous)
+      }
+
+      found.push(Shortcode { tag, doubt: :never_opened })
+    }
+  }
+
+  found
+}
+
+// In "[tab id=1]Press [tab] now[/tab]", the nearest tag is prose, and took the other's closing tag.
+fn mark_ambiguous(edit found: List<Shortcode>) {
+  var left_open = Set<Text>()
+  for edit shortcode in found {
+    if shortcode.closer is none {
+      if shortcode.tag.kind is :opening | :unreadable { left_open.add(shortcode.tag.name) }
+    } else if left_open.has(shortcode.tag.name) and not shortcode.tag.has_named_attribute() {
+      shortcode.mark(:ambiguous)
+    }
+  }
+}
+
+// Marks both shortcodes in [a][b][/a][/b].
+fn mark_overlapping(edit found: List<Shortcode>) {
+  var boundaries = List<(Size, Size)>()
+  for index, shortcode in found {
+    closer = shortcode.closer else continue
+    boundaries.extend([(shortcode.tag.span.start, index), (closer.span.start, index)])
+  }
+
+  boundaries.sort()
+
+  // `unmarked` is a part of `open`. Keeping it apart means that no shortcode is visited twice.
+  var open = List<Size>(), unmarked = List<Size>()
+  for (position, index) in boundaries {
+    if position == found[index].tag.span.start {
+      open.push(index)
+      unmarked.push(index)
+      continue
+    }
+
+    while open.last() is some(last) and found[last].content().end <= position { _ = open.pop() }
+    if open.last() is some(last) and last > index { found[index].mark(:overlapping) }
+    while unmarked.last() is some(last) and last >= index {
+      if last > index { found[last].mark(:overlapping) }
+      _ = unmarked.pop()
+    }
+  }
+}
+
+// Leaves out [[a]…[/a]], and all that's in it.
+fn without_escaped(page: [u8], take found: List<Shortcode>) -> List<Shortcode> {
+  var kept = List<Shortcode>(), escaped_until = 0
+  for shortcode in take found {
+    span = shortcode.span()
+    if span.start < escaped_until { continue }
+    if tags.is_escaped(page, span) { escaped_until = span.end } else { kept.push(shortcode) }
+  }
+
+  kept
+}

@@ -1,0 +1,53 @@
+// Shows each shortcode as its name, what it encloses and its doubt.
+fn outline(page: Str) -> Text {
+  find_all(page)
+    .map(shortcode => {
+      content = shortcode.content()
+      var line = "{shortcode.tag.name}"
+      if shortcode.closer is not none { line += "({page[content.start..content.end]})" }
+      if shortcode.doubt is some(doubt) { line += " {doubt.name}" }
+      line
+    })
+    .join(", ")
+}
+
+test "a tag encloses text if it's closed, and otherwise stands alone" {
+  expect outline("[a]x[b]y[/a][c /]") == "a(x[b]y), b, c"
+  expect outline("[a][a]x[/a][a /][/a]") == "a([a]x[/a][a /]), a(x), a"
+  expect outline("[a id=1] [a id=2]x[/a]") == "a, a(x)"
+  expect outline("[A]x[/a]") == "A, a never_opened"
+}
+
+test "an unreadable tag keeps its own closing tag" {
+  expect outline("[a][a b=]x[/a][/a]") == "a([a b=]x[/a]), a( b=]x) unreadable"
+}
+
+test "a closing tag that could belong to another tag" {
+  expect outline("[tab id=1]Press [tab] now[/tab]") == "tab, tab( now) ambiguous"
+  expect outline("[link url=/fees/]Fees[/link]") == "link ambiguous, link never_opened"
+}
+
+test "escaped shortcodes are text" {
+  expect outline("[[a][b /][/a]] [[c]] [d]") == "d"
+  expect outline("[[a]x[/a], too]") == "a(x)"
+}
+
+test "overlapping shortcodes don't spoil the ones around or inside them" {
+  expect outline("[o][a][b][i][/i][/a][/b][/o]")
+    == "o([a][b][i][/i][/a][/b]), a([b][i][/i]) overlapping, b([i][/i][/a]) overlapping, i()"
+}
+
+type Name = a | b | c
+
+fn crosses(first: Span, second: Span) -> Bool {
+  first.start < second.start < first.end < second.end
+}
+
+test "overlaps are those found by comparing every two shortcodes" (picks: List<(Name, Bool)>) {
+  middle = picks.map(((name, opens)) => if opens { "[{name.name} id=1]" } else { "[/{name.name}]" })
+  found = find_all("[a id=1][b id=1]{middle.join("")}[/c][/b][/a]")
+  for one in found {
+    expect (one.doubt is some(:overlapping))
+      == found.any(other => crosses(one.span(), other.span()) or crosses(other.span(), one.span()))
+  }
+}
