@@ -28,6 +28,10 @@ const name_bytes = ascii_set_where(c => c is 'a'..='z' | 'A'..='Z' | '0'..='9' |
 const damaged_quotes: List<Text> = ["“", "”", "‘", "’", "„", "&quot;", "&#8220;", "&#8221;"]
 const damaged_spaces: List<Text> = ["\u{a0}", "&nbsp;"]
 
+pub fn is_attribute_name(word: Str) -> Bool { name_at(word, 0) == word }
+
+pub fn is_tag_name(word: Str) -> Bool { is_attribute_name(word) and word[0].is_letter() }
+
 // Returns everything that's written like a tag, in order, apart from escaped ones such as [[tab]].
 pub fn find_all(page: [u8]) -> List<Tag> {
   var found = List<Tag>(), at = 0
@@ -68,7 +72,7 @@ fn read_tag(page: [u8], start: Size) -> Tag? {
   is_closing = page[start..].starts_with("[/")
   name_start = start + if is_closing { 2 } else { 1 }
   name = try name_at(page, name_start)
-  if not name[0].is_letter() { return none }
+  if not is_tag_name(name) { return none }
 
   name_end = name_start + name.size
   if is_closing {

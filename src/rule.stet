@@ -1,0 +1,18 @@
+// What the web team has declared for one tag name.
+
+pub type GroupSize = Int where it >= 1
+pub data Grouping { container: Text, min_size: GroupSize = 1 }
+
+pub data Rule {
+  unwraps: Bool = false,
+  new_name: Text? = none,
+  attribute_renames: Map<Text, Text> = Map(),  // The old names are in lower case.
+  allowed_attributes: List<Text>? = none,  // These are new names, in lower case. None allows any.
+  allows_text: Bool = true,
+  grouping: Grouping? = none,
+  may_stand_alone: Bool = false,
+  may_have_unnamed_values: Bool = false,
+}
+
+// Each rule, by the name of the tag that it's for.
+pub type Rules = Map<Text, Rule>

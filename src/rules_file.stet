@@ -1,0 +1,107 @@
+// Reads the rules file, whose format README.md describes.
+import ./rule { GroupSize, Grouping, Rule, Rules }
+import ./tags
+
+pub data InvalidLine { number: Int, mistake: Mistake }
+
+pub table Mistake     | message: Str {
+  no_heading          | "expected a heading such as [notice] before this"
+  unknown_instruction | "expected rename to, rename attribute, allow, unwrap, group or may, as in the README"
+  bad_tag_name        | "a tag's name is a letter, and then letters, digits, _ or -"
+  bad_attribute_name  | "an attribute's name has only letters, digits, _ or -"
+  bad_group_size      | "a group's size is a whole number, and at least 1"
+  repeated_heading    | "this tag already has a rule"
+  conflict            | "this repeats or contradicts an earlier line of the rule"
+  unwrap_with_change  | "an unwrapped tag is removed, so its rule can't also rename, allow or group"
+  own_container       | "a tag can't be grouped in a container of its own name"
+}
+
+type Heading { name: Str, line_number: Int }
+
+pub fn parse(text: Str) -> Rules {
+  var rules = Map<Text, Rule>(), headings = List<Heading>()
+  for index, line in text.trim_prefix("\u{feff}").lines() {
+    words = line.cut('#').0.words().list()
+    if words.is_empty() { continue }
+    {
+      if words is [word] and word.strip_prefix("[")?.strip_suffix("]") is some(name) {
+        if rules.has(name) { fail Mistake.repeated_heading }
+        rules[tag_name(name)] = Rule {}
+        headings.push(Heading { name, line_number: index + 1 })
+      } else {
+        heading = headings.last() else fail Mistake.no_heading
+        edit current = rules.get(heading.name) else panic("each heading has a rule")
+        add_instruction(edit current, words)
+      }
+    } catch mistake {
+      fail InvalidLine { number: index + 1, mistake }
+    }
+  }
+
+  for heading in headings {
+    finished = rules.get(heading.name) else panic("each heading has a rule")
+    check_consistent(heading.name, finished) catch mistake {
+      fail InvalidLine { number: heading.line_number, mistake }
+    }
+  }
+
+  rules
+}
+
+fn add_instruction(edit current: Rule, words: [Str]) {
+  match words {
+    ["unwrap"] => current.unwraps = true
+    ["rename", "to", name] => set_once(edit current.new_name, tag_name(name))
+    ["rename", "attribute", from, "to", to] => {
+      key = attribute_name(from).lower_ascii()
+      if current.attribute_renames.has(key) { fail Mistake.conflict }
+      current.attribute_renames[key] = attribute_name(to)
+    }
+    ["allow", "attributes", _, ..] => {
+      names = words[2..].map(word => attribute_name(word).lower_ascii())
+      set_once(edit current.allowed_attributes, names)
+    }
+    ["allow", "no", "attributes"] => set_once(edit current.allowed_attributes, List<Text>())
+    ["allow", "no", "text"] => current.allows_text = false
+    ["group", "in", name] => set_once(edit current.grouping, Grouping { container: tag_name(name) })
+    ["group", size, "or", "more", "in", name] => {
+      grouping = Grouping { container: tag_name(name), min_size: group_size(size) }
+      set_once(edit current.grouping, grouping)
+    }
+    ["may", "stand", "alone"] => current.may_stand_alone = true
+    ["may", "have", "unnamed", "values"] => current.may_have_unnamed_values = true
+    else => fail Mistake.unknown_instruction
+  }
+}
+
+fn check_consistent(name: Str, current: Rule) {
+  keeps_tag = current.new_name is not none
+    or not current.attribute_renames.is_empty()
+    or current.allowed_attributes is not none
+    or not current.allows_text
+    or current.grouping is not none
+  if current.unwraps and keeps_tag { fail Mistake.unwrap_with_change }
+  if current.grouping is some(grouping) and grouping.container == (current.new_name else name) {
+    fail Mistake.own_container
+  }
+}
+
+fn set_once<T>(edit slot: T?, take value: T) {
+  if slot is not none { fail Mistake.conflict }
+  slot = value
+}
+
+fn tag_name(word: Str) -> Text {
+  if not tags.is_tag_name(word) { fail Mistake.bad_tag_name }
+  word
+}
+
+fn attribute_name(word: Str) -> Text {
+  if not tags.is_attribute_name(word) { fail Mistake.bad_attribute_name }
+  word
+}
+
+fn group_size(word: Str) -> GroupSize {
+  number = word.parse_digits(10) else fail Mistake.bad_group_size
+  GroupSize.of(number) else fail Mistake.bad_group_size
+}

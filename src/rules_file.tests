@@ -1,0 +1,77 @@
+test "every instruction" {
+  rules = parse("""
+    # Retired in spring
+    [staff]
+    rename to person  # the new card
+    rename attribute NetID to userId
+    allow attributes userId photo
+    allow no text
+    group 2 or more in people
+    may stand alone
+    may have unnamed values
+
+    [center]
+      unwrap
+    [tab]
+    allow no attributes
+    group in tabs
+    [sitemap]
+    """)
+
+  expect rules.keys() == ["staff", "center", "tab", "sitemap"]
+  expect rules.get("staff") == Rule {
+    new_name: "person",
+    attribute_renames: Map.of_pairs([("netid", "userId")]),
+    allowed_attributes: ["userid", "photo"],
+    allows_text: false,
+    grouping: Grouping { container: "people", min_size: 2 },
+    may_stand_alone: true,
+    may_have_unnamed_values: true,
+  }
+
+  expect rules.get("center") == Rule { unwraps: true }
+  expect rules.get("tab")
+    == Rule { allowed_attributes: [], grouping: Grouping { container: "tabs" } }
+  expect rules.get("sitemap") == Rule {}
+}
+
+test "a file that was saved on Windows" {
+  expect parse("\u{feff}[a]\r\nunwrap\r\n") == parse("[a]\nunwrap")
+}
+
+fn expect_last_line(text: Str, mistake: Mistake) {
+  expect parse(text) fails InvalidLine { .. }
+  _ = parse(text) catch e {
+    expect e == InvalidLine { number: text.lines().size, mistake }
+  }
+}
+
+test "each mistake is reported with its line" {
+  expect_last_line("\nunwrap", :no_heading)
+  expect_last_line("[a]\ndrop attribute b", :unknown_instruction)
+  expect_last_line(each("[]", "[1a]", "[a]\nrename to [b]", "[a]\ngroup in b/"), :bad_tag_name)
+  expect_last_line("[a]\nallow attributes b, c", :bad_attribute_name)
+  expect_last_line(
+    "[a]\ngroup {each("0", "-1", "99999999999999999999")} or more in b",
+    :bad_group_size,
+  )
+  expect_last_line("[a]\n[b]\n[a]", :repeated_heading)
+  expect_last_line("[a]\nrename to b\nrename to c", :conflict)
+  expect_last_line("[a]\nrename attribute b to c\nrename attribute B to d", :conflict)
+}
+
+test "a rule that makes no sense as a whole is reported at its heading" {
+  expect parse("[a]\ngroup in b\nunwrap") fails InvalidLine {
+    number: 1,
+    mistake: :unwrap_with_change,
+  }
+
+  expect parse("\n[a]\ngroup in b\nrename to b") fails InvalidLine {
+    number: 2,
+    mistake: :own_container,
+  }
+}
+
+test "the order of a rule's lines doesn't matter" {
+  expect parse("[a]\ngroup in a\nrename to b") == parse("[a]\nrename to b\ngroup in a")
+}
