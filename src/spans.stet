@@ -5,3 +5,13 @@ pub data Span { start: Size, end: Size } where start <= end
 
 // HTML's whitespace. A no-break space shows on the page, so it counts as text.
 pub const whitespace = ascii_set(" \t\n\r\u{c}")
+
+pub spec fn only_whitespace(bytes: [u8]) -> Bool {
+  every byte in bytes { byte is ' ' | '\t' | '\n' | '\r' | 12 }
+}
+
+pub fn is_blank(bytes: [u8]) -> Bool {
+  claim result == only_whitespace(bytes)
+
+  bytes.all(byte => whitespace.has(byte))
+}

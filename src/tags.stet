@@ -53,6 +53,9 @@ pub fn is_escaped(page: [u8], span: Span) -> Bool {
   page[..span.start].ends_with("[") and page[span.end..].starts_with("]")
 }
 
+// An attribute's name is the same in any case, unlike a tag's.
+pub fn Attribute.key(self) -> Text? { @name.map(name => name.lower_ascii()) }
+
 pub fn Tag.has_named_attribute(self) -> Bool {
   @attributes.any(attribute => attribute.name is not none)
 }

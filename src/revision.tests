@@ -1,0 +1,49 @@
+import ./rules_file
+
+// Applies the instructions to a page that's one [a] shortcode. Returns the page, or what's lost.
+fn revised(instructions: Str, page: Str) -> Text {
+  rules = rules_file.parse("[a]\n{instructions}")
+  rule = rules.get("a") else panic("it was just declared")
+  shortcode = shortcodes.find_all(page)[0]
+  content = page.bytes[shortcode.content().start..shortcode.content().end]
+  revision = revise(rule, shortcode, content) catch loss { return loss.message() }
+  opener = revision.opener?.written() else []
+  closer = revision.closer?.written() else []
+  concat([opener, content, closer]).utf8_lossy()
+}
+
+test "renaming changes only names" {
+  expect revised("rename to b\nrename attribute x to y", "[a  X = 'x'\n z=\"é\" x ]a x[/a ]")
+    == "[b  y = 'x'\n z=\"é\" x ]a x[/b ]"
+}
+
+test "attributes are renamed all at once, so two can trade names" {
+  expect revised("rename attribute x to y\nrename attribute y to x", "[a x=1 y=2]") == "[a y=1 x=2]"
+}
+
+test "a renamed attribute can't hide another" {
+  message = "its rule would give two attributes the name y, and lose one"
+  expect revised("rename attribute x to y", each("[a x=1 y=2]", "[a Y=2 x=1]")) == message
+  expect revised("rename attribute x to y\nrename attribute z to Y", "[a x=1 z=2]") == message
+  expect revised("rename attribute x to y", "[a x=1 x=2]") == "[a y=1 y=2]"
+}
+
+test "unwrapping keeps the text, and has no place for an attribute" {
+  expect revised("unwrap", "[a] text [/a]") == " text "
+  expect revised("unwrap", `[a x=""]text[/a]`) == `its rule would lose x=""`
+  expect revised("unwrap", "[a wide]text[/a]") == "its rule would lose wide"
+}
+
+test "the new tag may allow only some attributes" {
+  instructions = "rename attribute x to y\nallow attributes y z"
+  expect revised(instructions, "[a x=1 Z=2]") == "[a y=1 Z=2]"
+  expect revised(instructions, "[a x=1 w=2]") == "its rule would lose w=2"
+  expect revised(instructions, "[a x=1 z]") == "its rule would lose z"
+  expect revised("allow no attributes", "[a x=1]") == "its rule would lose x=1"
+}
+
+test "the new tag may have no place for text" {
+  expect revised("allow no text", "[a x=1]\n[/a]") == "[a x=1]\n"
+  expect revised("allow no text", "[a]{each("Dean", "&nbsp;", "\u{a0}", "[b /]")}[/a]")
+    == "its rule would lose the text that it encloses"
+}
