@@ -1,9 +1,11 @@
 // Pairs a page's opening and closing tags, to find which enclose text and which stand alone.
+import ./markup
 import ./spans { Span }
 import ./tags { Tag }
 
 // Why it isn't safe to rewrite a shortcode, whatever its rule would do.
 pub table Doubt | message: Str {
+  in_code       | "it's in an HTML comment or in code"
   unreadable    | "its attributes can't be read"
   never_opened  | "it closes a tag that wasn't opened"
   ambiguous     | "it's unclear which tag a closing tag belongs to"
@@ -26,6 +28,7 @@ pub fn Shortcode.content(self) -> Span {
 // [sic].
 pub fn find_all(page: [u8]) -> List<Shortcode> {
   var found = pair(tags.find_all(page))
+  mark_in_code(edit found, markup.code_spans(page))
   mark_ambiguous(edit found)
   mark_overlapping(edit found)
   without_escaped(page, found)
@@ -62,6 +65,20 @@ fn pair(take all_tags: List<Tag>) -> List<Shortcode> {
   }
 
   found
+}
+
+fn mark_in_code(edit found: List<Shortcode>, code: [Span]) {
+  for edit shortcode in found {
+    if begins_in(shortcode.tag, code)
+        or (shortcode.closer is some(closer) and begins_in(closer, code)) {
+      shortcode.mark(:in_code)
+    }
+  }
+}
+
+fn begins_in(tag: Tag, sorted: [Span]) -> Bool {
+  next = sorted.partition_point(span => span.end <= tag.span.start)
+  sorted.get(next) is some(span) and span.start <= tag.span.start
 }
 
 // In "[tab id=1]Press [tab] now[/tab]", the nearest tag is prose, and took the other's closing tag.

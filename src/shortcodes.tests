@@ -27,6 +27,11 @@ test "a closing tag that could belong to another tag" {
   expect outline("[link url=/fees/]Fees[/link]") == "link ambiguous, link never_opened"
 }
 
+test "a shortcode is in code if either of its tags is" {
+  expect outline("<kbd>[a]</kbd>[b]<pre>x</pre>[/b]") == "a in_code, b(<pre>x</pre>)"
+  expect outline("[a]<!--[/a]-->") == "a(<!--) in_code"
+}
+
 test "escaped shortcodes are text" {
   expect outline("[[a][b /][/a]] [[c]] [d]") == "d"
   expect outline("[[a]x[/a], too]") == "a(x)"

@@ -1,0 +1,40 @@
+// Finds the parts of a page's HTML where brackets are more likely to be code than widgets.
+import ./spans { Span, whitespace }
+
+const code_elements: List<Text> = ["code", "kbd", "pre", "samp", "script", "style", "textarea"]
+
+// Returns the comments and the code elements, in order. One that isn't closed runs to the page's
+// end.
+pub fn code_spans(page: [u8]) -> List<Span> {
+  var found = List<Span>(), at = 0
+  while page[at..].find('<') is some(distance) {
+    start = at + distance
+    if code_size(page[start..]) is some(size) {
+      found.push(Span { start, end: start + size })
+      at = start + size
+    } else {
+      at = start + 1
+    }
+  }
+
+  found
+}
+
+// Returns none unless `rest` begins with a comment or a code element.
+fn code_size(rest: [u8]) -> Size? {
+  if rest.starts_with("<!--") { return rest.find_bytes("-->") else rest.size }
+
+  element = try code_elements.first_where(name => starts_with_name(rest[1..], name))
+  var at = 0
+  while rest[at..].find_bytes("</") is some(distance) {
+    at += distance + 2
+    if starts_with_name(rest[at..], element) { return at }
+  }
+
+  rest.size
+}
+
+fn starts_with_name(rest: [u8], name: Str) -> Bool {
+  next = rest.get(name.size) else return false
+  (next == '>' or whitespace.has(next)) and rest.starts_with_no_case_ascii(name)
+}

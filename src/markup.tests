@@ -1,0 +1,15 @@
+fn is_code(page: Str) -> Bool {
+  at = page.find('*') else panic("a star marks the place to look at")
+  code_spans(page).any(span => span.start <= at < span.end)
+}
+
+test "comments and code elements" {
+  expect is_code(each("<!-- * -->", "<CODE>*</code>", "<pre\nid=a><b></b>*</pre>", "<script>*"))
+  expect is_code("<pre></prefix>*</pre>")
+}
+
+test "the rest of a page" {
+  expect not is_code(
+    each("*<code>", "<!-- <pre> -->*", "<!-->*", "<kbd></KBD >*", "<prefix>*", "*<")
+  )
+}
