@@ -4,12 +4,15 @@ import ./spans { Span }
 import ./tags { Tag }
 
 // Why it isn't safe to rewrite a shortcode, whatever its rule would do.
-pub table Doubt | message: Str {
-  in_code       | "it's in an HTML comment or in code"
-  unreadable    | "its attributes can't be read"
-  never_opened  | "it closes a tag that wasn't opened"
-  ambiguous     | "it's unclear which tag a closing tag belongs to"
-  overlapping   | "it overlaps another shortcode"
+pub table Doubt         | message: Str {
+  in_code               | "it's in an HTML comment or in code"
+  unreadable            | "its attributes can't be read"
+  never_opened          | "it closes a tag that wasn't opened"
+  ambiguous             | "it's unclear which tag a closing tag belongs to"
+  overlapping           | "it overlaps another shortcode"
+  never_closed          | "it's never closed, though this tag usually encloses text"
+  may_be_prose          | "it may be prose"
+  prose_or_never_closed | "it's either prose or never closed"
 }
 
 // `tag` is the opening tag, unless this is a closing tag that has none.

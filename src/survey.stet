@@ -1,0 +1,56 @@
+// Works out, from how a whole site uses each name, which names are shortcodes and which of those
+// enclose text. One page can't show that [tab] has lost its closing tag, or that [sic] is prose.
+import ./rule { Rule }
+import ./shortcodes { Doubt, Shortcode }
+import ./spans { Span }
+
+// Counts only the uses that prose wouldn't have.
+type Usage { enclosing: Size = 0, self_closing: Size = 0, alone_with_attributes: Size = 0 }
+
+pub type Survey { by_name: Map<Text, Usage> }
+
+pub fn Survey.new() -> Survey { Survey { by_name: Map() } }
+
+pub fn Survey.add_page(edit self, page: [u8]) {
+  for shortcode in shortcodes.find_all(page) {
+    if shortcode.doubt is some(:in_code) { continue }
+    edit usage = @by_name.get_or_insert(shortcode.tag.name, Usage {})
+    if shortcode.closer is not none {
+      usage.enclosing += 1
+    } else if shortcode.tag.kind is :self_closing {
+      usage.self_closing += 1
+    } else if shortcode.tag.has_named_attribute() {
+      usage.alone_with_attributes += 1
+    }
+  }
+}
+
+fn Survey.usage(self, name: Str) -> Usage { @by_name.get(name) else Usage {} }
+
+pub fn Survey.is_shortcode(self, name: Str) -> Bool { @usage(name) != Usage {} }
+
+// Returns why `rule` shouldn't be tried on this shortcode, if there's a reason.
+pub fn Survey.doubt(self, page: [u8], shortcode: Shortcode, rule: Rule) -> Doubt? {
+  claim if shortcode.doubt is not none { result is not none }
+
+  tag = shortcode.tag
+  if shortcode.doubt is not none { return shortcode.doubt }
+  if shortcode.closer is not none or tag.kind is :self_closing { return none }
+
+  usage = @usage(tag.name)
+  if tag.has_named_attribute() {
+    usually_alone = usage.alone_with_attributes > usage.enclosing
+    return if usually_alone or rule.may_stand_alone { none } else { :never_closed }
+  }
+
+  if reads_as_code_or_link(page, tag.span) { return :may_be_prose }
+  if not tag.attributes.is_empty() and not rule.may_have_unnamed_values { return :may_be_prose }
+  is_meant_to_enclose = usage.enclosing > 0 or rule.unwraps
+  if is_meant_to_enclose and not rule.may_stand_alone { :prose_or_never_closed } else { none }
+}
+
+// Recognizes a subscript, as in items[map], and Markdown's [map](/campus) and [map]: /campus.
+fn reads_as_code_or_link(page: [u8], span: Span) -> Bool {
+  page.get(span.start - 1) is some('a'..='z' | 'A'..='Z' | '0'..='9' | '_')
+    or page.get(span.end) is some('(' | ':')
+}

@@ -1,0 +1,43 @@
+fn survey_of(pages: [Str]) -> Survey {
+  var survey = Survey()
+  for page in pages { survey.add_page(page) }
+  survey
+}
+
+// Judges the first tag on a page, in a site that has one other page.
+fn doubt_about(page: Str, elsewhere: Str = "", rule: Rule = Rule {}) -> Doubt? {
+  survey_of([page, elsewhere]).doubt(page, shortcodes.find_all(page)[0], rule)
+}
+
+test "a name is a shortcode if it's ever closed or given a named attribute" {
+  survey = survey_of(["[a]x[/a] [b /]", "[c id=1] [sic] [see below] [/tmp] <pre>[i j=1]</pre>"])
+  expect survey.is_shortcode(each("a", "b", "c"))
+  expect not survey.is_shortcode(each("sic", "see", "tmp", "i", "unseen"))
+}
+
+test "a tag that's never closed anywhere stands alone" {
+  expect doubt_about(each("[a]", "<p>[a]</p>", "[a id=1]", "x[a id=1](y)")) is none
+}
+
+test "an unclosed tag with attributes goes by the majority, and a tie is in doubt" {
+  expect doubt_about("[a id=1]", "[a]x[/a] [a id=2]") is none
+  expect doubt_about("[a id=1]", "[a]x[/a]") == :never_closed
+  expect doubt_about("[a id=1 /]", "[a]x[/a]") is none
+  expect doubt_about("[a id=1]", "[a]x[/a]", Rule { may_stand_alone: true }) is none
+}
+
+test "prose can't outvote the shortcode whose name it shares" {
+  expect doubt_about("Press [tab], [tab] and [tab]", "[tab]x[/tab]") == :prose_or_never_closed
+  expect doubt_about("[tab]", "[tab]x[/tab]", Rule { may_stand_alone: true }) is none
+}
+
+test "a rule that unwraps doesn't delete a word in brackets" {
+  expect doubt_about("The dean [center] spoke", rule: Rule { unwraps: true })
+    == :prose_or_never_closed
+}
+
+test "phrases, subscripts and links may be prose" {
+  expect doubt_about(each("[map not to scale]", "items[map]", "[map](/campus)", "[map]: /campus"))
+    == :may_be_prose
+  expect doubt_about("[video intro.mp4]", rule: Rule { may_have_unnamed_values: true }) is none
+}
