@@ -13,6 +13,7 @@ pub table Doubt         | message: Str {
   never_closed          | "it's never closed, though this tag usually encloses text"
   may_be_prose          | "it may be prose"
   prose_or_never_closed | "it's either prose or never closed"
+  name_clash            | "a closing tag that its rule writes could pair with another tag on the page"
 }
 
 // `tag` is the opening tag, unless this is a closing tag that has none.

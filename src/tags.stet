@@ -60,6 +60,12 @@ pub fn Tag.has_named_attribute(self) -> Bool {
   @attributes.any(attribute => attribute.name is not none)
 }
 
+pub fn Tag.make_self_closing(edit self) {
+  space = @ending[..@ending.skip(0, whitespace)]
+  @ending = concat([if space.is_empty() { " ".bytes } else { space }, "/]"])
+  @kind = :self_closing
+}
+
 pub fn Tag.written(self) -> List<u8> {
   var out = concat([if @kind is :closing { "[/" } else { "[" }, @name])
   for attribute in @attributes {
