@@ -1,22 +1,44 @@
 // Migrates one page.
 import ./edits { Edit, keeps_the_rest }
+import ./groups { Group, are_neighbors }
 import ./rule { Rules }
 import ./spans { Span }
 import ./survey { Survey }
 import ./tags { Tag }
 import ./verdicts { Finding }
 
-pub data Migration { revised: List<u8>, findings: List<Finding>, edits: List<Edit> }
+pub data Migration {
+  revised: List<u8>,
+  findings: List<Finding>,
+  groups: List<Group>,
+  edits: List<Edit>,
+}
 
 pub fn migrate(page: [u8], rules: Rules, survey: Survey) -> Migration {
   // Only the tags of accepted shortcodes are replaced, and every other byte is kept.
-  claim every change in result.edits { is_accepted_tag(result.findings, change.span) }
+  claim every change in result.edits {
+    is_insertion(change) or is_accepted_tag(result.findings, change.span)
+  }
+
   claim keeps_the_rest(page, result.edits, result.revised)
+  claim every group in result.groups { are_neighbors(page, group.members) }
 
   findings = verdicts.judge_page(page, rules, survey)
-  var changes = tag_edits(findings)
+  new_groups = groups.find_all(page, findings, rules)
+  var changes = tag_edits(findings) + container_edits(new_groups)
   changes.sort_by(change => (change.span.start, change.span.end))
-  Migration { revised: edits.apply(page, changes), findings, edits: changes }
+  Migration { revised: edits.apply(page, changes), findings, groups: new_groups, edits: changes }
+}
+
+// The closing tags are first, so that a container ends before the next begins at the same place.
+fn container_edits(new_groups: [Group]) -> List<Edit> {
+  new_groups.map(
+    group => inserting(group.members[group.members.size - 1].end, "[/{group.container}]")
+  ) + new_groups.map(group => inserting(group.members[0].start, "[{group.container}]"))
+}
+
+fn inserting(at: Size, text: Str) -> Edit {
+  Edit { span: Span { start: at, end: at }, bytes: text.bytes }
 }
 
 fn tag_edits(findings: [Finding]) -> List<Edit> {
@@ -42,3 +64,5 @@ spec fn is_accepted_tag(findings: [Finding], span: Span) -> Bool {
       and (finding.shortcode.tag.span == span or finding.shortcode.closer?.span == span)
   }
 }
+
+spec fn is_insertion(change: Edit) -> Bool { change.span.start == change.span.end }

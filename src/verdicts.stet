@@ -61,6 +61,7 @@ fn new_closing_tags(shortcode: Shortcode, rule: Rule) -> List<Text> {
   var names = List<Text>()
   keeps_closer = shortcode.closer is not none and rule.allows_text
   if keeps_closer and rule.new_name is some(name) { names.push(name) }
+  if rule.grouping is some(grouping) { names.push(grouping.container) }
   names
 }
 
@@ -80,7 +81,7 @@ fn add_slashes(edit findings: List<Finding>) {
 }
 
 // The name in this shortcode's closing tag on the revised page, if it has one there.
-fn Finding.closing_name(self) -> Text? {
+pub fn Finding.closing_name(self) -> Text? {
   if @verdict is :accepted(revised) { return revised.closer?.name }
   if @shortcode.tag.kind is :closing { @shortcode.tag.name } else { @shortcode.closer?.name }
 }

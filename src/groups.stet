@@ -1,0 +1,78 @@
+// Finds the runs of neighbors that go into a new container.
+import ./rule { Grouping, Rules }
+import ./spans { Span, only_whitespace, whitespace }
+import ./verdicts { Finding }
+
+// Each member is a whole shortcode, from its opening tag to its closing one.
+pub data Group { container: Text, members: List<Span> } where members.size > 0
+
+type Candidate { span: Span, grouping: Grouping }
+
+pub fn find_all(page: [u8], findings: [Finding], rules: Rules) -> List<Group> {
+  claim every group in result { are_neighbors(page, group.members) }
+
+  by_start = candidates(findings, rules)
+  var found = List<Group>(), taken = Set<Size>()
+  for start, first in by_start {
+    if taken.has(start) { continue }
+    run = run_from(page, first, by_start)
+    for member in run { taken.add(member.span.start) }
+    if run.any(member => run.size >= member.grouping.min_size) {
+      found.push(Group {
+        container: first.grouping.container,
+        members: run.map(member => member.span),
+      })
+    }
+  }
+
+  found
+}
+
+pub spec fn are_neighbors(page: [u8], members: [Span]) -> Bool {
+  every i in 1..members.size {
+    members[i - 1].end <= members[i].start <= page.size
+      and only_whitespace(page[members[i - 1].end..members[i].start])
+  }
+}
+
+fn run_from(page: [u8], first: Candidate, by_start: Map<Size, Candidate>) -> List<Candidate> {
+  proved require every start, candidate in by_start { candidate.span.start == start }
+  claim are_neighbors(page, result.map(member => member.span))
+
+  var run: List<Candidate> = [first]
+  while by_start.get(page.skip(run[run.size - 1].span.end, whitespace)) is some(next) {
+    if next.grouping.container != first.grouping.container { break }
+    run.push(next)
+  }
+
+  run
+}
+
+// Returns the accepted shortcodes that need a container, in order, by where they start.
+fn candidates(findings: [Finding], rules: Rules) -> Map<Size, Candidate> {
+  claim every start, candidate in result { candidate.span.start == start }
+
+  var by_start = Map<Size, Candidate>(), ancestors = List<Size>()
+  for index, finding in findings {
+    span = finding.shortcode.span()
+    while ancestors.last() is some(last) and findings[last].shortcode.span().end <= span.start {
+      _ = ancestors.pop()
+    }
+
+    if finding.verdict is :accepted(_)
+        and rules.get(finding.shortcode.tag.name)?.grouping is some(grouping) {
+      is_contained =
+        ancestors.last() is some(parent) and serves_as(findings[parent], grouping.container, rules)
+      if not is_contained { by_start[span.start] = Candidate { span, grouping } }
+    }
+
+    if finding.closing_name() is not none { ancestors.push(index) }
+  }
+
+  by_start
+}
+
+// A parent that was left alone counts by its new name too, which it will get once it's mended.
+fn serves_as(parent: Finding, container: Str, rules: Rules) -> Bool {
+  parent.closing_name() == container or rules.get(parent.shortcode.tag.name)?.new_name == container
+}
