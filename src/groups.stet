@@ -6,6 +6,10 @@ import ./verdicts { Finding }
 // Each member is a whole shortcode, from its opening tag to its closing one.
 pub data Group { container: Text, members: List<Span> } where members.size > 0
 
+pub fn Group.span(self) -> Span {
+  Span { start: @members[0].start, end: @members[@members.size - 1].end }
+}
+
 type Candidate { span: Span, grouping: Grouping }
 
 pub fn find_all(page: [u8], findings: [Finding], rules: Rules) -> List<Group> {

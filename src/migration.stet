@@ -32,9 +32,8 @@ pub fn migrate(page: [u8], rules: Rules, survey: Survey) -> Migration {
 
 // The closing tags are first, so that a container ends before the next begins at the same place.
 fn container_edits(new_groups: [Group]) -> List<Edit> {
-  new_groups.map(
-    group => inserting(group.members[group.members.size - 1].end, "[/{group.container}]")
-  ) + new_groups.map(group => inserting(group.members[0].start, "[{group.container}]"))
+  new_groups.map(group => inserting(group.span().end, "[/{group.container}]"))
+    + new_groups.map(group => inserting(group.span().start, "[{group.container}]"))
 }
 
 fn inserting(at: Size, text: Str) -> Edit {

@@ -1,4 +1,5 @@
 import ./helpers { migrated, migration_of }
+import ./shortcodes
 
 const site_rules = """
   [notice]
@@ -44,4 +45,48 @@ test "a tag is left alone if its new closing tag could go to another" {
   expect migrated(site_rules, page) == page
   expect migration_of(site_rules, page).findings
     .any(found => found.verdict is :doubted(:name_clash))
+}
+
+test "a container can take over the name of the tags that it gathers" {
+  rules = "[staff]\nrename to person\ngroup in staff"
+  expect migrated(rules, "[staff id=1] [staff id=2]")
+    == "[staff][person id=1] [person id=2][/staff]"
+}
+
+test "a tag that's renamed doesn't take a new container's closing tag" {
+  rules = "[a]\nrename to tabs\n[tab]\ngroup in tabs"
+  expect migrated(rules, "[tab][a id=1][/tab]") == "[tabs][tab][tabs id=1 /][/tab][/tabs]"
+}
+
+test "a bracket in prose doesn't become part of a tag or an escape" {
+  page = each("[[u]notice[/u] x=1]", "[no[u]tice[/u] x=1]", "[[a x=1]é[/a][u]][/u]")
+  expect migrated("[u]\nunwrap", page) == page
+  expect migrated("[tab]\ngroup in tabs", "[[tab/] [tab/]]") == "[[tab/] [tabs][tab/][/tabs]]"
+}
+
+const tangled_rules = "[a]\nrename to b\ngroup in c\n[b]\nrename to c\nallow no text\n[c]\nrename to a\nallow no attributes\n[u]\nunwrap"
+
+const fragments: List<Text> = [
+  "[a]", "[a x=1]", "[/a]", "[a/]", "[b x=1]", "[/b]", "[c]", "[c x=1]", "[/c]", "[u]", "[/u]",
+  "[a x=]", "[a x=1]é[/a]", "[u]é[/u]", " ", "é", "[", "]", "<!--", "-->",
+]
+
+// How many of the page's accented letters each pair of tags encloses, for those that enclose any.
+fn enclosed_letters(page: [u8], spans: [Span]) -> List<Int> {
+  spans
+    .map(span => page[span.start..span.end].find_all_bytes("é").size)
+    .filter(count => count > 0)
+    .sorted()
+}
+
+test "on a tangled page, the revised tags enclose what the old ones did" (picks: List<u8>) {
+  page = picks.map(pick => fragments[pick % fragments.size]).join("")
+  done = migration_of(tangled_rules, page)
+  kept = done.findings
+    .filter(found => found.closing_name() is not none)
+    .map(found => found.shortcode.span())
+  added = done.groups.map(group => group.span())
+  reread = shortcodes.find_all(done.revised).map(shortcode => shortcode.span())
+  expect enclosed_letters(done.revised, reread) == enclosed_letters(page, kept + added)
+  expect done.revised.find_all_bytes(" x=1").size == page.count(" x=1")
 }

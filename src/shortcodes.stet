@@ -14,6 +14,7 @@ pub table Doubt         | message: Str {
   may_be_prose          | "it may be prose"
   prose_or_never_closed | "it's either prose or never closed"
   name_clash            | "a closing tag that its rule writes could pair with another tag on the page"
+  beside_bracket        | "its rule could make a bracket beside it part of a tag or an escape"
 }
 
 // `tag` is the opening tag, unless this is a closing tag that has none.
@@ -31,16 +32,38 @@ pub fn Shortcode.content(self) -> Span {
 // Returns all that may be a shortcode, in the order that they begin. That includes prose like
 // [sic].
 pub fn find_all(page: [u8]) -> List<Shortcode> {
-  var found = pair(tags.find_all(page))
+  var found = pair_unescaped(page)
   mark_in_code(edit found, markup.code_spans(page))
   mark_ambiguous(edit found)
   mark_overlapping(edit found)
-  without_escaped(page, found)
+  found
 }
 
 // The first doubt is the one that's reported.
 fn Shortcode.mark(edit self, doubt: Doubt) {
   if @doubt is none { @doubt = doubt }
+}
+
+// All of [[a]…[/a]] is text, so the tags outside it are paired again without the ones in it.
+fn pair_unescaped(page: [u8]) -> List<Shortcode> {
+  var live = tags.find_all(page)
+  loop {
+    found = pair(live)
+    escaped = escaped_spans(page, found)
+    if escaped.is_empty() { return found }
+    live.retain(tag => not begins_in(tag, escaped))
+  }
+}
+
+fn escaped_spans(page: [u8], found: [Shortcode]) -> List<Span> {
+  var escaped = List<Span>()
+  for shortcode in found {
+    span = shortcode.span()
+    if escaped.last() is some(outer) and span.start < outer.end { continue }
+    if shortcode.closer is not none and tags.is_escaped(page, span) { escaped.push(span) }
+  }
+
+  escaped
 }
 
 // The positions of the shortcodes of one name that a closing tag might belong to.
@@ -123,16 +146,4 @@ fn mark_overlapping(edit found: List<Shortcode>) {
       _ = unmarked.pop()
     }
   }
-}
-
-// Leaves out [[a]…[/a]], and all that's in it.
-fn without_escaped(page: [u8], take found: List<Shortcode>) -> List<Shortcode> {
-  var kept = List<Shortcode>(), escaped_until = 0
-  for shortcode in take found {
-    span = shortcode.span()
-    if span.start < escaped_until { continue }
-    if tags.is_escaped(page, span) { escaped_until = span.end } else { kept.push(shortcode) }
-  }
-
-  kept
 }

@@ -34,6 +34,7 @@ test "a shortcode is in code if either of its tags is" {
 
 test "escaped shortcodes are text" {
   expect outline("[[a][b /][/a]] [[c]] [d]") == "d"
+  expect outline("[b][[a]x[/b][/a]]") == "b"
   expect outline("[[a]x[/a], too]") == "a(x)"
 }
 

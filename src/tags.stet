@@ -32,6 +32,11 @@ pub fn is_attribute_name(word: Str) -> Bool { name_at(word, 0) == word }
 
 pub fn is_tag_name(word: Str) -> Bool { is_attribute_name(word) and word[0].is_letter() }
 
+pub fn ends_in_unfinished_name(bytes: [u8]) -> Bool {
+  before_name = bytes.trim_end_chars(name_bytes)
+  before_name.ends_with("[") or before_name.ends_with("[/")
+}
+
 // Returns everything that's written like a tag, in order, apart from escaped ones such as [[tab]].
 pub fn find_all(page: [u8]) -> List<Tag> {
   var found = List<Tag>(), at = 0

@@ -3,47 +3,74 @@ import ./revision { Loss, Revision }
 import ./rule { Rule, Rules }
 import ./shortcodes { Doubt, Shortcode }
 import ./survey { Survey }
+import ./tags { Tag }
 
 pub type Verdict = prose | no_rule | doubted(Doubt) | refused(Loss) | accepted(Revision)
 
 pub data Finding { shortcode: Shortcode, verdict: Verdict }
 
 pub fn judge_page(page: [u8], rules: Rules, survey: Survey) -> List<Finding> {
-  found = shortcodes.find_all(page)
-  unpaired = first_unpaired_tags(found)
-  var findings = found.map(shortcode => {
-    Finding { shortcode, verdict: judge(page, shortcode, rules, survey, unpaired) }
-  })
+  var findings = shortcodes.find_all(page)
+    .map(shortcode => Finding { shortcode, verdict: judge(page, shortcode, rules, survey) })
 
-  add_slashes(edit findings)
+  // A tag that's held back keeps its old name, which may clash with another's new one.
+  while hold_back_clashes(edit findings, rules) {}
+  add_slashes(edit findings, rules)
   findings
 }
 
-fn judge(
-  page: [u8],
-  shortcode: Shortcode,
-  rules: Rules,
-  survey: Survey,
-  unpaired: Map<Text, Size>,
-) -> Verdict {
+fn judge(page: [u8], shortcode: Shortcode, rules: Rules, survey: Survey) -> Verdict {
   name = shortcode.tag.name
   rule = rules.get(name) else return if survey.is_shortcode(name) { :no_rule } else { :prose }
   if survey.doubt(page, shortcode, rule) is some(doubt) { return :doubted(doubt) }
+  if disturbs_brackets(page, shortcode, rule) { return :doubted(:beside_bracket) }
 
   content = shortcode.content()
   revised = revision.revise(rule, shortcode, page[content.start..content.end]) catch loss {
     return :refused(loss)
   }
 
-  if would_clash(shortcode, rule, unpaired) { :doubted(:name_clash) } else { :accepted(revised) }
+  :accepted(revised)
 }
 
-// Returns where each name first has a tag that another could pair with.
-fn first_unpaired_tags(found: [Shortcode]) -> Map<Text, Size> {
+// Unwrapping "[[u]notice[/u] x=1]" would make a tag, and grouping "[[a/] [a/]]" an escape.
+fn disturbs_brackets(page: [u8], shortcode: Shortcode, rule: Rule) -> Bool {
+  if rule.unwraps {
+    touches_bracket(page, shortcode.tag)
+      or (shortcode.closer is some(closer) and touches_bracket(page, closer))
+  } else {
+    rule.grouping is not none and page[..shortcode.tag.span.start].ends_with("[")
+  }
+}
+
+fn touches_bracket(page: [u8], tag: Tag) -> Bool {
+  tags.ends_in_unfinished_name(page[..tag.span.start]) or page[tag.span.end..].starts_with("]")
+}
+
+// Returns whether it held any back.
+fn hold_back_clashes(edit findings: List<Finding>, rules: Rules) -> Bool {
+  unpaired = first_unpaired_tags(findings)
+  var held_any = false
+  for edit finding in findings {
+    if finding.verdict is not :accepted(_) { continue }
+    rule = rules.get(finding.shortcode.tag.name) else panic("an accepted shortcode has a rule")
+    if would_clash(finding.shortcode, rule, unpaired) {
+      finding.verdict = :doubted(:name_clash)
+      held_any = true
+    }
+  }
+
+  held_any
+}
+
+// Returns where each name first has a tag that keeps that name, and that another could pair with.
+fn first_unpaired_tags(findings: [Finding]) -> Map<Text, Size> {
   var first = Map<Text, Size>()
-  for shortcode in reverse found {
-    if shortcode.closer is none and shortcode.tag.kind is not :self_closing {
-      first[shortcode.tag.name] = shortcode.tag.span.start
+  for finding in reverse findings {
+    tag = finding.shortcode.tag
+    if finding.verdict is :accepted(revised) and revised.opener?.name != tag.name { continue }
+    if finding.shortcode.closer is none and tag.kind is not :self_closing {
+      first[tag.name] = tag.span.start
     }
   }
 
@@ -67,8 +94,9 @@ fn new_closing_tags(shortcode: Shortcode, rule: Rule) -> List<Text> {
 
 // Writes a tag as [a /] if it has lost its closing tag, or its new name could pair it with
 // another's.
-fn add_slashes(edit findings: List<Finding>) {
-  closed_names = Set.of(findings.filter_map(finding => finding.closing_name()))
+fn add_slashes(edit findings: List<Finding>, rules: Rules) {
+  containers = rules.filter_map((_, rule) => rule.grouping?.container)
+  closed_names = Set.of(findings.filter_map(finding => finding.closing_name()) + containers)
   for edit finding in findings {
     :accepted(revised) = edit finding.verdict else continue
     if revised.closer is not none { continue }
