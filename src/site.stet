@@ -1,0 +1,57 @@
+// Reads a folder of pages, and migrates them one at a time.
+import io
+import ./inventory { Inventory }
+import ./migration
+import ./rule { Rules }
+import ./survey { Survey }
+
+pub data Page { name: Text, path: Path }
+
+// `skipped` has a message for each file that may hold pages' text, and that can't be migrated.
+pub data Site { pages: List<Page>, survey: Survey, skipped: List<Text>, other_file_count: Size }
+
+// Finds and surveys the pages below `folder`. A link is never followed.
+pub fn scan(folder: Path, extensions: [Text]) -> Site {
+  var site = Site { pages: [], survey: Survey(), skipped: [], other_file_count: 0 }
+  for entry in io.walk(folder, enter: below => below != ".git") {
+    if entry.stat.kind is :folder { continue }
+    if entry.stat.kind is not :file {
+      site.skipped.push("{entry.name}: skipped: it's a link or a special file")
+    } else if has_extension(entry.name, extensions) {
+      site.add(Page { name: entry.name, path: entry.path })
+    } else {
+      site.other_file_count += 1
+    }
+  }
+
+  site
+}
+
+fn has_extension(name: Str, extensions: [Text]) -> Bool {
+  extensions.any(extension => name.ends_with_no_case_ascii(".{extension.trim_prefix(".")}"))
+}
+
+fn Site.add(edit self, take page: Page) {
+  bytes = io.read(page.path)
+  if bytes is [0xff, 0xfe, ..] | [0xfe, 0xff, ..] {
+    @skipped.push("{page.name}: skipped: it's in UTF-16")
+    return
+  }
+
+  @survey.add_page(bytes)
+  @pages.push(page)
+}
+
+// Passes each revised page to `deliver`. Pages are read again, so that a site needn't fit in
+// memory.
+pub fn Site.migrate<E>(self, rules: Rules, deliver: fn(Page, [u8]) fails E) -> Inventory {
+  var inventory = Inventory()
+  for page in @pages {
+    original = io.read(page.path)
+    done = migration.migrate(original, rules, @survey)
+    inventory.add_page(page.name, original, done)
+    deliver(page, done.revised)
+  }
+
+  inventory
+}
