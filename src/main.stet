@@ -1,9 +1,11 @@
-// shortcodes PAGES [--rules FILE] [--extension EXT]...
+// shortcodes PAGES [--rules FILE] [--out FOLDER] [--extension EXT]...
 import cli
+import error
 import io
 import printf
 import system
 import ./inventory { Inventory }
+import ./output
 import ./rule { Rules }
 import ./rules_file
 import ./site { Site }
@@ -12,10 +14,13 @@ import ./site { Site }
 data Options {
   pages: cli.File,
   rules: cli.File?,        // the rules to apply. Without any, it only takes an inventory
+  out: cli.File?,          // the new folder to write. Without one, it only reports
   extensions: List<Text>,  // what pages' names end in, in place of html, htm, md and txt
 }
 
-Options is cli.Cli { pages as "PAGES", extensions as "--extension EXT" }
+Options is cli.Cli {
+  pages as "PAGES", out as "--out FOLDER", extensions as "--extension EXT"
+}
 
 const usual_extensions: List<Text> = ["html", "htm", "md", "txt"]
 
@@ -34,9 +39,15 @@ fn main() -> u8 {
 
 // Returns 1 if anything was left alone or skipped, and otherwise 0.
 fn run(options: Options) -> u8 {
+  // Without --out, no file is changed.
+  claim never uses files except [files.read, output.save]
+  claim if options.out is none { output.save never called }
+
   rules: Rules = if options.rules is some(file) { read_rules(file) } else { Map() }
   found = scan_site(options)
-  inventory = found.migrate(rules, (_, _) => {}) catch e { fail Failure.bad_input(e.unquoted()) }
+  inventory = migrate(found, rules, options) catch io.Error(e) {
+    fail Failure.bad_input(e.unquoted())
+  }
 
   warnings =
     found.skipped.map(message => printf.replace_control_chars(message)) + inventory.warnings()
@@ -65,6 +76,17 @@ fn scan_site(options: Options) -> Site {
   }
 
   found
+}
+
+fn migrate(found: Site, rules: Rules, options: Options) -> Inventory {
+  out = options.out else return found.migrate(rules, (_, _) => {})
+  if io.is_within(out.path(), options.pages.path()) {
+    fail Failure.bad_input("--out has to be outside the folder of pages")
+  }
+
+  output.save(out.path(), found, rules) catch error.Error(e) {
+    fail Failure.write_failed(e.operator_message())
+  }
 }
 
 fn print_report(found: Site, inventory: Inventory, warnings: [Text]) {

@@ -1,5 +1,7 @@
 // These tests run the real main on a simulated machine.
-import server/scenarios { CommandResult, run_command, write_file }
+import server/scenarios {
+  CommandResult, check_all_or_nothing, check_concurrent, read_file, run_command, write_file,
+}
 
 fn with_site(scene: fn()) {
   files: List<(Str, [u8])> = [
@@ -64,4 +66,42 @@ test "bad input exits with 2" with scenarios {
     expect run_command("gone") == refusal("gone: no such file or folder")
     expect run_command("site --extension php") == refusal("site: no file's name ends in php")
   })
+}
+
+test "the output has every page and the inventory, and the originals are as they were"
+    with scenarios {
+  with_site(() => {
+    expect run_command("site --rules rules --out new") == CommandResult { stdout: report }
+    expect read_file("new/pages/index.html")
+      == "[tabs][panel id=1]a[/panel][/tabs] [sic] [map id=2]"
+    expect read_file("new/pages/law/FEES.HTM") == "No widgets"
+    expect read_file("new/pages/menu.js") is none
+    expect read_file("new/inventory.csv") is some(remaining) and remaining.contains("[map id=2]")
+    expect read_file("new/prose.csv") is some(prose) and prose.contains("[sic]")
+    expect read_file("site/index.html") == "[tab id=1]a[/tab] [sic] [map id=2]"
+  })
+}
+
+test "the output can't be among the pages, or replace a folder" with scenarios {
+  with_site(() => {
+    for out in ["site", "site/new", "site/law/../new"] {
+      expect run_command("site --out {out}")
+        == refusal("--out has to be outside the folder of pages")
+    }
+
+    write_file("taken/notes", "mine")
+    expect run_command("site --out taken")
+      == CommandResult { exit_code: 3, stderr: "shortcodes: taken: it already exists\n" }
+    expect read_file("taken/notes") == "mine"
+  })
+}
+
+test "whatever fails, the output is whole or absent" with scenarios {
+  with_site(() => check_all_or_nothing("site --rules rules --out new"))
+}
+
+test "two runs at once don't mix their output" with scenarios {
+  with_site(() => check_concurrent("site --rules rules --out new", "site --out new", busy: [
+    "busy",
+  ]))
 }

@@ -24,6 +24,19 @@ printf 'caf\351 [sic]\r\n[notice]\000\377[/notice]' > site/latin1.html
 expect_exit 0 site --rules rules
 expect_text printed 'Read 1 page'
 
+# Odd bytes and odd names survive, and a private page stays private.
+odd_name=$(printf 'caf\351\n\\ :.html')
+cp site/latin1.html "site/$odd_name"
+chmod 600 site/latin1.html
+printf 'caf\351 [sic]\r\n[callout]\000\377[/callout]' > expected
+expect_exit 0 site --rules rules --out new
+cmp expected new/pages/latin1.html
+cmp expected "new/pages/$odd_name"
+ls -l new/pages/latin1.html | grep -q '^-rw-------'
+
+ln -s site alias
+expect_exit 2 site --out alias/new
+
 # A link isn't followed, and a pipe isn't waited for.
 ln -s ../rules site/link.html
 mkfifo site/pipe.html
