@@ -1,0 +1,30 @@
+#!/bin/sh
+# Runs a large site, and pages that would hang a quadratic reader or overflow a recursive one.
+set -eu
+
+repeat() {
+  awk -v text="$1" 'BEGIN { for (i = 0; i < 100000; i++) printf "%s", text }'
+}
+
+printf '[a]\nrename to b\ngroup in c\n[u]\nunwrap\n' > rules
+mkdir site expected
+
+repeat '[a x=1]t[/a]' > site/flat.html
+{ printf '[c]'; repeat '[b x=1]t[/b]'; printf '[/c]'; } > expected/flat.html
+{ repeat '[a x=1]'; repeat '[/a]'; } > site/deep.html
+{ repeat '[c][b x=1]'; repeat '[/b][/c]'; } > expected/deep.html
+
+{ repeat '[a x=1]'; repeat '[u]'; repeat '[/a]'; repeat '[/u]'; } > site/overlapping.html
+repeat '[[a x="' > site/unfinished.html
+cp site/overlapping.html site/unfinished.html expected
+
+for number in $(seq 2000); do
+  echo "[u]Page $number[/u]" > "site/$number.html"
+  echo "Page $number" > "expected/$number.html"
+done
+
+code=0
+"$PROGRAM" site --rules rules --out new > printed || code=$?
+test "$code" = 1
+diff -qr expected new/pages
+test "$(grep -c 'left alone' new/inventory.csv)" = 300000
