@@ -34,6 +34,7 @@ pub fn Shortcode.content(self) -> Span {
 pub fn find_all(page: [u8]) -> List<Shortcode> {
   var found = pair_unescaped(page)
   mark_in_code(edit found, markup.code_spans(page))
+  mark_link_references(edit found, page)
   mark_ambiguous(edit found)
   mark_overlapping(edit found)
   found
@@ -106,6 +107,28 @@ fn mark_in_code(edit found: List<Shortcode>, code: [Span]) {
 fn begins_in(tag: Tag, sorted: [Span]) -> Bool {
   next = sorted.partition_point(span => span.end <= tag.span.start)
   sorted.get(next) is some(span) and span.start <= tag.span.start
+}
+
+// On a Markdown page that has the line "[map]: /campus", each [map] is a link.
+fn mark_link_references(edit found: List<Shortcode>, page: [u8]) {
+  var labels = Set<Text>()
+  for shortcode in found {
+    span = shortcode.tag.span
+    begins_line = span.start == 0 or page[span.start - 1] == '\n'
+    if shortcode.is_bare_word() and begins_line and page[span.end..].starts_with(":") {
+      labels.add(shortcode.tag.name.lower_ascii())
+    }
+  }
+
+  for edit shortcode in found {
+    if shortcode.is_bare_word() and labels.has(shortcode.tag.name.lower_ascii()) {
+      shortcode.mark(:may_be_prose)
+    }
+  }
+}
+
+fn Shortcode.is_bare_word(self) -> Bool {
+  @closer is none and @tag.kind is :opening and @tag.attributes.is_empty()
 }
 
 // In "[tab id=1]Press [tab] now[/tab]", the nearest tag is prose, and took the other's closing tag.

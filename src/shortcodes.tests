@@ -32,6 +32,11 @@ test "a shortcode is in code if either of its tags is" {
   expect outline("[a]<!--[/a]-->") == "a(<!--) in_code"
 }
 
+test "a Markdown link's label may be prose wherever it's used" {
+  expect outline("[here][map] [map id=1]\n[Map]: /campus")
+    == "here, map may_be_prose, map, Map may_be_prose"
+}
+
 test "escaped shortcodes are text" {
   expect outline("[[a][b /][/a]] [[c]] [d]") == "d"
   expect outline("[b][[a]x[/b][/a]]") == "b"
