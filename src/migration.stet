@@ -5,7 +5,7 @@ import ./rule { Rules }
 import ./spans { Span }
 import ./survey { Survey }
 import ./tags { Tag }
-import ./verdicts { Finding }
+import ./verdicts { Finding, loses_nothing }
 
 pub data Migration {
   revised: List<u8>,
@@ -15,13 +15,14 @@ pub data Migration {
 }
 
 pub fn migrate(page: [u8], rules: Rules, survey: Survey) -> Migration {
-  // Only the tags of accepted shortcodes are replaced, and every other byte is kept.
+  // An edit replaces an accepted tag, or inserts at the edge of a group. Every other byte is kept.
   claim every change in result.edits {
-    is_insertion(change) or is_accepted_tag(result.findings, change.span)
+    is_group_edge(result.groups, change.span) or is_accepted_tag(result.findings, change.span)
   }
 
   claim keeps_the_rest(page, result.edits, result.revised)
   claim every group in result.groups { are_neighbors(page, group.members) }
+  claim every finding in result.findings { loses_nothing(page, finding) }
 
   findings = verdicts.judge_page(page, rules, survey)
   new_groups = groups.find_all(page, findings, rules)
@@ -32,6 +33,8 @@ pub fn migrate(page: [u8], rules: Rules, survey: Survey) -> Migration {
 
 // The closing tags are first, so that a container ends before the next begins at the same place.
 fn container_edits(new_groups: [Group]) -> List<Edit> {
+  claim every change in result { is_group_edge(new_groups, change.span) }
+
   new_groups.map(group => inserting(group.span().end, "[/{group.container}]"))
     + new_groups.map(group => inserting(group.span().start, "[{group.container}]"))
 }
@@ -64,4 +67,8 @@ spec fn is_accepted_tag(findings: [Finding], span: Span) -> Bool {
   }
 }
 
-spec fn is_insertion(change: Edit) -> Bool { change.span.start == change.span.end }
+spec fn is_group_edge(new_groups: [Group], span: Span) -> Bool {
+  span.start == span.end and any group in new_groups {
+    span.start == group.members[0].start or span.start == group.members[group.members.size - 1].end
+  }
+}

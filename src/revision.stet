@@ -107,7 +107,7 @@ spec fn stay_distinct(rule: Rule, attributes: [Attribute]) -> Bool {
 }
 
 // Each value is in its place, and none is hidden by another that has taken the same name.
-spec fn keeps_all(before: [Attribute], after: [Attribute]) -> Bool {
+pub spec fn keeps_all(before: [Attribute], after: [Attribute]) -> Bool {
   after.size == before.size and every i in 0..before.size {
     after[i].value == before[i].value and every j in 0..before.size {
       if before[i].key() != before[j].key() { after[i].key() != after[j].key() }

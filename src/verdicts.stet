@@ -1,7 +1,8 @@
 // Decides what happens to each shortcode on a page.
-import ./revision { Loss, Revision }
+import ./revision { Loss, Revision, keeps_all }
 import ./rule { Rule, Rules }
 import ./shortcodes { Doubt, Shortcode }
+import ./spans { only_whitespace }
 import ./survey { Survey }
 import ./tags { Tag }
 
@@ -10,6 +11,8 @@ pub type Verdict = prose | no_rule | doubted(Doubt) | refused(Loss) | accepted(R
 pub data Finding { shortcode: Shortcode, verdict: Verdict }
 
 pub fn judge_page(page: [u8], rules: Rules, survey: Survey) -> List<Finding> {
+  claim every finding in result { loses_nothing(page, finding) }
+
   var findings = shortcodes.find_all(page)
     .map(shortcode => Finding { shortcode, verdict: judge(page, shortcode, rules, survey) })
 
@@ -19,7 +22,22 @@ pub fn judge_page(page: [u8], rules: Rules, survey: Survey) -> List<Finding> {
   findings
 }
 
+// An accepted shortcode keeps its attributes. Unless it's unwrapped, it still encloses any text.
+pub spec fn loses_nothing(page: [u8], finding: Finding) -> Bool {
+  :accepted(revised) = finding.verdict else return true
+  tag = finding.shortcode.tag
+  opener = revised.opener else return tag.attributes.is_empty()
+  keeps_all(tag.attributes, opener.attributes)
+    and if finding.shortcode.closer is some(closer) and revised.closer is none {
+      closer.span.start <= page.size and only_whitespace(page[tag.span.end..closer.span.start])
+    } else {
+      true
+    }
+}
+
 fn judge(page: [u8], shortcode: Shortcode, rules: Rules, survey: Survey) -> Verdict {
+  claim loses_nothing(page, Finding { shortcode, verdict: result })
+
   name = shortcode.tag.name
   rule = rules.get(name) else return if survey.is_shortcode(name) { :no_rule } else { :prose }
   if survey.doubt(page, shortcode, rule) is some(doubt) { return :doubted(doubt) }
