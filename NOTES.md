@@ -4,6 +4,8 @@
 - **Whose shortcodes?** The spec names no system. The syntax here is WordPress's.
 - **May a rule drop an attribute on purpose?** The spec makes no exception, so no rule can.
 - **Is a tag with no neighbor put in a container?** Yes, since a lone tab still needs its tab set. A rule can ask for a larger group.
+- **Which tag does `[/staff]` close in `[staff id=1] [staff id=2]Dean[/staff]`?** The nearest, so the first stands alone and tags of one name can nest. WordPress itself would choose the first.
+- **Is a bare `[map]` prose?** If `map` has a rule and the site never closes it, it's taken for a widget, even in a sentence.
 - **What "remains"?** The inventory lists the shortcodes that weren't rewritten, and not the new ones.
 
 ## Rules that must always hold
@@ -13,3 +15,22 @@
 4. Neighbors are grouped only when nothing but whitespace separates them.
 5. Every shortcode that wasn't rewritten is in the inventory.
 6. My original pages are never written to, and I get the whole output or none of it.
+
+## Other rules
+- A tag's name begins with a letter, and its case matters. An attribute's case doesn't.
+- A name is a shortcode if it has a rule, or the site ever closes it, self-closes it or gives it a named attribute. A heading with no instructions is a rule too.
+- An unclosed tag with named attributes stands alone if the site has more of those than pairs of its name. One with no named attributes does only if the site has no such pairs and its rule doesn't unwrap.
+- `items[map]`, `[map](/campus)`, `[map]:` and a Markdown link's label may be prose, so they're left alone.
+- `[[tab]]` and all of `[[tab]…[/tab]]` are escaped text, and aren't listed anywhere.
+- A tag in an HTML comment, or in a code, kbd, pre, samp, script, style or textarea element, is left alone. Markdown's backticks don't protect one.
+- A tag with an unfinished quote or curly quotes around a value is left alone.
+- A pair with no named attributes is left alone if an earlier tag of its name on the page is never closed.
+- A tag is left alone if its new closing tag could pair with another tag, or if unwrapping or grouping it could turn a bracket beside it into a tag or an escape.
+- A renamed tag that stands alone gains a slash if its new name is a container's, or is closed on that page.
+- Each tag gets one rule, once. The rule for its new name isn't applied in the same run.
+- Unwrapping a tag that stands alone removes it.
+- An unnamed value is never renamed, and counts as lost if the rule lists the attributes that it allows.
+- Whitespace is space, tab, line feed, carriage return and form feed. `&nbsp;` and `<br>` aren't.
+- Neighbors are judged on the original page. A tag that's left alone splits a group, but the tags inside it are still rewritten.
+- Where rules share a container, a run is grouped if it's large enough for any of its members.
+- Links, special files and pages with a UTF-16 byte-order mark are skipped and reported. A top-level .git isn't entered. A page that can't be read stops the run.
