@@ -105,3 +105,53 @@ test "two runs at once don't mix their output" with scenarios {
     "busy",
   ]))
 }
+
+fn with_page(rules: Str, page: Str, scene: fn()) {
+  files: List<(Str, [u8])> = [("rules", rules), ("site/news.html", page)]
+  scenarios.run(main, autostart: false, files: files, scene)
+}
+
+test "a word in brackets is left alone and reported, though a widget has its name" with scenarios {
+  prose = """
+    <li>Tidal power <a href="talk.mp4">[video]</a></li>
+    <p>"All the [staff] were kind."</p>
+
+    """
+
+  rules = "[video]\nrename to media\n[staff]\nrename to person\n"
+  with_page(rules, "[video src=\"welcome.mp4\"]\n[staff id=7]\n{prose}", () => {
+    done = run_command("site --rules rules --out new")
+    expect read_file("new/pages/news.html") == "[media src=\"welcome.mp4\"]\n[person id=7]\n{prose}"
+    expect done.exit_code == 1
+    expect done.stdout == """
+      news.html:3:36: left [video] alone: it may be prose
+      news.html:4:13: left [staff] alone: it may be prose
+
+      tag    enclosing  alone  rewritten  remaining
+      staff          0      2          1          1
+      video          0      2          1          1
+
+      Read 1 page, and passed over 0 other files.
+
+      """
+
+    expect read_file("new/inventory.csv") == """
+      \u{feff}page,line,column,tag,form,status,reason,text
+      news.html,3,36,video,alone,left alone,it may be prose,[video]
+      news.html,4,13,staff,alone,left alone,it may be prose,[staff]
+
+      """
+
+    // Without their rules, the same words are just prose.
+    again = run_command("new/pages")
+    expect again.exit_code == 0
+    expect again.stdout == """
+      tag     enclosing  alone  rewritten  remaining
+      media           0      1          0          1
+      person          0      1          0          1
+
+      Read 1 page, and passed over 0 other files.
+
+      """
+  })
+}
