@@ -12,6 +12,7 @@ pub data Rule {
   grouping: Grouping? = none,
   may_stand_alone: Bool = false,
   may_have_unnamed_values: Bool = false,
+  may_be_bare_word: Bool = false,
 }
 
 // Each rule, by the name of the tag that it's for.

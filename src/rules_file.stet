@@ -70,6 +70,7 @@ fn add_instruction(edit current: Rule, words: [Str]) {
     }
     ["may", "stand", "alone"] => current.may_stand_alone = true
     ["may", "have", "unnamed", "values"] => current.may_have_unnamed_values = true
+    ["may", "be", "a", "bare", "word"] => current.may_be_bare_word = true
     else => fail Mistake.unknown_instruction
   }
 }

@@ -9,6 +9,7 @@ test "every instruction" {
     group 2 or more in people
     may stand alone
     may have unnamed values
+    may be a bare word
 
     [center]
       unwrap
@@ -27,12 +28,18 @@ test "every instruction" {
     grouping: Grouping { container: "people", min_size: 2 },
     may_stand_alone: true,
     may_have_unnamed_values: true,
+    may_be_bare_word: true,
   }
 
   expect rules.get("center") == Rule { unwraps: true }
   expect rules.get("tab")
     == Rule { allowed_attributes: [], grouping: Grouping { container: "tabs" } }
   expect rules.get("sitemap") == Rule {}
+}
+
+test "a rule that unwraps may be for a bare word too" {
+  expect parse("[gap]\nunwrap\nmay be a bare word").get("gap")
+    == Rule { unwraps: true, may_be_bare_word: true }
 }
 
 test "a file that was saved on Windows" {
