@@ -14,6 +14,9 @@ type Candidate { span: Span, grouping: Grouping }
 
 pub fn find_all(page: [u8], findings: [Finding], rules: Rules) -> List<Group> {
   claim every group in result { are_neighbors(page, group.members) }
+  claim every group in result {
+    every member in group.members { is_accepted(findings, member) }
+  }
 
   by_start = candidates(findings, rules)
   var found = List<Group>(), taken = Set<Size>()
@@ -39,9 +42,16 @@ pub spec fn are_neighbors(page: [u8], members: [Span]) -> Bool {
   }
 }
 
+pub spec fn is_accepted(findings: [Finding], member: Span) -> Bool {
+  any finding in findings {
+    finding.verdict is :accepted(_) and finding.shortcode.span() == member
+  }
+}
+
 fn run_from(page: [u8], first: Candidate, by_start: Map<Size, Candidate>) -> List<Candidate> {
   proved require every start, candidate in by_start { candidate.span.start == start }
   claim are_neighbors(page, result.map(member => member.span))
+  claim every member in result { member == first or by_start.get(member.span.start) == member }
 
   var run: List<Candidate> = [first]
   while by_start.get(page.skip(run[run.size - 1].span.end, whitespace)) is some(next) {
@@ -55,6 +65,7 @@ fn run_from(page: [u8], first: Candidate, by_start: Map<Size, Candidate>) -> Lis
 // Returns the accepted shortcodes that need a container, in order, by where they start.
 fn candidates(findings: [Finding], rules: Rules) -> Map<Size, Candidate> {
   claim every start, candidate in result { candidate.span.start == start }
+  claim every _, candidate in result { is_accepted(findings, candidate.span) }
 
   var by_start = Map<Size, Candidate>(), ancestors = List<Size>()
   for index, finding in findings {

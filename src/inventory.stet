@@ -3,6 +3,8 @@ import csv
 import printf
 import unicode
 import ./migration { Migration }
+import ./shortcodes { Doubt }
+import ./tags { Tag }
 import ./verdicts { Finding }
 
 table Status | label: Str {
@@ -30,6 +32,15 @@ pub type Inventory { remaining: List<Entry>, prose: List<Entry>, counts: Map<Tex
 pub fn Inventory.new() -> Inventory { Inventory { remaining: [], prose: [], counts: Map() } }
 
 pub fn Inventory.add_page(edit self, page_name: Str, page: [u8], migration: Migration) {
+  // Each tag that's in doubt is listed with its reason, and no earlier entry is lost.
+  claim every finding in migration.findings {
+    if finding.verdict is :doubted(doubt) {
+      any entry in @remaining { reports(entry, page_name, finding.shortcode.tag, doubt) }
+    }
+  }
+
+  claim every entry in old @remaining { @remaining.has(entry) }
+
   grouped = Set.of(migration.groups.flat_map(group => group.members.map(member => member.start)))
   var position = Position {}
   for finding in migration.findings {
@@ -47,6 +58,14 @@ pub fn Inventory.add_page(edit self, page_name: Str, page: [u8], migration: Migr
     entry = Entry { page: page_name, position, name: tag.name, encloses, status, reason, written }
     if status is :prose { @prose.push(entry) } else { @remaining.push(entry) }
   }
+}
+
+spec fn reports(entry: Entry, page_name: Str, tag: Tag, doubt: Doubt) -> Bool {
+  entry.status is :left_alone
+    and entry.page == page_name
+    and entry.position.offset == tag.span.start
+    and entry.name == tag.name
+    and entry.reason == doubt.message
 }
 
 fn status_of(finding: Finding, is_grouped: Bool) -> (Status, Text) {
@@ -83,6 +102,8 @@ fn Position.advance_to(edit self, page: [u8], offset: Size) {
 
 // One line for each tag that has a rule and was left alone, made safe for a terminal.
 pub fn Inventory.warnings(self) -> List<Text> {
+  claim result.size == @remaining.count(entry => entry.status is :left_alone)
+
   @remaining.filter(entry => entry.status is :left_alone).map(entry => {
     place = "{entry.page}:{entry.position.line}:{entry.position.column}"
     printf.replace_control_chars("{place}: left [{entry.name}] alone: {entry.reason}")

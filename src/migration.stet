@@ -1,11 +1,12 @@
 // Migrates one page.
 import ./edits { Edit, keeps_the_rest }
-import ./groups { Group, are_neighbors }
+import ./groups { Group, are_neighbors, is_accepted }
 import ./rule { Rules }
+import ./shortcodes
 import ./spans { Span }
 import ./survey { Survey }
 import ./tags { Tag }
-import ./verdicts { Finding, loses_nothing }
+import ./verdicts { Finding, loses_nothing, makes_no_guess }
 
 pub data Migration {
   revised: List<u8>,
@@ -23,6 +24,13 @@ pub fn migrate(page: [u8], rules: Rules, survey: Survey) -> Migration {
   claim keeps_the_rest(page, result.edits, result.revised)
   claim every group in result.groups { are_neighbors(page, group.members) }
   claim every finding in result.findings { loses_nothing(page, finding) }
+
+  // Every tag is judged, no bare word is accepted on a guess, and only accepted tags are grouped.
+  claim result.findings.map(finding => finding.shortcode) == shortcodes.find_all(page)
+  claim every finding in result.findings { makes_no_guess(rules, finding) }
+  claim every group in result.groups {
+    every member in group.members { is_accepted(result.findings, member) }
+  }
 
   findings = verdicts.judge_page(page, rules, survey)
   new_groups = groups.find_all(page, findings, rules)

@@ -1,5 +1,5 @@
 import ./helpers { migrated, migration_of }
-import ./shortcodes
+import ./inventory { Inventory }
 
 const site_rules = """
   [notice]
@@ -89,4 +89,44 @@ test "on a tangled page, the revised tags enclose what the old ones did" (picks:
   reread = shortcodes.find_all(done.revised).map(shortcode => shortcode.span())
   expect enclosed_letters(done.revised, reread) == enclosed_letters(page, kept + added)
   expect done.revised.find_all_bytes(" x=1").size == page.count(" x=1")
+}
+
+table Line  | text: Str                | is_bare: Bool {
+  word      | "[a]"                    | true
+  spaced    | " [a ]"                  | true
+  sentence  | "All the [a] were kind." | true
+  link_text | "<a href=x>[a]</a>"      | true
+  enclosed  | "[u]See [a] here[/u]"    | true
+  subscript | "items[a]"               | true
+  code      | "<code>[a]</code>"       | true
+  attribute | "[a x=1]"                | false
+  value     | "[a x]"                  | false
+  slash     | "[a /]"                  | false
+  pair      | "[a]text[/a]"            | false
+}
+
+test "whatever else its rule says, a bare word is kept and reported" (lines: List<Line>) {
+  action = each("", "rename to b", "unwrap", "group in c", "rename to b\nallow no text")
+  permission = each("", "may stand alone", "may have unnamed values")
+  page = lines.map(line => line.text).join("\n")
+  done = migration_of("[u]\nunwrap\n[a]\n{action}\n{permission}", page)
+  var listed = Inventory()
+  listed.add_page("p", page, done)
+
+  revised = done.revised.utf8_lossy()
+  needs_closing = (lines.has(:pair) or action == "unwrap") and permission != "may stand alone"
+  for index, line in lines {
+    if not line.is_bare { continue }
+    expect revised.lines()[index] == if line is :enclosed { "See [a] here" } else { line.text }
+
+    reason = match line {
+      :code => "it's in an HTML comment or in code"
+      :subscript => "it may be prose"
+      else => if needs_closing { "it's either prose or never closed" } else { "it may be prose" }
+    }
+
+    expect listed.warnings().any(warning => {
+      warning.starts_with("p:{index + 1}:") and warning.ends_with("left [a] alone: {reason}")
+    })
+  }
 }

@@ -15,6 +15,13 @@ const rules = """
   allow no text
   group 2 or more in people
   may stand alone
+  [dean]
+  rename to person
+  group 2 or more in people
+  may be a bare word
+  [tutor]
+  rename to person
+  group 2 or more in people
   """
 
 table Prose  | text: Str                 | is_blank: Bool {
@@ -41,12 +48,19 @@ table Name      | text: Str {
   unclear_staff | "staff"
 }
 
-type Node = prose(Prose) | card(Attributes, has_slash: Bool) | pair(Name, Attributes, List<Node>)
+type Word = dean | tutor
+
+type Node =
+  | prose(Prose)
+  | word(Word)
+  | card(Attributes, has_slash: Bool)
+  | pair(Name, Attributes, List<Node>)
 
 fn source(nodes: [Node]) -> Text {
   nodes
     .map(node => match node {
       :prose(prose) => "{prose.text}"
+      :word(word) => "[{word.name}]"
       :card(attributes, has_slash) =>
         "[staff id=1{attributes.text}{if has_slash { "/" } else { "" }}]"
       :pair(name, attributes, inside) =>
@@ -61,7 +75,7 @@ fn close_inner_cards(edit nodes: List<Node>, in_staff: Bool) {
     match edit node {
       :card(_, has_slash) => has_slash = has_slash or in_staff
       :pair(name, _, inside) => close_inner_cards(edit inside, in_staff or name.text == "staff")
-      :prose(_) => {}
+      :prose(_) | :word(_) => {}
     }
   }
 }
@@ -82,6 +96,7 @@ fn mark_unclear(edit nodes: List<Node>, edit follows_card: Bool) {
 fn is_blank(node: Node) -> Bool { node is :prose(prose) and prose.is_blank }
 
 fn is_left_alone(node: Node) -> Bool {
+  if node is :word(:tutor) { return true }
   :pair(name, attributes, inside) = node else return false
   match name {
     :notice => attributes is :both
@@ -100,7 +115,7 @@ fn left_alone_count(nodes: [Node]) -> Int {
 
 fn container_of(node: Node, in_tabs: Bool) -> Text? {
   if is_left_alone(node) { return none }
-  if node is :card(_, _) | :pair(:staff, _, _) { return "people" }
+  if node is :word(:dean) | :card(_, _) | :pair(:staff, _, _) { return "people" }
   if node is :pair(:tab, _, _) and not in_tabs { "tabs" } else { none }
 }
 
@@ -126,6 +141,7 @@ fn expected(nodes: [Node], in_tabs: Bool = false) -> Text {
 }
 
 fn expected_node(node: Node, in_tabs: Bool) -> Text {
+  if node is :word(:dean) { return "[person]" }
   if node is :card(_, _) { return source([node]).replace("staff", "person") }
   :pair(name, attributes, inside) = node else return source([node])
   if not is_left_alone(node) {

@@ -11,7 +11,9 @@ pub type Verdict = prose | no_rule | doubted(Doubt) | refused(Loss) | accepted(R
 pub data Finding { shortcode: Shortcode, verdict: Verdict }
 
 pub fn judge_page(page: [u8], rules: Rules, survey: Survey) -> List<Finding> {
+  claim result.map(finding => finding.shortcode) == shortcodes.find_all(page)
   claim every finding in result { loses_nothing(page, finding) }
+  claim every finding in result { makes_no_guess(rules, finding) }
 
   var findings = shortcodes.find_all(page)
     .map(shortcode => Finding { shortcode, verdict: judge(page, shortcode, rules, survey) })
@@ -35,8 +37,19 @@ pub spec fn loses_nothing(page: [u8], finding: Finding) -> Bool {
     }
 }
 
+// A bare word looks just like prose. If it has a rule, it's in doubt unless the rule says
+// otherwise.
+pub spec fn makes_no_guess(rules: Rules, finding: Finding) -> Bool {
+  tag = finding.shortcode.tag
+  is_bare = tag.attributes.is_empty() and tag.kind is :opening and finding.shortcode.closer is none
+  if not is_bare { return true }
+  rule = rules.get(tag.name) else return finding.verdict is :prose | :no_rule
+  rule.may_be_bare_word or finding.verdict is :doubted(_)
+}
+
 fn judge(page: [u8], shortcode: Shortcode, rules: Rules, survey: Survey) -> Verdict {
   claim loses_nothing(page, Finding { shortcode, verdict: result })
+  claim makes_no_guess(rules, Finding { shortcode, verdict: result })
 
   name = shortcode.tag.name
   rule = rules.get(name) else return if survey.is_shortcode(name) { :no_rule } else { :prose }
