@@ -9,8 +9,10 @@ const site_rules = """
   allow no attributes
   [staff]
   group 2 or more in people
+  may be a bare word
   [dean]
   group in people
+  may be a bare word
   [center]
   unwrap
   """

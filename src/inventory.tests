@@ -1,7 +1,7 @@
 import ./helpers { migration_of }
 
 fn inventory_of(page: [u8], page_name: Str = "a.html") -> Inventory {
-  rules = "[center]\nunwrap\n[tab]\ngroup in tabs\n[sitemap]"
+  rules = "[center]\nunwrap\n[tab]\ngroup in tabs\n[sitemap]\nmay be a bare word"
   var inventory = Inventory()
   inventory.add_page(page_name, page, migration_of(rules, page))
   inventory

@@ -137,8 +137,8 @@ test "a word in brackets is left alone and reported, though a widget has its nam
 
     expect read_file("new/inventory.csv") == """
       \u{feff}page,line,column,tag,form,status,reason,text
-      news.html,3,36,video,alone,left alone,it may be prose,[video]
-      news.html,4,13,staff,alone,left alone,it may be prose,[staff]
+      "news.html","3","36","video","alone","left alone","it may be prose","[video]"
+      "news.html","4","13","staff","alone","left alone","it may be prose","[staff]"
 
       """
 
@@ -154,4 +154,71 @@ test "a word in brackets is left alone and reported, though a widget has its nam
 
       """
   })
+}
+
+fn expect_warnings(rules: Str, page: Str, printed: Str) {
+  stdout = "{printed}\n\nRead 1 page, and passed over 0 other files.\n"
+  with_page(rules, page, () => {
+    expect run_command("site --rules rules") == CommandResult { exit_code: 1, stdout }
+  })
+}
+
+test "a tag with a slash isn't a bare word, and one in code keeps that reason" with scenarios {
+  rules = "[toc]\nrename to contents\n"
+  page = "[toc]\n[toc ]\n[toc /]\n<code>[toc]</code> [sic]\n"
+  expect_warnings(rules, page, """
+    news.html:1:1: left [toc] alone: it may be prose
+    news.html:2:1: left [toc] alone: it may be prose
+    news.html:4:7: left [toc] alone: it's in an HTML comment or in code
+
+    tag  enclosing  alone  rewritten  remaining
+    toc          0      4          1          3
+    """)
+}
+
+test "under \"may be a bare word\", the word in a sentence is rewritten too" with scenarios {
+  rules = "[toc]\nrename to contents\nmay be a bare word\n"
+  page = "[toc]\nSee the [toc] above, and items[toc].\n"
+  expect_warnings(rules, page, """
+    news.html:2:31: left [toc] alone: it may be prose
+
+    tag  enclosing  alone  rewritten  remaining
+    toc          0      3          2          1
+    """)
+}
+
+test "\"may stand alone\" isn't enough to remove a bare word" with scenarios {
+  rules = "[clear]\nunwrap\nmay stand alone\n[gap]\nunwrap\nmay stand alone\nmay be a bare word\n"
+  page = "It was [clear] to all.\n[gap]\n"
+  expect_warnings(rules, page, """
+    news.html:1:8: left [clear] alone: it may be prose
+
+    tag    enclosing  alone  rewritten  remaining
+    clear          0      1          0          1
+    gap            0      1          1          0
+    """)
+}
+
+test "a bare word whose tag the site closes is either prose or never closed" with scenarios {
+  rules = "[tab]\nrename to panel\n[box]\nrename to card\nmay be a bare word\n"
+  page = "[tab]Fees[/tab] [box]Dates[/box]\nPress [tab] and tick the [box].\n"
+  expect_warnings(rules, page, """
+    news.html:2:7: left [tab] alone: it's either prose or never closed
+    news.html:2:26: left [box] alone: it's either prose or never closed
+
+    tag  enclosing  alone  rewritten  remaining
+    box          1      1          1          1
+    tab          1      1          1          1
+    """)
+}
+
+test "a bare word isn't a member of a group" with scenarios {
+  rules = "[staff]\ngroup 2 or more in people\n"
+  page = "[staff id=1] [staff] [staff id=2] [staff id=3]\n"
+  expect_warnings(rules, page, """
+    news.html:1:14: left [staff] alone: it may be prose
+
+    tag    enclosing  alone  rewritten  remaining
+    staff          0      4          2          2
+    """)
 }

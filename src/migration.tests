@@ -47,6 +47,12 @@ test "a tag is left alone if its new closing tag could go to another" {
     .any(found => found.verdict is :doubted(:name_clash))
 }
 
+test "a bare word keeps its name, and isn't given another tag's new closing tag" {
+  rules = "[a]\nrename to b\n[b]\nrename to c"
+  page = each("[a]See [b] here[/a]", "See [b] and [a]this[/a]")
+  expect migrated(rules, page) == page
+}
+
 test "a container can take over the name of the tags that it gathers" {
   rules = "[staff]\nrename to person\ngroup in staff"
   expect migrated(rules, "[staff id=1] [staff id=2]")
@@ -81,7 +87,8 @@ fn enclosed_letters(page: [u8], spans: [Span]) -> List<Int> {
 
 test "on a tangled page, the revised tags enclose what the old ones did" (picks: List<u8>) {
   page = picks.map(pick => fragments[pick % fragments.size]).join("")
-  done = migration_of(tangled_rules, page)
+  rules = each(tangled_rules, tangled_rules.replace("]\n", "]\nmay be a bare word\n"))
+  done = migration_of(rules, page)
   kept = done.findings
     .filter(found => found.closing_name() is not none)
     .map(found => found.shortcode.span())

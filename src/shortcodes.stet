@@ -127,7 +127,7 @@ fn mark_link_references(edit found: List<Shortcode>, page: [u8]) {
   }
 }
 
-fn Shortcode.is_bare_word(self) -> Bool {
+pub fn Shortcode.is_bare_word(self) -> Bool {
   @closer is none and @tag.kind is :opening and @tag.attributes.is_empty()
 }
 

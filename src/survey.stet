@@ -46,7 +46,8 @@ pub fn Survey.doubt(self, page: [u8], shortcode: Shortcode, rule: Rule) -> Doubt
   if reads_as_code_or_link(page, tag.span) { return :may_be_prose }
   if not tag.attributes.is_empty() and not rule.may_have_unnamed_values { return :may_be_prose }
   is_meant_to_enclose = usage.enclosing > 0 or rule.unwraps
-  if is_meant_to_enclose and not rule.may_stand_alone { :prose_or_never_closed } else { none }
+  if is_meant_to_enclose and not rule.may_stand_alone { return :prose_or_never_closed }
+  if shortcode.is_bare_word() and not rule.may_be_bare_word { :may_be_prose } else { none }
 }
 
 // Recognizes a subscript, as in items[map], and Markdown's [map](/campus) and [map]: /campus.

@@ -16,7 +16,13 @@ test "a name is a shortcode if it's ever closed or given a named attribute" {
 }
 
 test "a tag that's never closed anywhere stands alone" {
-  expect doubt_about(each("[a]", "<p>[a]</p>", "[a id=1]", "x[a id=1](y)")) is none
+  expect doubt_about(each("[a id=1]", "x[a id=1](y)")) is none
+}
+
+test "a bare word may be prose, unless its rule says that it may be a bare word" {
+  page = each("[a]", "<p>[a]</p>", "[a\n]")
+  expect doubt_about(page) == :may_be_prose
+  expect doubt_about(page, rule: Rule { may_be_bare_word: true }) is none
 }
 
 test "an unclosed tag with attributes goes by the majority, and a tie is in doubt" {
@@ -28,7 +34,10 @@ test "an unclosed tag with attributes goes by the majority, and a tie is in doub
 
 test "prose can't outvote the shortcode whose name it shares" {
   expect doubt_about("Press [tab], [tab] and [tab]", "[tab]x[/tab]") == :prose_or_never_closed
-  expect doubt_about("[tab]", "[tab]x[/tab]", Rule { may_stand_alone: true }) is none
+  expect doubt_about("[tab]", "[tab]x[/tab]", Rule { may_stand_alone: true }) == :may_be_prose
+
+  both = Rule { may_stand_alone: true, may_be_bare_word: true }
+  expect doubt_about("[tab]", "[tab]x[/tab]", both) is none
 }
 
 test "a rule that unwraps doesn't delete a word in brackets" {

@@ -16,7 +16,8 @@ repeat '[a x=1]t[/a]' > site/flat.html
 
 { repeat '[a x=1]'; repeat '[u]'; repeat '[/a]'; repeat '[/u]'; } > site/overlapping.html
 repeat '[[a x="' > site/unfinished.html
-cp site/overlapping.html site/unfinished.html expected
+repeat 'the [a] ' > site/words.html
+cp site/overlapping.html site/unfinished.html site/words.html expected
 
 for number in $(seq 2000); do
   echo "[u]Page $number[/u]" > "site/$number.html"
@@ -27,4 +28,4 @@ code=0
 "$PROGRAM" site --rules rules --out new > printed || code=$?
 test "$code" = 1
 diff -qr expected new/pages
-test "$(grep -c 'left alone' new/inventory.csv)" = 300000
+test "$(grep -c 'left alone' new/inventory.csv)" = 400000
