@@ -1,26 +1,29 @@
 # Notes
 
 ## Open questions about the spec
-- **Whose shortcodes?** The spec names no system. The syntax here is WordPress's.
-- **May a rule drop an attribute on purpose?** The spec makes no exception, so no rule can.
-- **Is a tag with no neighbor put in a container?** Yes, since a lone tab still needs its tab set. A rule can ask for a larger group.
-- **Which tag does `[/staff]` close in `[staff id=1] [staff id=2]Dean[/staff]`?** The nearest, so the first stands alone and tags of one name can nest. WordPress itself would choose the first.
-- **Is a bare `[map]` prose?** If `map` has a rule and the site never closes it, it's taken for a widget, even in a sentence.
-- **What "remains"?** The inventory lists the shortcodes that weren't rewritten, and not the new ones.
+- **Should a word in prose that takes a spare closing tag be reported?** In `Use this [link]: [link url=/fees/]Fees[/link]`, the second tag ends in a slash, so the first is the nearest open tag. It then has a closing tag and isn't a bare word, so it's rewritten with no warning.
 
 ## Rules that must always hold
 1. Nothing on my page changes outside the tags that were rewritten, not even one byte.
-2. Brackets in my prose aren't taken for a widget. If the command can't tell, it leaves them and says so.
+2. Brackets in my prose aren't taken for a widget. If the command can't tell, it leaves them and says so, unless my rule says that the tag may look like that.
 3. No attribute and no enclosed text is lost. A tag whose rule would lose one is left as it was, and reported.
 4. Neighbors are grouped only when nothing but whitespace separates them.
 5. Every shortcode that wasn't rewritten is in the inventory.
 6. My original pages are never written to, and I get the whole output or none of it.
+7. A bare word is never renamed, removed or made a member of a group unless its rule says `may be a bare word`.
+8. Every bare word that has a rule and is left alone is reported.
 
 ## Other rules
+- The syntax is WordPress's.
+- A closing tag goes to the nearest open tag of its name, where WordPress would choose the first. In `[staff id=1] [staff id=2]Dean[/staff]`, the first stands alone.
+- No rule can drop an attribute, even on purpose.
+- A tag with no neighbor gets a container too, unless its rule asks for a larger group.
+- The inventory lists only the shortcodes that weren't rewritten, and not the new ones.
 - A tag's name begins with a letter, and its case matters. An attribute's case doesn't.
 - A name is a shortcode if it has a rule, or the site ever closes it, self-closes it or gives it a named attribute. A heading with no instructions is a rule too.
 - An unclosed tag with named attributes stands alone if the site has more of those than pairs of its name. One with no named attributes does only if the site has no such pairs and its rule doesn't unwrap.
-- `items[map]`, `[map](/campus)`, `[map]:` and a Markdown link's label may be prose, so they're left alone.
+- `items[map]`, `[map](/campus)`, `[map]:` and a Markdown link's label may be prose, so they're left alone, even under `may be a bare word`.
+- Without `may be a bare word`, a bare word is reported even if its rule would change nothing. The reason is "it may be prose", unless it's in code or is "either prose or never closed".
 - `[[tab]]` and all of `[[tab]…[/tab]]` are escaped text, and aren't listed anywhere.
 - A tag in an HTML comment, or in a code, kbd, pre, samp, script, style or textarea element, is left alone. Markdown's backticks don't protect one.
 - A tag with an unfinished quote or curly quotes around a value is left alone.

@@ -15,7 +15,7 @@ It prints a count of each tag, and a line for each one that it left alone:
 The `--out` folder has to be new or empty, and outside the pages. It gets:
 - `pages/`: every page, whether or not it changed. Pages end in .html, .htm, .md or .txt, or else in each `--extension` that you give. Other files aren't copied.
 - `inventory.csv`: each shortcode that wasn't rewritten, its place in the original page, and why.
-- `prose.csv`: each bracketed word that was taken for prose, such as `[sic]`. Look here for widgets that need a rule.
+- `prose.csv`: each bracketed word that has no rule and was taken for prose, such as `[sic]`. Look here for widgets that need a rule.
 
 The exit code is 0 if all went well, 1 if it finished but left a tag alone or skipped a file, 2 for bad input, and 3 if it couldn't write.
 
@@ -39,8 +39,13 @@ A rule is a heading with the old tag's name, and an instruction on each line bel
 | `allow no text` | Says that the new tag stands alone. An empty pair becomes `[NAME /]`. |
 | `may stand alone` | Says that the tag needn't be closed, even if the site usually closes it. |
 | `may have unnamed values` | Says that a tag like `[video intro.mp4]` isn't prose. |
+| `may be a bare word` | Says that a tag like `[toc]` isn't prose. |
 
 A tag is left alone and reported if its rule would lose an attribute (by unwrapping it, not allowing it or giving another its name) or enclosed text. So is one that's damaged, overlaps another, is in code or a comment, or may be prose. NOTES.md has the details.
+
+A *bare word* is a tag with no attribute or value, no slash and no closing tag. It looks just like prose, so if its name has a rule, it's left alone and reported. For a real widget such as `[toc]`, add `may be a bare word`. That can go with any other instruction, and no other implies it. If the rule unwraps, or the site ever closes that tag, it needs `may stand alone` as well.
+
+**Under `may be a bare word`, the same word in a sentence is rewritten too,** with no warning, as in `See the [toc] above`.
 
 ## What's proved, and what's tested
 
@@ -49,8 +54,9 @@ Proved for every page and rule, given the tags that were read from the page:
 - A rewritten tag keeps every attribute's value, and attributes with different names still have different names. A tag with attributes is never unwrapped. Unless it's unwrapped, a tag that enclosed text keeps its closing tag.
 - The check for losses refuses a tag only if its rule would lose something.
 - Nothing but whitespace separates the members of a group.
-- Without `--out`, no file is changed.
+- Unless its rule says `may be a bare word`, a bare word is never renamed, removed or made a member of a group. If it has a rule, it's added to the inventory as left alone, with a reason, and there's a warning for each such entry.
+ file is changed.
 
 Checked on every run: a page's edits don't overlap, and nothing is written but the `--out` folder, which is built in a temporary folder beside it.
 
-Only tested: reading, pairing and writing out tags, telling them from prose, reading the rules, giving tags their new names, finding every group, the inventory, and that the output is whole or absent after a crash. The tests include a model, generated tangled pages, simulated disk failures and pages of 100,000 shortcodes.
+Only tested: reading, pairing and writing out tags, telling other tags from prose, reading the rules, giving tags their new names, that `may be a bare word` lets one be rewritten, finding every group, which reason is given, the rest of the inventory, writing it out, printing the warnings, the exit code, and that the output is whole or absent after a crash. The tests include a model, generated tangled pages, simulated disk failures and pages of 100,000 shortcodes.
