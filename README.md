@@ -54,9 +54,9 @@ Proved for every page and rule, given the tags that were read from the page:
 - A rewritten tag keeps every attribute's value, and attributes with different names still have different names. A tag with attributes is never unwrapped. Unless it's unwrapped, a tag that enclosed text keeps its closing tag.
 - The check for losses refuses a tag only if its rule would lose something.
 - Nothing but whitespace separates the members of a group.
-- Unless its rule says `may be a bare word`, a bare word is never renamed, removed or made a member of a group. If it has a rule, it's added to the inventory as left alone, with a reason, and there's a warning for each such entry.
+- Unless its rule says `may be a bare word`, a bare word is never renamed, removed or made a member of a group. If it has a rule, it's added to the inventory as left alone, with a reason.
  file is changed.
 
 Checked on every run: a page's edits don't overlap, and nothing is written but the `--out` folder, which is built in a temporary folder beside it.
 
-Only tested: reading, pairing and writing out tags, telling other tags from prose, reading the rules, giving tags their new names, that `may be a bare word` lets one be rewritten, finding every group, which reason is given, the rest of the inventory, writing it out, printing the warnings, the exit code, and that the output is whole or absent after a crash. The tests include a model, generated tangled pages, simulated disk failures and pages of 100,000 shortcodes.
+Only tested: reading, pairing and writing out tags, telling other tags from prose, reading the rules, giving tags their new names, rewriting the bare words that a rule allows, finding every group, which reason is given, the rest of the inventory, writing the CSV files, printing the warnings, the exit code, and that the output is whole or absent after a crash. The tests include a model, generated tangled pages, simulated disk failures and pages of 100,000 shortcodes.
