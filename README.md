@@ -55,7 +55,7 @@ Proved for every page and rule, given the tags that were read from the page:
 - The check for losses refuses a tag only if its rule would lose something.
 - Nothing but whitespace separates the members of a group.
 - Unless its rule says `may be a bare word`, a bare word is never renamed, removed or made a member of a group. If it has a rule, it's added to the inventory as left alone, with a reason.
- file is changed.
+- Without `--out`, no file is changed.
 
 Checked on every run: a page's edits don't overlap, and nothing is written but the `--out` folder, which is built in a temporary folder beside it.
 
