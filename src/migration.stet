@@ -6,7 +6,7 @@ import ./shortcodes
 import ./spans { Span }
 import ./survey { Survey }
 import ./tags { Tag }
-import ./verdicts { Finding, loses_nothing, makes_no_guess }
+import ./verdicts { Finding, is_justified, loses_nothing, makes_no_guess }
 
 pub data Migration {
   revised: List<u8>,
@@ -25,9 +25,11 @@ pub fn migrate(page: [u8], rules: Rules, survey: Survey) -> Migration {
   claim every group in result.groups { are_neighbors(page, group.members) }
   claim every finding in result.findings { loses_nothing(page, finding) }
 
-  // Every tag is judged, no bare word is accepted on a guess, and only accepted tags are grouped.
+  // Every tag is judged, none is accepted in doubt or on a guess, and only accepted tags are
+  // grouped.
   claim result.findings.map(finding => finding.shortcode) == shortcodes.find_all(page)
   claim every finding in result.findings { makes_no_guess(rules, finding) }
+  claim every finding in result.findings { is_justified(page, rules, survey, finding) }
   claim every group in result.groups {
     every member in group.members { is_accepted(result.findings, member) }
   }

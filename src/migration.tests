@@ -24,6 +24,18 @@ test "a tag that's left alone doesn't hold back the ones inside it" {
     == "[center x=1][callout]a[/callout][/center]"
 }
 
+test "a tag that's in code, damaged or overlapping is left alone, and the next is rewritten" {
+  doubtful = each(
+    "<code>[notice]a[/notice]</code>",
+    "[center]a<!-- [/center] -->",
+    "[notice type=“a”]b[/notice]",
+    "[/center]",
+    "[center][notice]a[/center][/notice]",
+  )
+
+  expect migrated(site_rules, "{doubtful} [staff id=1]") == "{doubtful} [person id=1]"
+}
+
 test "a tag gets one rule, and not the rule for its new name too" {
   expect migrated("[a]\nrename to b\n[b]\nrename to a", "[a][b]x[/b][/a]") == "[b][a]x[/a][/b]"
 }

@@ -86,7 +86,7 @@ fn collision(rule: Rule, attributes: [Attribute]) -> Text? {
   none
 }
 
-spec fn would_lose(rule: Rule, attributes: [Attribute], content: [u8]) -> Bool {
+pub spec fn would_lose(rule: Rule, attributes: [Attribute], content: [u8]) -> Bool {
   (rule.unwraps and not attributes.is_empty())
     or not are_allowed(rule, attributes)
     or not stay_distinct(rule, attributes)

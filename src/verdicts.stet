@@ -1,5 +1,5 @@
 // Decides what happens to each shortcode on a page.
-import ./revision { Loss, Revision, keeps_all }
+import ./revision { Loss, Revision, keeps_all, would_lose }
 import ./rule { Rule, Rules }
 import ./shortcodes { Doubt, Shortcode }
 import ./spans { only_whitespace }
@@ -14,6 +14,7 @@ pub fn judge_page(page: [u8], rules: Rules, survey: Survey) -> List<Finding> {
   claim result.map(finding => finding.shortcode) == shortcodes.find_all(page)
   claim every finding in result { loses_nothing(page, finding) }
   claim every finding in result { makes_no_guess(rules, finding) }
+  claim every finding in result { is_justified(page, rules, survey, finding) }
 
   var findings = shortcodes.find_all(page)
     .map(shortcode => Finding { shortcode, verdict: judge(page, shortcode, rules, survey) })
@@ -47,9 +48,36 @@ pub spec fn makes_no_guess(rules: Rules, finding: Finding) -> Bool {
   rule.may_be_bare_word or finding.verdict is :doubted(_)
 }
 
+// What each verdict takes. A tag that has a rule, is in no doubt and would lose nothing is
+// accepted, unless it's held back to protect the brackets around it.
+pub spec fn is_justified(page: [u8], rules: Rules, survey: Survey, finding: Finding) -> Bool {
+  shortcode = finding.shortcode
+  name = shortcode.tag.name
+  rule = rules.get(name) else {
+    return finding.verdict == if survey.is_shortcode(name) { Verdict.no_rule } else { :prose }
+  }
+
+  doubt = survey.doubt(page, shortcode, rule)
+  match finding.verdict {
+    :prose | :no_rule => false
+    :doubted(reason) =>
+      doubt == reason or (doubt is none and reason is :name_clash | :beside_bracket)
+    :refused(_) => doubt is none and is_lossy(page, shortcode, rule)
+    :accepted(_) =>
+      shortcode.doubt is none and doubt is none and not is_lossy(page, shortcode, rule)
+  }
+}
+
+spec fn is_lossy(page: [u8], shortcode: Shortcode, rule: Rule) -> Bool {
+  content = shortcode.content()
+  content.end <= page.size
+    and would_lose(rule, shortcode.tag.attributes, page[content.start..content.end])
+}
+
 fn judge(page: [u8], shortcode: Shortcode, rules: Rules, survey: Survey) -> Verdict {
   claim loses_nothing(page, Finding { shortcode, verdict: result })
   claim makes_no_guess(rules, Finding { shortcode, verdict: result })
+  claim is_justified(page, rules, survey, Finding { shortcode, verdict: result })
 
   name = shortcode.tag.name
   rule = rules.get(name) else return if survey.is_shortcode(name) { :no_rule } else { :prose }
