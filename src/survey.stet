@@ -12,7 +12,13 @@ pub type Survey { by_name: Map<Text, Usage> }
 pub fn Survey.new() -> Survey { Survey { by_name: Map() } }
 
 pub fn Survey.add_page(edit self, page: [u8]) {
-  for shortcode in shortcodes.find_all(page) {
+  // A name that's used as prose wouldn't be is a shortcode, whatever pages come before or after.
+  claim has_learned(old self, self, shortcodes.find_all(page))
+
+  found = shortcodes.find_all(page)
+  for at, shortcode in found {
+    invariant has_learned(old self, self, found[..at])
+
     if shortcode.doubt is some(:in_code) { continue }
     edit usage = @by_name.get_or_insert(shortcode.tag.name, Usage {})
     if shortcode.closer is not none {
@@ -25,6 +31,27 @@ pub fn Survey.add_page(edit self, page: [u8]) {
   }
 }
 
+spec fn has_learned(before: Survey, after: Survey, found: [Shortcode]) -> Bool {
+  every name: Text {
+    after.is_shortcode(name) == (before.is_shortcode(name) or shows_shortcode(found, name))
+  }
+}
+
+spec fn shows_shortcode(found: [Shortcode], name: Str) -> Bool {
+  any shortcode in found {
+    shortcode.tag.name == name
+      and shortcode.doubt is not some(:in_code)
+      and not looks_like_prose(shortcode)
+  }
+}
+
+// Prose has no closing tag, no slash and no named attribute.
+spec fn looks_like_prose(shortcode: Shortcode) -> Bool {
+  shortcode.closer is none
+    and shortcode.tag.kind is not :self_closing
+    and every attribute in shortcode.tag.attributes { attribute.name is none }
+}
+
 fn Survey.usage(self, name: Str) -> Usage { @by_name.get(name) else Usage {} }
 
 pub fn Survey.is_shortcode(self, name: Str) -> Bool { @usage(name) != Usage {} }
@@ -32,6 +59,20 @@ pub fn Survey.is_shortcode(self, name: Str) -> Bool { @usage(name) != Usage {} }
 // Returns why `rule` shouldn't be tried on this shortcode, if there's a reason.
 pub fn Survey.doubt(self, page: [u8], shortcode: Shortcode, rule: Rule) -> Doubt? {
   claim if shortcode.doubt is not none { result is not none }
+
+  // A word or a phrase in brackets is in doubt, unless its rule says that it may look like that.
+  claim if looks_like_prose(shortcode) and result is none {
+    if shortcode.tag.attributes.is_empty() {
+      rule.may_be_bare_word or shortcode.tag.kind is not :opening
+    } else {
+      rule.may_have_unnamed_values
+    }
+  }
+
+  // The survey adds no doubt about a tag that's closed.
+  claim if shortcode.closer is not none or shortcode.tag.kind is :self_closing {
+    result == shortcode.doubt
+  }
 
   tag = shortcode.tag
   if shortcode.doubt is not none { return shortcode.doubt }
