@@ -39,6 +39,9 @@ pub fn ends_in_unfinished_name(bytes: [u8]) -> Bool {
 
 // Returns everything that's written like a tag, in order, apart from escaped ones such as [[tab]].
 pub fn find_all(page: [u8]) -> List<Tag> {
+  claim every tag in result { is_on_page(page, tag) }
+  claim are_in_order(result)
+
   var found = List<Tag>(), at = 0
   while page[at..].find('[') is some(distance) {
     at += distance
@@ -51,6 +54,27 @@ pub fn find_all(page: [u8]) -> List<Tag> {
   }
 
   found
+}
+
+// The tag's parts hold every byte of its span, so nothing was lost in reading it.
+pub spec fn is_on_page(page: [u8], tag: Tag) -> Bool {
+  tag.span.start < tag.span.end <= page.size and page[tag.span.start..tag.span.end] == spelling(tag)
+}
+
+pub spec fn are_in_order(all_tags: [Tag]) -> Bool {
+  every j in 0..all_tags.size {
+    every i in 0..j { all_tags[i].span.end <= all_tags[j].span.start }
+  }
+}
+
+pub spec fn spelling(tag: Tag) -> [u8] {
+  bracket = if tag.kind is :closing { "[/".bytes } else { "[".bytes }
+  bracket + tag.name.bytes + tag.attributes.flat_map(attribute_spelling) + tag.ending
+}
+
+spec fn attribute_spelling(attribute: Attribute) -> [u8] {
+  name = attribute.name else return attribute.space + attribute.value
+  attribute.space + name.bytes + attribute.value
 }
 
 // A second pair of brackets makes a page show a shortcode, and not run it.
@@ -72,6 +96,8 @@ pub fn Tag.make_self_closing(edit self) {
 }
 
 pub fn Tag.written(self) -> List<u8> {
+  claim result == spelling(self)
+
   var out = concat([if @kind is :closing { "[/" } else { "[" }, @name])
   for attribute in @attributes {
     out.extend(attribute.space)
@@ -83,6 +109,9 @@ pub fn Tag.written(self) -> List<u8> {
 }
 
 fn read_tag(page: [u8], start: Size) -> Tag? {
+  proved require page.get(start) == '['
+  claim if result is some(tag) { tag.span.start == start and is_on_page(page, tag) }
+
   is_closing = page[start..].starts_with("[/")
   name_start = start + if is_closing { 2 } else { 1 }
   name = try name_at(page, name_start)
@@ -105,8 +134,15 @@ fn may_begin_attributes(rest: [u8]) -> Bool {
 }
 
 fn read_opening(page: [u8], start: Size, name: Str) -> Tag? {
+  spec name_end = start + 1 + name.size
+  proved require name_end <= page.size and page[start..name_end] == "[".bytes + name.bytes
+  claim if result is some(tag) { tag.span.start == start and is_on_page(page, tag) }
+
   var attributes = List<Attribute>(), at = start + 1 + name.size
   loop {
+    invariant name_end <= at <= page.size
+    invariant page[name_end..at] == attributes.flat_map(attribute_spelling)
+
     next = page.skip(at, whitespace)
     if (end_of(page, next, "]") else end_of(page, next, "/]")) is some(end) {
       kind: Kind = if page[next] == '/' { :self_closing } else { :opening }
@@ -122,6 +158,10 @@ fn read_opening(page: [u8], start: Size, name: Str) -> Tag? {
 
 // Returns the attribute, and where it ends.
 fn read_attribute(page: [u8], start: Size, space: [u8]) -> (Attribute, Size)? {
+  claim if result is some((attribute, end)) {
+    start <= end <= page.size and attribute_spelling(attribute) == space + page[start..end]
+  }
+
   if name_at(page, start) is some(name) {
     name_end = start + name.size
     if end_of(page, page.skip(name_end, whitespace), "=") is some(after_equals) {
