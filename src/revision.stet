@@ -2,7 +2,7 @@
 import ./rule { Rule }
 import ./shortcodes { Shortcode }
 import ./spans { is_blank, only_whitespace }
-import ./tags { Attribute, Tag }
+import ./tags { Attribute, Tag, closes_itself }
 
 // What a shortcode's two tags become. None means that the page no longer has that tag.
 pub data Revision { opener: Tag?, closer: Tag? }
@@ -24,6 +24,7 @@ pub fn Loss.message(self) -> Text {
 pub fn revise(rule: Rule, shortcode: Shortcode, content: [u8]) -> Revision {
   spec before = shortcode.tag.attributes
   claim fails == would_lose(rule, before, content)
+  claim if succeeds { follows_rule(rule, shortcode, result) }
 
   // Every attribute is still there, and text that was enclosed still is, unless it's unwrapped.
   claim if succeeds and result.opener is none { before.is_empty() and result.closer is none }
@@ -57,7 +58,11 @@ fn renamed_attribute(rule: Rule, attribute: Attribute) -> Attribute {
   Attribute { ..attribute, name }
 }
 
-fn new_key(rule: Rule, attribute: Attribute) -> Text? { renamed_attribute(rule, attribute).key() }
+fn new_key(rule: Rule, attribute: Attribute) -> Text? {
+  claim result == declared_name(rule, attribute)?.lower_ascii()
+
+  renamed_attribute(rule, attribute).key()
+}
 
 fn has_place(rule: Rule, attribute: Attribute) -> Bool {
   if rule.unwraps { return false }
@@ -84,6 +89,46 @@ fn collision(rule: Rule, attributes: [Attribute]) -> Text? {
   }
 
   none
+}
+
+// The shortcode changes as its rule says, and in no other way, except that a tag which ends up
+// standing alone may gain a slash.
+pub spec fn follows_rule(rule: Rule, shortcode: Shortcode, revised: Revision) -> Bool {
+  if rule.unwraps { return revised.opener is none and revised.closer is none }
+  opener = revised.opener else return false
+  if not is_renamed(rule, shortcode.tag, opener) { return false }
+  if rule.allows_text and shortcode.closer is some(old_closer) {
+    closer = revised.closer else return false
+    ends_alike(shortcode.tag, opener)
+      and is_renamed(rule, old_closer, closer)
+      and ends_alike(old_closer, closer)
+  } else {
+    revised.closer is none
+      and (ends_alike(shortcode.tag, opener) or gains_slash(shortcode.tag, opener))
+  }
+}
+
+spec fn is_renamed(rule: Rule, before: Tag, after: Tag) -> Bool {
+  after.name == (rule.new_name else before.name)
+    and after.attributes.size == before.attributes.size
+    and every i, attribute in before.attributes {
+      after.attributes[i].name == declared_name(rule, attribute)
+        and after.attributes[i].space == attribute.space
+        and after.attributes[i].value == attribute.value
+    }
+}
+
+spec fn declared_name(rule: Rule, attribute: Attribute) -> Text? {
+  name = attribute.name else return none
+  rule.attribute_renames.get(name.lower_ascii()) else name
+}
+
+spec fn ends_alike(before: Tag, after: Tag) -> Bool {
+  after.kind == before.kind and after.ending == before.ending
+}
+
+spec fn gains_slash(before: Tag, after: Tag) -> Bool {
+  before.kind is :opening and closes_itself(after)
 }
 
 pub spec fn would_lose(rule: Rule, attributes: [Attribute], content: [u8]) -> Bool {

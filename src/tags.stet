@@ -1,5 +1,5 @@
 // Reads and writes single tags. Whether one is a shortcode or just prose is decided elsewhere.
-import ./spans { Span, whitespace }
+import ./spans { Span, only_whitespace, whitespace }
 
 pub type Kind =
   | opening       // [tab title="Fees"]
@@ -90,9 +90,17 @@ pub fn Tag.has_named_attribute(self) -> Bool {
 }
 
 pub fn Tag.make_self_closing(edit self) {
+  claim closes_itself(self)
+
   space = @ending[..@ending.skip(0, whitespace)]
   @ending = concat([if space.is_empty() { " ".bytes } else { space }, "/]"])
   @kind = :self_closing
+}
+
+pub spec fn closes_itself(tag: Tag) -> Bool {
+  tag.kind is :self_closing
+    and tag.ending.strip_suffix("/]") is some(space)
+    and only_whitespace(space)
 }
 
 pub fn Tag.written(self) -> List<u8> {

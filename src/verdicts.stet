@@ -1,5 +1,5 @@
 // Decides what happens to each shortcode on a page.
-import ./revision { Loss, Revision, keeps_all, would_lose }
+import ./revision { Loss, Revision, follows_rule, keeps_all, would_lose }
 import ./rule { Rule, Rules }
 import ./shortcodes { Doubt, Shortcode }
 import ./spans { only_whitespace }
@@ -63,8 +63,10 @@ pub spec fn is_justified(page: [u8], rules: Rules, survey: Survey, finding: Find
     :doubted(reason) =>
       doubt == reason or (doubt is none and reason is :name_clash | :beside_bracket)
     :refused(_) => doubt is none and is_lossy(page, shortcode, rule)
-    :accepted(_) =>
-      shortcode.doubt is none and doubt is none and not is_lossy(page, shortcode, rule)
+    :accepted(revised) => shortcode.doubt is none
+      and doubt is none
+      and not is_lossy(page, shortcode, rule)
+      and follows_rule(rule, shortcode, revised)
   }
 }
 
