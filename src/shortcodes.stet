@@ -1,7 +1,7 @@
 // Pairs a page's opening and closing tags, to find which enclose text and which stand alone.
 import ./markup
-import ./spans { Span }
-import ./tags { Tag }
+import ./spans { Span, are_apart }
+import ./tags { Tag, are_in_order, is_on_page }
 
 // Why it isn't safe to rewrite a shortcode, whatever its rule would do.
 pub table Doubt         | message: Str {
@@ -32,12 +32,43 @@ pub fn Shortcode.content(self) -> Span {
 // Returns all that may be a shortcode, in the order that they begin. That includes prose like
 // [sic].
 pub fn find_all(page: [u8]) -> List<Shortcode> {
+  claim every shortcode in result { was_read_from(page, shortcode) }
+  claim every shortcode in result { is_well_paired(shortcode) }
+  claim share_no_bytes(result)
+
   var found = pair_unescaped(page)
   mark_in_code(edit found, markup.code_spans(page))
   mark_link_references(edit found, page)
   mark_ambiguous(edit found)
   mark_overlapping(edit found)
   found
+}
+
+pub spec fn was_read_from(page: [u8], shortcode: Shortcode) -> Bool {
+  is_on_page(page, shortcode.tag)
+    and if shortcode.closer is some(closer) { is_on_page(page, closer) } else { true }
+}
+
+// A closing tag goes with an opening tag of its name, and a damaged or stray tag is in doubt.
+pub spec fn is_well_paired(shortcode: Shortcode) -> Bool {
+  tag = shortcode.tag
+  if tag.kind is :unreadable | :closing and shortcode.doubt is none { return false }
+  closer = shortcode.closer else return true
+  tag.kind is :opening | :unreadable and closer.kind is :closing and closer.name == tag.name
+}
+
+// The opening tags are in order, and no byte is in two tags.
+pub spec fn share_no_bytes(found: [Shortcode]) -> Bool {
+  every j in 0..found.size {
+    every i in 0..j { has_tags_apart(found[i], found[j]) }
+  }
+}
+
+pub spec fn has_tags_apart(first: Shortcode, second: Shortcode) -> Bool {
+  if first.tag.span.end > second.tag.span.start { return false }
+  closer = first.closer else return true
+  are_apart(closer.span, second.tag.span)
+    and if second.closer is some(other) { are_apart(closer.span, other.span) } else { true }
 }
 
 // The first doubt is the one that's reported.
@@ -47,6 +78,9 @@ fn Shortcode.mark(edit self, doubt: Doubt) {
 
 // All of [[a]…[/a]] is text, so the tags outside it are paired again without the ones in it.
 fn pair_unescaped(page: [u8]) -> List<Shortcode> {
+  claim every shortcode in result { was_read_from(page, shortcode) and is_well_paired(shortcode) }
+  claim share_no_bytes(result)
+
   var live = tags.find_all(page)
   loop {
     found = pair(live)
@@ -72,8 +106,24 @@ type Candidates { unclosed: List<Size> = [], latest: Size? = none }
 
 // Gives each closing tag to the nearest tag of its name that's still open.
 fn pair(take all_tags: List<Tag>) -> List<Shortcode> {
+  proved require are_in_order(all_tags)
+  claim is_pairing_of(old all_tags, result)
+  claim share_no_bytes(result)
+
   var found = List<Shortcode>(), by_name = Map<Text, Candidates>()
-  for tag in take all_tags {
+  for at, tag in take all_tags {
+    invariant is_pairing_of((old all_tags)[..at], found)
+    invariant share_no_bytes(found)
+    invariant every name, waiting in by_name {
+      every index in waiting.unclosed { index < found.size and awaits_closer(found[index], name) }
+    }
+
+    invariant every _, waiting in by_name {
+      every j in 0..waiting.unclosed.size {
+        every i in 0..j { waiting.unclosed[i] < waiting.unclosed[j] }
+      }
+    }
+
     edit candidates = by_name.get_or_insert(tag.name, Candidates {})
     if tag.kind is not :closing {
       candidates.latest = found.size
@@ -93,6 +143,24 @@ fn pair(take all_tags: List<Tag>) -> List<Shortcode> {
   }
 
   found
+}
+
+// Each tag is in a shortcode, and the shortcodes have no other tags.
+spec fn is_pairing_of(all_tags: [Tag], found: [Shortcode]) -> Bool {
+  (every tag in all_tags {
+    any shortcode in found { shortcode.tag == tag or shortcode.closer == tag }
+  })
+    and every shortcode in found {
+      is_well_paired(shortcode)
+        and all_tags.has(shortcode.tag)
+        and if shortcode.closer is some(closer) { all_tags.has(closer) } else { true }
+    }
+}
+
+spec fn awaits_closer(shortcode: Shortcode, name: Str) -> Bool {
+  shortcode.tag.name == name
+    and shortcode.tag.kind is :opening | :unreadable
+    and shortcode.closer is none
 }
 
 fn mark_in_code(edit found: List<Shortcode>, code: [Span]) {

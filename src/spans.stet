@@ -3,6 +3,10 @@
 // The bytes from `start` up to, but not including, `end`.
 pub data Span { start: Size, end: Size } where start <= end
 
+pub spec fn are_apart(one: Span, other: Span) -> Bool {
+  one.end <= other.start or other.end <= one.start
+}
+
 // HTML's whitespace. A no-break space shows on the page, so it counts as text.
 pub const whitespace = ascii_set(" \t\n\r\u{c}")
 
