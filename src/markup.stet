@@ -1,13 +1,17 @@
 // Finds the parts of a page's HTML where brackets are more likely to be code than widgets.
-import ./spans { Span, whitespace }
+import ./spans { Span, are_ascending, whitespace }
 
 const code_elements: List<Text> = ["code", "kbd", "pre", "samp", "script", "style", "textarea"]
 
 // Returns the comments and the code elements, in order. One that isn't closed runs to the page's
 // end.
 pub fn code_spans(page: [u8]) -> List<Span> {
+  claim are_ascending(result)
+
   var found = List<Span>(), at = 0
   while page[at..].find('<') is some(distance) {
+    invariant are_ascending(found) and every span in found { span.end <= at }
+
     start = at + distance
     if code_size(page[start..]) is some(size) {
       found.push(Span { start, end: start + size })

@@ -1,8 +1,9 @@
 // Migrates one page.
 import ./edits { Edit, keeps_the_rest }
 import ./groups { Group, are_neighbors, is_accepted }
+import ./markup
 import ./rule { Rules }
-import ./shortcodes
+import ./shortcodes { Shortcode, is_in_code, overlaps }
 import ./spans { Span }
 import ./survey { Survey }
 import ./tags { Tag }
@@ -32,6 +33,10 @@ pub fn migrate(page: [u8], rules: Rules, survey: Survey) -> Migration {
   claim every finding in result.findings { is_justified(page, rules, survey, finding) }
   claim every group in result.groups {
     every member in group.members { is_accepted(result.findings, member) }
+  }
+
+  claim every finding in result.findings {
+    if finding.verdict is :accepted(_) { is_sound(page, result.findings, finding.shortcode) }
   }
 
   findings = verdicts.judge_page(page, rules, survey)
@@ -68,6 +73,15 @@ fn tag_edits(findings: [Finding]) -> List<Edit> {
 
 fn replacing(tag: Tag, replacement: Tag?) -> Edit {
   Edit { span: tag.span, bytes: replacement?.written() else [] }
+}
+
+// The shortcode isn't damaged, stray or in code, and doesn't overlap another.
+spec fn is_sound(page: [u8], findings: [Finding], shortcode: Shortcode) -> Bool {
+  shortcode.tag.kind is :opening | :self_closing
+    and not is_in_code(shortcode, markup.code_spans(page))
+    and every other in findings {
+      not overlaps(shortcode, other.shortcode) and not overlaps(other.shortcode, shortcode)
+    }
 }
 
 spec fn is_accepted_tag(findings: [Finding], span: Span) -> Bool {

@@ -1,6 +1,6 @@
 // Pairs a page's opening and closing tags, to find which enclose text and which stand alone.
 import ./markup
-import ./spans { Span, are_apart }
+import ./spans { Span, are_apart, are_ascending }
 import ./tags { Tag, are_in_order, is_on_page }
 
 // Why it isn't safe to rewrite a shortcode, whatever its rule would do.
@@ -35,6 +35,8 @@ pub fn find_all(page: [u8]) -> List<Shortcode> {
   claim every shortcode in result { was_read_from(page, shortcode) }
   claim every shortcode in result { is_well_paired(shortcode) }
   claim share_no_bytes(result)
+  claim doubts_code(result, markup.code_spans(page))
+  claim doubts_overlaps(result)
 
   var found = pair_unescaped(page)
   mark_in_code(edit found, markup.code_spans(page))
@@ -69,6 +71,37 @@ pub spec fn has_tags_apart(first: Shortcode, second: Shortcode) -> Bool {
   closer = first.closer else return true
   are_apart(closer.span, second.tag.span)
     and if second.closer is some(other) { are_apart(closer.span, other.span) } else { true }
+}
+
+pub spec fn doubts_code(found: [Shortcode], code: [Span]) -> Bool {
+  every shortcode in found {
+    if is_in_code(shortcode, code) { shortcode.doubt is not none }
+  }
+}
+
+pub spec fn is_in_code(shortcode: Shortcode, code: [Span]) -> Bool {
+  any span in code {
+    span.start <= shortcode.tag.span.start < span.end
+      or (shortcode.closer is some(closer) and span.start <= closer.span.start < span.end)
+  }
+}
+
+pub spec fn doubts_overlaps(found: [Shortcode]) -> Bool {
+  every first in found {
+    every second in found {
+      if overlaps(first, second) { first.doubt is not none and second.doubt is not none }
+    }
+  }
+}
+
+// The second begins inside the first, and ends outside it.
+pub spec fn overlaps(first: Shortcode, second: Shortcode) -> Bool {
+  first.closer is some(first_closer)
+    and second.closer is some(second_closer)
+    and first.tag.span.start
+      < second.tag.span.start
+      < first_closer.span.start
+      < second_closer.span.start
 }
 
 // The first doubt is the one that's reported.
@@ -164,6 +197,9 @@ spec fn awaits_closer(shortcode: Shortcode, name: Str) -> Bool {
 }
 
 fn mark_in_code(edit found: List<Shortcode>, code: [Span]) {
+  proved require are_ascending(code)
+  claim doubts_code(found, code)
+
   for edit shortcode in found {
     if begins_in(shortcode.tag, code)
         or (shortcode.closer is some(closer) and begins_in(closer, code)) {
@@ -173,6 +209,10 @@ fn mark_in_code(edit found: List<Shortcode>, code: [Span]) {
 }
 
 fn begins_in(tag: Tag, sorted: [Span]) -> Bool {
+  claim if are_ascending(sorted) {
+    result == any span in sorted { span.start <= tag.span.start < span.end }
+  }
+
   next = sorted.partition_point(span => span.end <= tag.span.start)
   sorted.get(next) is some(span) and span.start <= tag.span.start
 }
@@ -213,6 +253,96 @@ fn mark_ambiguous(edit found: List<Shortcode>) {
 
 // Marks both shortcodes in [a][b][/a][/b].
 fn mark_overlapping(edit found: List<Shortcode>) {
+  proved require share_no_bytes(found)
+  proved require every shortcode in found { has_no_empty_tag(shortcode) }
+  claim only_adds_doubts(old found, found)
+  claim doubts_overlaps(found)
+
+  boundaries = sorted_boundaries(found)
+
+  // `unmarked` is a part of `open`. Keeping it apart means that no shortcode is visited twice.
+  var open = List<Size>(), unmarked = List<Size>()
+  spec given = found
+  spec var reached = -1
+  for at, (position, index) in boundaries {
+    invariant reached == if at == 0 { -1 } else { boundaries[at - 1].0 }
+    invariant only_adds_doubts(given, found)
+    invariant is_stack_of(given, open, reached) and is_stack_of(given, unmarked, reached)
+    invariant every i, shortcode in given {
+      if is_open_at(shortcode, reached) {
+        open.has(i) and (unmarked.has(i) or found[i].doubt is not none)
+      }
+    }
+
+    invariant every i, first in given {
+      every j, second in given {
+        if overlaps(first, second) and first.content().end <= reached {
+          found[i].doubt is not none and found[j].doubt is not none
+        }
+      }
+    }
+
+    prove every i, shortcode in given {
+      if shortcode.closer is some(closer) and i != index {
+        not reached < shortcode.tag.span.start <= position
+          and not reached < closer.span.start <= position
+      }
+    }
+
+    spec reached = position
+    if position == found[index].tag.span.start {
+      open.push(index)
+      unmarked.push(index)
+      continue
+    }
+
+    while open.last() is some(last) and found[last].content().end <= position {
+      invariant every i, shortcode in given {
+        if is_open_at(shortcode, position) { open.has(i) }
+      }
+
+      _ = open.pop()
+    }
+
+    if open.last() is some(last) and last > index { found[index].mark(:overlapping) }
+    prove every j, second in given {
+      if overlaps(given[index], second) {
+        j > index and is_open_at(second, position) and found[index].doubt is not none
+      }
+    }
+
+    spec marked = found
+    while unmarked.last() is some(last) and last >= index {
+      invariant only_adds_doubts(marked, found)
+      invariant is_stack_of(given, unmarked, position)
+      invariant every i, shortcode in given {
+        if is_open_at(shortcode, position) { unmarked.has(i) or found[i].doubt is not none }
+      }
+
+      if last > index { found[last].mark(:overlapping) }
+      _ = unmarked.pop()
+    }
+  }
+}
+
+// Returns where each tag of a pair begins, with its shortcode's index.
+fn sorted_boundaries(found: [Shortcode]) -> List<(Size, Size)> {
+  claim every j in 0..result.size {
+    every i in 0..j { result[i].0 <= result[j].0 }
+  }
+
+  claim every (position, index) in result {
+    found.get(index) is some(shortcode)
+      and shortcode.closer is some(closer)
+      and (position == shortcode.tag.span.start or position == closer.span.start)
+  }
+
+  claim every index, shortcode in found {
+    if shortcode.closer is some(closer) {
+      result.has((shortcode.tag.span.start, index)) and result.has((closer.span.start, index))
+    }
+  }
+
   var boundaries = List<(Size, Size)>()
   for index, shortcode in found {
     closer = shortcode.closer else continue
@@ -221,20 +351,31 @@ fn mark_overlapping(edit found: List<Shortcode>) {
 
   boundaries.sort()
 
-  // `unmarked` is a part of `open`. Keeping it apart means that no shortcode is visited twice.
-  var open = List<Size>(), unmarked = List<Size>()
-  for (position, index) in boundaries {
-    if position == found[index].tag.span.start {
-      open.push(index)
-      unmarked.push(index)
-      continue
-    }
+  boundaries
+}
 
-    while open.last() is some(last) and found[last].content().end <= position { _ = open.pop() }
-    if open.last() is some(last) and last > index { found[index].mark(:overlapping) }
-    while unmarked.last() is some(last) and last >= index {
-      if last > index { found[last].mark(:overlapping) }
-      _ = unmarked.pop()
-    }
+spec fn has_no_empty_tag(shortcode: Shortcode) -> Bool {
+  shortcode.tag.span.start < shortcode.tag.span.end
+    and if shortcode.closer is some(closer) { closer.span.start < closer.span.end } else { true }
+}
+
+spec fn only_adds_doubts(before: [Shortcode], after: [Shortcode]) -> Bool {
+  after.size == before.size and every i in 0..before.size {
+    after[i].tag == before[i].tag
+      and after[i].closer == before[i].closer
+      and (before[i].doubt is none or after[i].doubt == before[i].doubt)
+  }
+}
+
+spec fn is_open_at(shortcode: Shortcode, position: Int) -> Bool {
+  shortcode.closer is some(closer) and shortcode.tag.span.start <= position < closer.span.start
+}
+
+// The stack has the indexes of shortcodes that began by `position`, in order.
+spec fn is_stack_of(found: [Shortcode], stack: [Size], position: Int) -> Bool {
+  every j, index in stack {
+    index < found.size
+      and found[index].tag.span.start <= position
+      and every i in 0..j { stack[i] <= index }
   }
 }

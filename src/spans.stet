@@ -7,6 +7,12 @@ pub spec fn are_apart(one: Span, other: Span) -> Bool {
   one.end <= other.start or other.end <= one.start
 }
 
+pub spec fn are_ascending(all: [Span]) -> Bool {
+  every j in 0..all.size {
+    every i in 0..j { all[i].end <= all[j].start }
+  }
+}
+
 // HTML's whitespace. A no-break space shows on the page, so it counts as text.
 pub const whitespace = ascii_set(" \t\n\r\u{c}")
 
