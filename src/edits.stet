@@ -8,12 +8,14 @@ pub fn apply(page: [u8], edits: [Edit]) -> List<u8> {
   require every i in 1..edits.size { edits[i - 1].span.end <= edits[i].span.start }
   require every change in edits { change.span.end <= page.size }
   claim keeps_the_rest(page, edits, result)
-  claim result.size == page.size + edits.sum(change => growth(change))
+  claim writes_each(edits, result)
+  claim adds_nothing_else(page, edits, result)
 
   var out = List<u8>(), done = 0
   for index, change in edits {
     invariant done == if index == 0 { 0 } else { edits[index - 1].span.end }
     invariant out.size == done + edits[..index].sum(earlier => growth(earlier))
+    invariant writes_each(edits[..index], out)
     invariant every at in 0..done {
       if not is_replaced(edits, at) { out.get(moved(edits, at)) == page[at] }
     }
@@ -40,6 +42,21 @@ pub spec fn keeps_the_rest(page: [u8], edits: [Edit], revised: [u8]) -> Bool {
   every at in 0..page.size {
     if not is_replaced(edits, at) { revised.get(moved(edits, at)) == page[at] }
   }
+}
+
+// Each edit's bytes are in `revised`, in place of its span.
+pub spec fn writes_each(edits: [Edit], revised: [u8]) -> Bool {
+  every i, change in edits {
+    appears_at(
+      revised,
+      change.bytes,
+      change.span.start + edits[..i].sum(earlier => growth(earlier)),
+    )
+  }
+}
+
+pub spec fn adds_nothing_else(page: [u8], edits: [Edit], revised: [u8]) -> Bool {
+  revised.size == page.size + edits.sum(change => growth(change))
 }
 
 spec fn is_replaced(edits: [Edit], at: Int) -> Bool {

@@ -1,12 +1,12 @@
 // Migrates one page.
-import ./edits { Edit, keeps_the_rest }
+import ./edits { Edit, adds_nothing_else, keeps_the_rest, writes_each }
 import ./groups { Group, are_neighbors, is_accepted }
 import ./markup
 import ./rule { Rules }
-import ./shortcodes { Shortcode, is_in_code, overlaps }
+import ./shortcodes { Shortcode, has_no_empty_tag, is_in_code, overlaps }
 import ./spans { Span }
 import ./survey { Survey }
-import ./tags { Tag }
+import ./tags { Tag, spelling }
 import ./verdicts { Finding, is_justified, loses_nothing, makes_no_guess }
 
 pub data Migration {
@@ -17,12 +17,20 @@ pub data Migration {
 }
 
 pub fn migrate(page: [u8], rules: Rules, survey: Survey) -> Migration {
-  // An edit replaces an accepted tag, or inserts at the edge of a group. Every other byte is kept.
+  // The edits write the accepted tags' revisions and the groups' containers, and nothing else.
   claim every change in result.edits {
-    is_group_edge(result.groups, change.span) or is_accepted_tag(result.findings, change.span)
+    is_container_edit(result.groups, change) or is_tag_edit(result.findings, change)
   }
 
+  claim every finding in result.findings { has_tag_edits(result.edits, finding) }
+  claim every group in result.groups { has_container_edits(result.edits, group) }
+  claim result.edits.count(is_insertion) == 2 * result.groups.size
+
+  // The revised page is the original with just those edits.
   claim keeps_the_rest(page, result.edits, result.revised)
+  claim writes_each(result.edits, result.revised)
+  claim adds_nothing_else(page, result.edits, result.revised)
+
   claim every group in result.groups { are_neighbors(page, group.members) }
   claim every finding in result.findings { loses_nothing(page, finding) }
 
@@ -48,7 +56,9 @@ pub fn migrate(page: [u8], rules: Rules, survey: Survey) -> Migration {
 
 // The closing tags are first, so that a container ends before the next begins at the same place.
 fn container_edits(new_groups: [Group]) -> List<Edit> {
-  claim every change in result { is_group_edge(new_groups, change.span) }
+  claim every change in result { is_container_edit(new_groups, change) }
+  claim every group in new_groups { has_container_edits(result, group) }
+  claim result.count(is_insertion) == 2 * new_groups.size
 
   new_groups.map(group => inserting(group.span().end, "[/{group.container}]"))
     + new_groups.map(group => inserting(group.span().start, "[{group.container}]"))
@@ -59,7 +69,10 @@ fn inserting(at: Size, text: Str) -> Edit {
 }
 
 fn tag_edits(findings: [Finding]) -> List<Edit> {
-  claim every change in result { is_accepted_tag(findings, change.span) }
+  proved require every finding in findings { has_no_empty_tag(finding.shortcode) }
+  claim every change in result { is_tag_edit(findings, change) }
+  claim every finding in findings { has_tag_edits(result, finding) }
+  claim result.count(is_insertion) == 0
 
   var changes = List<Edit>()
   for finding in findings {
@@ -84,15 +97,52 @@ spec fn is_sound(page: [u8], findings: [Finding], shortcode: Shortcode) -> Bool 
     }
 }
 
-spec fn is_accepted_tag(findings: [Finding], span: Span) -> Bool {
+spec fn is_tag_edit(findings: [Finding], change: Edit) -> Bool {
   any finding in findings {
-    finding.verdict is :accepted(_)
-      and (finding.shortcode.tag.span == span or finding.shortcode.closer?.span == span)
+    finding.verdict is :accepted(revision)
+      and (rewrites(change, finding.shortcode.tag, revision.opener)
+        or (finding.shortcode.closer is some(closer) and rewrites(change, closer, revision.closer)))
   }
 }
 
-spec fn is_group_edge(new_groups: [Group], span: Span) -> Bool {
-  span.start == span.end and any group in new_groups {
-    span.start == group.members[0].start or span.start == group.members[group.members.size - 1].end
+spec fn has_tag_edits(changes: [Edit], finding: Finding) -> Bool {
+  :accepted(revision) = finding.verdict else return true
+  if not any change in changes { rewrites(change, finding.shortcode.tag, revision.opener) } {
+    return false
   }
+
+  closer = finding.shortcode.closer else return true
+  any change in changes { rewrites(change, closer, revision.closer) }
 }
+
+spec fn rewrites(change: Edit, tag: Tag, replacement: Tag?) -> Bool {
+  change.span == tag.span
+    and if replacement is some(new_tag) {
+      change.bytes == spelling(new_tag)
+    } else {
+      change.bytes.is_empty()
+    }
+}
+
+spec fn is_container_edit(new_groups: [Group], change: Edit) -> Bool {
+  any group in new_groups { opens(change, group) or closes(change, group) }
+}
+
+spec fn has_container_edits(changes: [Edit], group: Group) -> Bool {
+  (any change in changes { opens(change, group) })
+    and any change in changes { closes(change, group) }
+}
+
+spec fn opens(change: Edit, group: Group) -> Bool {
+  is_insertion(change)
+    and change.span.start == group.members[0].start
+    and change.bytes == "[".bytes + group.container.bytes + "]".bytes
+}
+
+spec fn closes(change: Edit, group: Group) -> Bool {
+  is_insertion(change)
+    and change.span.start == group.members[group.members.size - 1].end
+    and change.bytes == "[/".bytes + group.container.bytes + "]".bytes
+}
+
+spec fn is_insertion(change: Edit) -> Bool { change.span.start == change.span.end }

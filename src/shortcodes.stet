@@ -354,7 +354,7 @@ fn sorted_boundaries(found: [Shortcode]) -> List<(Size, Size)> {
   boundaries
 }
 
-spec fn has_no_empty_tag(shortcode: Shortcode) -> Bool {
+pub spec fn has_no_empty_tag(shortcode: Shortcode) -> Bool {
   shortcode.tag.span.start < shortcode.tag.span.end
     and if shortcode.closer is some(closer) { closer.span.start < closer.span.end } else { true }
 }
