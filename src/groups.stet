@@ -18,6 +18,8 @@ pub fn find_all(page: [u8], findings: [Finding], rules: Rules) -> List<Group> {
     every member in group.members { is_accepted(findings, member) }
   }
 
+  claim every group in result { is_asked_for(findings, rules, group) }
+
   by_start = candidates(findings, rules)
   var found = List<Group>(), taken = Set<Size>()
   for start, first in by_start {
@@ -48,10 +50,31 @@ pub spec fn is_accepted(findings: [Finding], member: Span) -> Bool {
   }
 }
 
+// Each member's rule names the container, and the group is large enough for one of those rules.
+pub spec fn is_asked_for(findings: [Finding], rules: Rules, group: Group) -> Bool {
+  (every member in group.members {
+    any finding in findings {
+      asked_grouping(rules, finding, member)?.container == group.container
+    }
+  })
+    and any member in group.members {
+      any finding in findings {
+        asked_grouping(rules, finding, member) is some(grouping)
+          and grouping.min_size <= group.members.size
+      }
+    }
+}
+
+spec fn asked_grouping(rules: Rules, finding: Finding, member: Span) -> Grouping? {
+  if finding.shortcode.span() != member { return none }
+  rules.get(finding.shortcode.tag.name)?.grouping
+}
+
 fn run_from(page: [u8], first: Candidate, by_start: Map<Size, Candidate>) -> List<Candidate> {
   proved require every start, candidate in by_start { candidate.span.start == start }
   claim are_neighbors(page, result.map(member => member.span))
   claim every member in result { member == first or by_start.get(member.span.start) == member }
+  claim every member in result { member.grouping.container == first.grouping.container }
 
   var run: List<Candidate> = [first]
   while by_start.get(page.skip(run[run.size - 1].span.end, whitespace)) is some(next) {
@@ -66,6 +89,11 @@ fn run_from(page: [u8], first: Candidate, by_start: Map<Size, Candidate>) -> Lis
 fn candidates(findings: [Finding], rules: Rules) -> Map<Size, Candidate> {
   claim every start, candidate in result { candidate.span.start == start }
   claim every _, candidate in result { is_accepted(findings, candidate.span) }
+  claim every _, candidate in result {
+    any finding in findings {
+      asked_grouping(rules, finding, candidate.span) == candidate.grouping
+    }
+  }
 
   var by_start = Map<Size, Candidate>(), ancestors = List<Size>()
   for index, finding in findings {

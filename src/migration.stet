@@ -1,6 +1,6 @@
 // Migrates one page.
 import ./edits { Edit, adds_nothing_else, keeps_the_rest, writes_each }
-import ./groups { Group, are_neighbors, is_accepted }
+import ./groups { Group, are_neighbors, is_accepted, is_asked_for }
 import ./markup
 import ./rule { Rules }
 import ./shortcodes { Shortcode, has_no_empty_tag, is_in_code, overlaps }
@@ -32,6 +32,7 @@ pub fn migrate(page: [u8], rules: Rules, survey: Survey) -> Migration {
   claim adds_nothing_else(page, result.edits, result.revised)
 
   claim every group in result.groups { are_neighbors(page, group.members) }
+  claim every group in result.groups { is_asked_for(result.findings, rules, group) }
   claim every finding in result.findings { loses_nothing(page, finding) }
 
   // Every tag is judged, none is accepted in doubt or on a guess, and only accepted tags are
