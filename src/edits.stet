@@ -5,8 +5,8 @@ import ./spans { Span }
 pub data Edit { span: Span, bytes: List<u8> }
 
 pub fn apply(page: [u8], edits: [Edit]) -> List<u8> {
-  require every i in 1..edits.size { edits[i - 1].span.end <= edits[i].span.start }
-  require every change in edits { change.span.end <= page.size }
+  proved require every i in 1..edits.size { edits[i - 1].span.end <= edits[i].span.start }
+  proved require every change in edits { change.span.end <= page.size }
   claim keeps_the_rest(page, edits, result)
   claim writes_each(edits, result)
   claim adds_nothing_else(page, edits, result)

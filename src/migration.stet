@@ -3,8 +3,10 @@ import ./edits { Edit, adds_nothing_else, keeps_the_rest, writes_each }
 import ./groups { Group, are_neighbors, is_accepted, is_asked_for }
 import ./markup
 import ./rule { Rules }
-import ./shortcodes { Shortcode, has_no_empty_tag, is_in_code, overlaps }
-import ./spans { Span }
+import ./shortcodes {
+  Shortcode, has_no_empty_tag, has_tags_apart, is_in_code, overlaps, share_no_bytes,
+}
+import ./spans { Span, are_apart }
 import ./survey { Survey }
 import ./tags { Tag, spelling }
 import ./verdicts { Finding, is_justified, loses_nothing, makes_no_guess }
@@ -50,15 +52,34 @@ pub fn migrate(page: [u8], rules: Rules, survey: Survey) -> Migration {
 
   findings = verdicts.judge_page(page, rules, survey)
   new_groups = groups.find_all(page, findings, rules)
-  var changes = tag_edits(findings) + container_edits(new_groups)
-  changes.sort_by(change => (change.span.start, change.span.end))
+  replacements = tag_edits(findings)
+  insertions = container_edits(new_groups)
+  proof containers_split_no_tag(findings, new_groups, replacements, insertions)
+  prove every finding in findings { finding.shortcode.span().end <= page.size }
+  prove every change in replacements { change.span.end <= page.size }
+  prove every group in new_groups {
+    every member in group.members { member.end <= page.size }
+  }
+
+  prove every change in insertions { change.span.end <= page.size }
+  changes = in_page_order(replacements + insertions)
   Migration { revised: edits.apply(page, changes), findings, groups: new_groups, edits: changes }
+}
+
+fn in_page_order(take changes: List<Edit>) -> List<Edit> {
+  proved require never_overlap(changes)
+  claim is_permutation(result, old changes)
+  claim every i in 1..result.size { result[i - 1].span.end <= result[i].span.start }
+
+  changes.sort_by(change => (change.span.start, change.span.end))
+  changes
 }
 
 // The closing tags are first, so that a container ends before the next begins at the same place.
 fn container_edits(new_groups: [Group]) -> List<Edit> {
   claim every change in result { is_container_edit(new_groups, change) }
   claim every group in new_groups { has_container_edits(result, group) }
+  claim never_overlap(result)
   claim result.count(is_insertion) == 2 * new_groups.size
 
   new_groups.map(group => inserting(group.span().end, "[/{group.container}]"))
@@ -71,12 +92,17 @@ fn inserting(at: Size, text: Str) -> Edit {
 
 fn tag_edits(findings: [Finding]) -> List<Edit> {
   proved require every finding in findings { has_no_empty_tag(finding.shortcode) }
+  proved require share_no_bytes(findings.map(finding => finding.shortcode))
+  claim never_overlap(result)
   claim every change in result { is_tag_edit(findings, change) }
   claim every finding in findings { has_tag_edits(result, finding) }
   claim result.count(is_insertion) == 0
 
   var changes = List<Edit>()
-  for finding in findings {
+  for at, finding in findings {
+    invariant never_overlap(changes)
+    invariant every change in changes { is_tag_edit(findings[..at], change) }
+
     :accepted(revision) = finding.verdict else continue
     changes.push(replacing(finding.shortcode.tag, revision.opener))
     if finding.shortcode.closer is some(closer) { changes.push(replacing(closer, revision.closer)) }
@@ -147,3 +173,32 @@ spec fn closes(change: Edit, group: Group) -> Bool {
 }
 
 spec fn is_insertion(change: Edit) -> Bool { change.span.start == change.span.end }
+
+spec fn never_overlap(changes: [Edit]) -> Bool {
+  every j in 0..changes.size {
+    every i in 0..j { are_apart(changes[i].span, changes[j].span) }
+  }
+}
+
+// A container goes at the edge of a member's tag, which is never inside another tag.
+proof fn containers_split_no_tag(
+  findings: [Finding],
+  new_groups: [Group],
+  replacements: [Edit],
+  insertions: [Edit],
+) {
+  require share_no_bytes(findings.map(finding => finding.shortcode))
+  require every group in new_groups {
+    every member in group.members { is_accepted(findings, member) }
+  }
+
+  require every change in replacements { is_tag_edit(findings, change) }
+  require every change in insertions { is_container_edit(new_groups, change) }
+  claim every one in replacements {
+    every other in insertions { are_apart(one.span, other.span) }
+  }
+
+  prove every j in 0..findings.size {
+    every i in 0..j { has_tags_apart(findings[i].shortcode, findings[j].shortcode) }
+  }
+}
