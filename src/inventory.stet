@@ -2,9 +2,8 @@
 import csv
 import printf
 import unicode
+import ./groups { Group }
 import ./migration { Migration }
-import ./shortcodes { Doubt }
-import ./tags { Tag }
 import ./verdicts { Finding }
 
 table Status | label: Str {
@@ -32,19 +31,35 @@ pub type Inventory { remaining: List<Entry>, prose: List<Entry>, counts: Map<Tex
 pub fn Inventory.new() -> Inventory { Inventory { remaining: [], prose: [], counts: Map() } }
 
 pub fn Inventory.add_page(edit self, page_name: Str, page: [u8], migration: Migration) {
-  // Each tag that's in doubt is listed with its reason, and no earlier entry is lost.
-  claim every finding in migration.findings {
-    if finding.verdict is :doubted(doubt) {
-      any entry in @remaining { reports(entry, page_name, finding.shortcode.tag, doubt) }
-    }
-  }
+  // Each tag that wasn't rewritten gets one entry, in order, and the earlier entries are kept.
+  claim adds_entries(
+    old @remaining,
+    @remaining,
+    page_name,
+    remaining_in(migration.findings, migration.groups),
+  )
+  claim adds_entries(old @prose, @prose, page_name, prose_in(migration.findings))
 
-  claim every entry in old @remaining { @remaining.has(entry) }
+  // Whatever counts as rewritten, a shortcode that wasn't accepted doesn't go missing.
+  claim every finding in migration.findings {
+    if finding.verdict is not :prose | :accepted(_) { @lists(page_name, finding) }
+  }
 
   grouped = Set.of(migration.groups.flat_map(group => group.members.map(member => member.start)))
   var position = Position {}
-  for finding in migration.findings {
+  for at, finding in migration.findings {
+    spec done = migration.findings[..at]
+
+    invariant adds_entries(
+      old @remaining,
+      @remaining,
+      page_name,
+      remaining_in(done, migration.groups),
+    )
+    invariant adds_entries(old @prose, @prose, page_name, prose_in(done))
+
     tag = finding.shortcode.tag
+    prove grouped.has(tag.span.start) == is_member(migration.groups, tag.span.start)
     encloses = finding.shortcode.closer is not none
     (status, reason) = status_of(finding, is_grouped: grouped.has(tag.span.start))
     if status is not :prose {
@@ -60,12 +75,50 @@ pub fn Inventory.add_page(edit self, page_name: Str, page: [u8], migration: Migr
   }
 }
 
-spec fn reports(entry: Entry, page_name: Str, tag: Tag, doubt: Doubt) -> Bool {
-  entry.status is :left_alone
-    and entry.page == page_name
+pub spec fn Inventory.lists(self, page_name: Str, finding: Finding) -> Bool {
+  any entry in @remaining { reports(entry, page_name, finding) }
+}
+
+spec fn remaining_in(findings: [Finding], new_groups: [Group]) -> [Finding] {
+  findings.filter(
+    finding => finding.verdict is not :prose and not is_rewritten(finding, new_groups)
+  )
+}
+
+spec fn prose_in(findings: [Finding]) -> [Finding] {
+  findings.filter(finding => finding.verdict is :prose)
+}
+
+spec fn is_rewritten(finding: Finding, new_groups: [Group]) -> Bool {
+  :accepted(revision) = finding.verdict else return false
+  tag = finding.shortcode.tag
+  revision.opener != tag or is_member(new_groups, tag.span.start)
+}
+
+spec fn is_member(new_groups: [Group], start: Size) -> Bool {
+  any group in new_groups {
+    any member in group.members { member.start == start }
+  }
+}
+
+spec fn adds_entries(before: [Entry], after: [Entry], page_name: Str, findings: [Finding]) -> Bool {
+  before.is_prefix_of(after)
+    and after.size == before.size + findings.size
+    and every i, finding in findings { reports(after[before.size + i], page_name, finding) }
+}
+
+spec fn reports(entry: Entry, page_name: Str, finding: Finding) -> Bool {
+  tag = finding.shortcode.tag
+  entry.page == page_name
     and entry.position.offset == tag.span.start
     and entry.name == tag.name
-    and entry.reason == doubt.message
+    and match finding.verdict {
+      :doubted(doubt) => entry.status is :left_alone and entry.reason == doubt.message
+      :refused(_) => entry.status is :left_alone and entry.reason.starts_with("its rule would ")
+      :no_rule => entry.status is :no_rule
+      :accepted(_) => entry.status is :unchanged
+      :prose => entry.status is :prose
+    }
 }
 
 fn status_of(finding: Finding, is_grouped: Bool) -> (Status, Text) {

@@ -20,6 +20,40 @@ test "each shortcode that wasn't rewritten is listed, with its place and the rea
   ]
 }
 
+test "a tag with no rule is listed with any doubt about it, and gets no warning" {
+  inventory = inventory_of("[map id=2]<pre>[map id=3]</pre>")
+  expect cells(inventory.remaining_csv())[1..] == [
+    "a.html,1,1,map,alone,no rule,,[map id=2]",
+    "a.html,1,16,map,alone,no rule,it's in an HTML comment or in code,[map id=3]",
+  ]
+
+  expect inventory.warnings().is_empty()
+}
+
+table Piece     | text: Str                | is_listed: Bool {
+  unix_break    | "\n"                     | false
+  windows_break | "\r\n"                   | false
+  words         | "é\t語 "                 | false
+  prose         | "[sic]"                  | false
+  rewritten     | "[tab\n/]"               | false
+  refused       | "[center\nx=é][/center]" | true
+  no_rule       | "[map id=2]"             | true
+}
+
+test "each entry has its tag's line and column" (pieces: List<Piece>) {
+  var page = "", places = List<List<Text>>()
+  for piece in pieces {
+    lines = page.split('\n').list()
+    if piece.is_listed {
+      places.push(["{lines.size}", "{lines[lines.size - 1].char_count() + 1}"])
+    }
+
+    page += piece.text
+  }
+
+  expect csv.rows(inventory_of(page).remaining_csv(), ',')[1..].map(row => copy row[1..3]) == places
+}
+
 test "what was taken for prose is listed apart" {
   expect cells(inventory_of(sample).prose_csv())[1..] == ["a.html,1,8,sic,alone,prose,,[sic]"]
 }

@@ -110,6 +110,7 @@ pub spec fn follows_rule(rule: Rule, shortcode: Shortcode, revised: Revision) ->
 
 spec fn is_renamed(rule: Rule, before: Tag, after: Tag) -> Bool {
   after.name == (rule.new_name else before.name)
+    and after.span == before.span
     and after.attributes.size == before.attributes.size
     and every i, attribute in before.attributes {
       after.attributes[i].name == declared_name(rule, attribute)
