@@ -155,12 +155,21 @@ fn Position.advance_to(edit self, page: [u8], offset: Size) {
 
 // One line for each tag that has a rule and was left alone, made safe for a terminal.
 pub fn Inventory.warnings(self) -> List<Text> {
-  claim result.size == @remaining.count(entry => entry.status is :left_alone)
+  claim result.size == @left_alone_count()
+  claim every i, entry in @remaining.filter(entry => entry.status is :left_alone) {
+    result[i] == printf.replace_control_chars(
+      "{entry.page}:{entry.position.line}:{entry.position.column}: left [{entry.name}] alone: {entry.reason}"
+    )
+  }
 
   @remaining.filter(entry => entry.status is :left_alone).map(entry => {
     place = "{entry.page}:{entry.position.line}:{entry.position.column}"
     printf.replace_control_chars("{place}: left [{entry.name}] alone: {entry.reason}")
   })
+}
+
+pub spec fn Inventory.left_alone_count(self) -> Int {
+  @remaining.count(entry => entry.status is :left_alone)
 }
 
 pub fn Inventory.summary(self) -> Text {

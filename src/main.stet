@@ -43,6 +43,19 @@ fn run(options: Options) -> u8 {
   claim never uses files except [files.read, output.save]
   claim if options.out is none { output.save never called }
 
+  // The run is clean only if no tag was left alone and no file was skipped.
+  claim if succeeds {
+    any migrate(scanned, _, _) returned listed {
+      result == if listed.left_alone_count() == 0 and scanned.skipped.is_empty() { 0 } else { 1 }
+    }
+  }
+
+  // Each warning is printed.
+  claim if succeeds { print_lines returned _ }
+  claim before print_lines(lines) {
+    last migrate returned listed and every warning in listed.warnings() { lines.has(warning) }
+  }
+
   rules: Rules = if options.rules is some(file) { read_rules(file) } else { Map() }
   found = scan_site(options)
   inventory = migrate(found, rules, options) catch io.Error(e) {
@@ -90,13 +103,19 @@ fn migrate(found: Site, rules: Rules, options: Options) -> Inventory {
 }
 
 fn print_report(found: Site, inventory: Inventory, warnings: [Text]) {
+  print_lines(warnings)
   pages = found.pages.size.with_noun("page", "pages")
   others = found.other_file_count.with_noun("other file", "other files")
   io.with_stdout(add => {
-    for warning in warnings { add("{warning}\n") }
     if not warnings.is_empty() { add("\n") }
     add("{inventory.summary()}\nRead {pages}, and passed over {others}.\n")
   })
+}
+
+fn print_lines(lines: [Text]) {
+  claim if succeeds { io.printed() == lines.flat_map(line => "{line}\n".bytes) }
+
+  io.with_stdout(add => for line in lines { add("{line}\n") })
 }
 
 fn report_error(exit_code: u8, message: Str) -> u8 {
