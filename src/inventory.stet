@@ -40,10 +40,7 @@ pub fn Inventory.add_page(edit self, page_name: Str, page: [u8], migration: Migr
   )
   claim adds_entries(old @prose, @prose, page_name, prose_in(migration.findings))
 
-  // Whatever counts as rewritten, a shortcode that wasn't accepted doesn't go missing.
-  claim every finding in migration.findings {
-    if finding.verdict is not :prose | :accepted(_) { @lists(page_name, finding) }
-  }
+  claim @covers(page_name, migration)
 
   grouped = Set.of(migration.groups.flat_map(group => group.members.map(member => member.start)))
   var position = Position {}
@@ -75,8 +72,10 @@ pub fn Inventory.add_page(edit self, page_name: Str, page: [u8], migration: Migr
   }
 }
 
-pub spec fn Inventory.lists(self, page_name: Str, finding: Finding) -> Bool {
-  any entry in @remaining { reports(entry, page_name, finding) }
+pub spec fn Inventory.covers(self, page_name: Str, migration: Migration) -> Bool {
+  every finding in remaining_in(migration.findings, migration.groups) {
+    any entry in @remaining { reports(entry, page_name, finding) }
+  }
 }
 
 spec fn remaining_in(findings: [Finding], new_groups: [Group]) -> [Finding] {

@@ -45,8 +45,13 @@ fn Site.add(edit self, take page: Page) {
 // Passes each revised page to `deliver`. Pages are read again, so that a site needn't fit in
 // memory.
 pub fn Site.migrate<E>(self, rules: Rules, deliver: fn(Page, [u8]) fails E) -> Inventory {
+  // Each page is migrated, and the inventory has all that remains on it.
+  claim if succeeds { covers(result, @pages, migration.migrate.calls) }
+
   var inventory = Inventory()
-  for page in @pages {
+  for at, page in @pages {
+    invariant covers(inventory, @pages[..at], migration.migrate.calls)
+
     original = io.read(page.path)
     done = migration.migrate(original, rules, @survey)
     inventory.add_page(page.name, original, done)
@@ -54,4 +59,10 @@ pub fn Site.migrate<E>(self, rules: Rules, deliver: fn(Page, [u8]) fails E) -> I
   }
 
   inventory
+}
+
+spec fn covers(inventory: Inventory, pages: [Page], calls: [CallOf<migration.migrate>]) -> Bool {
+  calls.size == pages.size and every i, call in calls {
+    call.result is some(done) and inventory.covers(pages[i].name, done)
+  }
 }
