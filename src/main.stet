@@ -43,6 +43,13 @@ fn run(options: Options) -> u8 {
   claim never uses files except [files.read, output.save]
   claim if options.out is none { output.save never called }
 
+  // The output is only saved once it's known to be outside the folder of pages.
+  claim before output.save(folder, _, _) {
+    any io.is_within(inner, outer) returned is_inside {
+      inner == folder and outer == options.pages.path() and not is_inside
+    }
+  }
+
   // The run is clean only if no tag was left alone and no file was skipped.
   claim if succeeds {
     any migrate(scanned, _, _) returned listed {
