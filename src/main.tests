@@ -41,9 +41,18 @@ test "one page shows that another's tag isn't closed" with scenarios {
 
 test "a page in UTF-16 is reported, since its tags wouldn't be seen" with scenarios {
   with_site(() => {
-    write_file("site/old.html", [0xff, 0xfe, '[', 0])
+    page: [u8; 4] = each([0xff, 0xfe, '[', 0], [0xfe, 0xff, 0, '['])
+    write_file("site/old.html", page)
     expect run_command("site --rules rules")
       == CommandResult { exit_code: 1, stdout: "old.html: skipped: it's in UTF-16\n\n{report}" }
+  })
+}
+
+test "Markdown and text files are pages, and git's own files aren't" with scenarios {
+  with_site(() => {
+    for name in ["a.md", "b.txt", ".git/c.html"] { write_file("site/{name}", "No widgets") }
+    expect run_command("site --rules rules")
+      == CommandResult { stdout: report.replace("2 pages", "4 pages") }
   })
 }
 
@@ -109,6 +118,36 @@ test "two runs at once don't mix their output" with scenarios {
 fn with_page(rules: Str, page: Str, scene: fn()) {
   files: List<(Str, [u8])> = [("rules", rules), ("site/news.html", page)]
   scenarios.run(main, autostart: false, files: files, scene)
+}
+
+test "a site that has only prose says so" with scenarios {
+  with_page("", "Its [sic]", () => {
+    stdout = "No shortcodes were found.\n\nRead 1 page, and passed over 0 other files.\n"
+    expect run_command("site") == CommandResult { stdout }
+  })
+}
+
+test "a tag whose rule would lose something is kept, printed and listed" with scenarios {
+  page = "[staff id=1 room=2]\n[staff id=1]Dean[/staff]\n[staff id=1 netid=2]\n"
+  rules =
+    "[staff]\nrename to person\nrename attribute netid to id\nallow attributes id\nallow no text"
+  with_page(rules, page, () => {
+    done = run_command("site --rules rules --out new")
+    expect done.exit_code == 1
+    expect read_file("new/pages/news.html") == page
+
+    listed = read_file("new/inventory.csv") else panic("the run wrote an inventory")
+    reasons = [
+      "its rule would lose room=2",
+      "its rule would lose the text that it encloses",
+      "its rule would give two attributes the name id, and lose one",
+    ]
+
+    for index, reason in reasons {
+      expect done.stdout.lines()[index] == "news.html:{index + 1}:1: left [staff] alone: {reason}"
+      expect listed.lines()[index + 1].contains("\"left alone\",\"{reason}\"")
+    }
+  })
 }
 
 test "a word in brackets is left alone and reported, though a widget has its name" with scenarios {

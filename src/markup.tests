@@ -8,6 +8,12 @@ test "comments and code elements" {
   expect is_code("<pre></prefix>*</pre>")
 }
 
+test "each element that holds code" {
+  name = each("code", "kbd", "pre", "samp", "script", "style", "textarea")
+  expect is_code("<{name}>*</{name}>")
+  expect not is_code("<{name}></{name}>*")
+}
+
 test "the rest of a page" {
   expect not is_code(
     each("*<code>", "<!-- <pre> -->*", "<!-->*", "<kbd></KBD >*", "<prefix>*", "*<")

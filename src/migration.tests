@@ -59,6 +59,20 @@ test "a tag is left alone if its new closing tag could go to another" {
     .any(found => found.verdict is :doubted(:name_clash))
 }
 
+test "a tag that comes after the new closing tag can't take it" {
+  expect migrated(site_rules, "[notice]a[/notice][callout]") == "[callout]a[/callout][callout]"
+}
+
+test "a tag isn't grouped if its container's closing tag could go to another" {
+  page = "[tab]See the [tabs] above[/tab]"
+  expect migrated("[tab]\ngroup in tabs", page) == page
+}
+
+test "a tag that's held back can hold back another" {
+  page = "[c] [a]See [b id=1] here[/a]"
+  expect migrated("[a]\nrename to b\n[b]\nrename to d\ngroup in c", page) == page
+}
+
 test "a bare word keeps its name, and isn't given another tag's new closing tag" {
   rules = "[a]\nrename to b\n[b]\nrename to c"
   page = each("[a]See [b] here[/a]", "See [b] and [a]this[/a]")
@@ -80,6 +94,11 @@ test "a bracket in prose doesn't become part of a tag or an escape" {
   page = each("[[u]notice[/u] x=1]", "[no[u]tice[/u] x=1]", "[[a x=1]é[/a][u]][/u]")
   expect migrated("[u]\nunwrap", page) == page
   expect migrated("[tab]\ngroup in tabs", "[[tab/] [tab/]]") == "[[tab/] [tabs][tab/][/tabs]]"
+}
+
+test "removing either tag of a pair doesn't finish a bracket beside it" {
+  page = each("[/[u]notice[/u] ]", "[u][no[/u]tice x=1]", "[u][notice x=1[/u]]")
+  expect migrated("[u]\nunwrap", page) == page
 }
 
 const tangled_rules = "[a]\nrename to b\ngroup in c\n[b]\nrename to c\nallow no text\n[c]\nrename to a\nallow no attributes\n[u]\nunwrap"
@@ -108,6 +127,11 @@ test "on a tangled page, the revised tags enclose what the old ones did" (picks:
   reread = shortcodes.find_all(done.revised).map(shortcode => shortcode.span())
   expect enclosed_letters(done.revised, reread) == enclosed_letters(page, kept + added)
   expect done.revised.find_all_bytes(" x=1").size == page.count(" x=1")
+
+  // No tag is made from prose, or hidden in an escape.
+  unwrapped =
+    done.findings.count(found => found.verdict is :accepted(revised) and revised.opener is none)
+  expect reread.size == done.findings.size - unwrapped + added.size
 }
 
 table Line  | text: Str                | is_bare: Bool {

@@ -79,6 +79,20 @@ test "a rule that makes no sense as a whole is reported at its heading" {
   }
 }
 
+test "a rule that unwraps can't change the tag too" {
+  change = each(
+    "rename to b",
+    "rename attribute x to y",
+    "allow attributes x",
+    "allow no attributes",
+    "allow no text",
+  )
+  expect parse("[a]\nunwrap\n{change}") fails InvalidLine {
+    number: 1,
+    mistake: :unwrap_with_change,
+  }
+}
+
 test "the order of a rule's lines doesn't matter" {
   expect parse("[a]\ngroup in a\nrename to b") == parse("[a]\nrename to b\ngroup in a")
 }

@@ -24,6 +24,7 @@ test "an unreadable tag keeps its own closing tag" {
 
 test "a closing tag that could belong to another tag" {
   expect outline("[tab id=1]Press [tab] now[/tab]") == "tab, tab( now) ambiguous"
+  expect outline("[tab id=]Press [tab] now[/tab]") == "tab unreadable, tab( now) ambiguous"
   expect outline("[link url=/fees/]Fees[/link]") == "link ambiguous, link never_opened"
 }
 
@@ -35,6 +36,7 @@ test "a shortcode is in code if either of its tags is" {
 test "a Markdown link's label may be prose wherever it's used" {
   expect outline("[here][map] [map id=1]\n[Map]: /campus")
     == "here, map may_be_prose, map, Map may_be_prose"
+  expect outline("[map] See the [map]: it's new") == "map, map"
 }
 
 test "escaped shortcodes are text" {

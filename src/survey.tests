@@ -50,3 +50,8 @@ test "phrases, subscripts and links may be prose" {
     == :may_be_prose
   expect doubt_about("[video intro.mp4]", rule: Rule { may_have_unnamed_values: true }) is none
 }
+
+test "a subscript or a link may be prose, even under \"may be a bare word\"" {
+  page = each("a[map]", "A[map]", "a1[map]", "a_[map]", "[map](/campus)", "See [map]: here")
+  expect doubt_about(page, rule: Rule { may_be_bare_word: true }) == :may_be_prose
+}

@@ -31,6 +31,12 @@ test "a damaged tag is unreadable, and hides nothing after it" {
   expect kinds("{damaged}[/a]") == "unreadable a, closing a"
 }
 
+test "a word processor's quotes and spaces make a tag unreadable" {
+  quote = each("“", "”", "‘", "’", "„", "&quot;", "&#8220;", "&#8221;")
+  expect kinds("[a b={quote}c d{quote}]") == "unreadable a"
+  expect kinds("[a\u{a0}b=c]") == "unreadable a"
+}
+
 const fragments: List<Text> = [
   "[a",
   "[/a",
