@@ -13,6 +13,7 @@ pub fn apply(page: [u8], edits: [Edit]) -> List<u8> {
 
   var out = List<u8>(), done = 0
   for index, change in edits {
+    // `done` is where the last edit ended.
     invariant done == if index == 0 { 0 } else { edits[index - 1].span.end }
     invariant out.size == done + edits[..index].sum(earlier => growth(earlier))
     invariant writes_each(edits[..index], out)

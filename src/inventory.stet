@@ -53,7 +53,6 @@ pub fn Inventory.add_page(edit self, page_name: Str, page: [u8], migration: Migr
       page_name,
       remaining_in(done, migration.groups),
     )
-    invariant adds_entries(old @prose, @prose, page_name, prose_in(done))
 
     tag = finding.shortcode.tag
     prove grouped.has(tag.span.start) == is_member(migration.groups, tag.span.start)

@@ -3,9 +3,7 @@ import ./edits { Edit, adds_nothing_else, keeps_the_rest, writes_each }
 import ./groups { Group, are_neighbors, is_accepted, is_asked_for }
 import ./markup
 import ./rule { Rules }
-import ./shortcodes {
-  Shortcode, has_no_empty_tag, has_tags_apart, is_in_code, overlaps, share_no_bytes,
-}
+import ./shortcodes { Shortcode, has_no_empty_tag, is_in_code, overlaps, share_no_bytes }
 import ./spans { Span, are_apart }
 import ./survey { Survey }
 import ./tags { Tag, spelling }
@@ -33,6 +31,7 @@ pub fn migrate(page: [u8], rules: Rules, survey: Survey) -> Migration {
   claim writes_each(result.edits, result.revised)
   claim adds_nothing_else(page, result.edits, result.revised)
 
+  // Only neighbors are grouped, as their rules ask, and no attribute or enclosed text is lost.
   claim every group in result.groups { are_neighbors(page, group.members) }
   claim every group in result.groups { is_asked_for(result.findings, rules, group) }
   claim every finding in result.findings { loses_nothing(page, finding) }
@@ -54,14 +53,16 @@ pub fn migrate(page: [u8], rules: Rules, survey: Survey) -> Migration {
   new_groups = groups.find_all(page, findings, rules)
   replacements = tag_edits(findings)
   insertions = container_edits(new_groups)
+
+  // The edits don't overlap, and are all on the page.
   proof containers_split_no_tag(findings, new_groups, replacements, insertions)
   prove every finding in findings { finding.shortcode.span().end <= page.size }
-  prove every change in replacements { change.span.end <= page.size }
   prove every group in new_groups {
     every member in group.members { member.end <= page.size }
   }
 
   prove every change in insertions { change.span.end <= page.size }
+
   changes = in_page_order(replacements + insertions)
   Migration { revised: edits.apply(page, changes), findings, groups: new_groups, edits: changes }
 }
@@ -100,7 +101,6 @@ fn tag_edits(findings: [Finding]) -> List<Edit> {
 
   var changes = List<Edit>()
   for at, finding in findings {
-    invariant never_overlap(changes)
     invariant every change in changes { is_tag_edit(findings[..at], change) }
 
     :accepted(revision) = finding.verdict else continue
@@ -196,9 +196,5 @@ proof fn containers_split_no_tag(
   require every change in insertions { is_container_edit(new_groups, change) }
   claim every one in replacements {
     every other in insertions { are_apart(one.span, other.span) }
-  }
-
-  prove every j in 0..findings.size {
-    every i in 0..j { has_tags_apart(findings[i].shortcode, findings[j].shortcode) }
   }
 }

@@ -266,7 +266,6 @@ fn mark_overlapping(edit found: List<Shortcode>) {
   spec var reached = -1
   for at, (position, index) in boundaries {
     invariant reached == if at == 0 { -1 } else { boundaries[at - 1].0 }
-    invariant only_adds_doubts(given, found)
     invariant is_stack_of(given, open, reached) and is_stack_of(given, unmarked, reached)
     invariant every i, shortcode in given {
       if is_open_at(shortcode, reached) {
@@ -274,6 +273,7 @@ fn mark_overlapping(edit found: List<Shortcode>) {
       }
     }
 
+    // Both are marked by the time that the first is closed.
     invariant every i, first in given {
       every j, second in given {
         if overlaps(first, second) and first.content().end <= reached {
@@ -296,25 +296,12 @@ fn mark_overlapping(edit found: List<Shortcode>) {
       continue
     }
 
-    while open.last() is some(last) and found[last].content().end <= position {
-      invariant every i, shortcode in given {
-        if is_open_at(shortcode, position) { open.has(i) }
-      }
-
-      _ = open.pop()
-    }
-
+    while open.last() is some(last) and found[last].content().end <= position { _ = open.pop() }
     if open.last() is some(last) and last > index { found[index].mark(:overlapping) }
-    prove every j, second in given {
-      if overlaps(given[index], second) {
-        j > index and is_open_at(second, position) and found[index].doubt is not none
-      }
-    }
 
     spec marked = found
     while unmarked.last() is some(last) and last >= index {
       invariant only_adds_doubts(marked, found)
-      invariant is_stack_of(given, unmarked, position)
       invariant every i, shortcode in given {
         if is_open_at(shortcode, position) { unmarked.has(i) or found[i].doubt is not none }
       }

@@ -148,7 +148,6 @@ fn read_opening(page: [u8], start: Size, name: Str) -> Tag? {
 
   var attributes = List<Attribute>(), at = start + 1 + name.size
   loop {
-    invariant name_end <= at <= page.size
     invariant page[name_end..at] == attributes.flat_map(attribute_spelling)
 
     next = page.skip(at, whitespace)

@@ -48,8 +48,8 @@ pub spec fn makes_no_guess(rules: Rules, finding: Finding) -> Bool {
   rule.may_be_bare_word or finding.verdict is :doubted(_)
 }
 
-// What each verdict takes. A tag that has a rule, is in no doubt and would lose nothing is
-// accepted, unless it's held back to protect the brackets around it.
+// Says when each verdict may be given. A tag that has a rule, is in no doubt and would lose nothing
+// is accepted, unless it's held back to protect the brackets around it.
 pub spec fn is_justified(page: [u8], rules: Rules, survey: Survey, finding: Finding) -> Bool {
   shortcode = finding.shortcode
   name = shortcode.tag.name
