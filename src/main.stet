@@ -99,6 +99,10 @@ fn scan_site(options: Options) -> Site {
 }
 
 fn migrate(found: Site, rules: Rules, options: Options) -> Inventory {
+  claim if succeeds {
+    last Site.migrate returned listed and identical(listed, result)
+  }
+
   out = options.out else return found.migrate(rules, (_, _) => {})
   if io.is_within(out.path(), options.pages.path()) {
     fail Failure.bad_input("--out has to be outside the folder of pages")
