@@ -2,6 +2,8 @@
 
 ## Open questions about the spec
 - **Should a word in prose that takes a spare closing tag be reported?** In `Use this [link]: [link url=/fees/]Fees[/link]`, the second tag ends in a slash, so the first is the nearest open tag. It then has a closing tag and isn't a bare word, so it's rewritten with no warning.
+- **Should a tag inside an attribute's value be listed?** In `[tab title="[icon name=x] Fees"]`, the `[icon]` is part of the value. It's kept as it is, even if it has a rule, and isn't in the inventory. If the site runs such tags, rule 5 misses them.
+- **Should a tag be unwrapped in the middle of a bracketed phrase?** `[map [u]new[/u] id=1]` becomes `[map new id=1]`, which reads as a tag. Only a bracket that's beside the tag holds it back. The `[map` is reported as damaged if it has a rule, and otherwise there's no warning.
 
 ## Rules that must always hold
 1. Nothing on my page changes outside the tags that were rewritten, not even one byte.
@@ -20,7 +22,7 @@
 - A tag with no neighbor gets a container too, unless its rule asks for a larger group.
 - The inventory lists only the shortcodes that weren't rewritten, and not the new ones.
 - A tag's name begins with a letter, and its case matters. An attribute's case doesn't.
-- A name is a shortcode if it has a rule, or the site ever closes it, self-closes it or gives it a named attribute. A heading with no instructions is a rule too.
+- A name is a shortcode if it has a rule, or the site ever closes it, self-closes it or gives it a named attribute, outside code and comments. A heading with no instructions is a rule too.
 - An unclosed tag with named attributes stands alone if the site has more of those than pairs of its name. One with no named attributes does only if the site has no such pairs and its rule doesn't unwrap.
 - `items[map]`, `[map](/campus)`, `[map]:` and a Markdown link's label may be prose, so they're left alone, even under `may be a bare word`.
 - Without `may be a bare word`, a bare word is reported even if its rule would change nothing. The reason is "it may be prose", unless it's in code or is "either prose or never closed".

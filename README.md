@@ -49,14 +49,28 @@ A *bare word* is a tag with no attribute or value, no slash and no closing tag. 
 
 ## What's proved, and what's tested
 
-Proved for every page and rule, given the tags that were read from the page:
-- Only the tags of rewritten shortcodes are replaced, and text is only inserted at a group's two ends. Every other byte is kept, in order.
-- A rewritten tag keeps every attribute's value, and attributes with different names still have different names. A tag with attributes is never unwrapped. Unless it's unwrapped, a tag that enclosed text keeps its closing tag.
-- The check for losses refuses a tag only if its rule would lose something.
-- Nothing but whitespace separates the members of a group.
-- Unless its rule says `may be a bare word`, a bare word is never renamed, removed or made a member of a group. If it has a rule, it's added to the inventory as left alone, with a reason.
-- Without `--out`, no file is changed.
+Proved for every page and rule:
+- **The revised page.** It's the original with each rewritten shortcode's new tags in place of its old ones, and a container's tags at each group's two ends. Every other byte is kept, in order, and nothing else is added. These edits never overlap.
+- **Tags.** Reading a tag and writing it out gives back its exact bytes. A closing tag only goes with an earlier tag of its name, and pairing loses no tag and uses none twice.
+- **Rewriting.** A tag and its attributes get just the names that its rule declares, and keep their values, order and spacing. Attributes with different names still have different names. A tag is only unwrapped if its rule says so and it has no attributes. Otherwise one that enclosed text keeps its closing tag, and only one that ends up standing alone can gain a slash.
+- **What's left alone.** A tag is never rewritten or made a member of a group if it has no rule, can't be read, closes nothing, overlaps another, or is in the code or comments that were found. The check for losses refuses a tag exactly when its rule would lose something.
+- **Prose.** A bare word is never renamed, removed or made a member of a group unless its rule says `may be a bare word`. Nor is a phrase like `[map not to scale]` without `may have unnamed values`. A tag is only listed as prose if it has no rule, and no surveyed page closes it, self-closes it or gives it a named attribute outside code.
+- **Groups.** Nothing but whitespace separates the members. Each member's rule names that container, and the group is large enough for one of those rules.
+- **The inventory.** Each shortcode that was found and wasn't rewritten is added once, with its page and its status, and is still there at the end of the run. If it has a rule, and is in doubt or would lose something, it's marked as left alone, with a reason. That includes bare words.
+- **Warnings.** A run that finishes prints a line for each tag that it left alone, with its entry's place, name and reason. It exits with 0 if it left none alone and skipped no file, and otherwise with 1.
+- **Files.** Without `--out`, no file is changed. With it, nothing is saved until that folder has been found to be outside the pages.
 
-Checked on every run: a page's edits don't overlap, and nothing is written but the `--out` folder, which is built in a temporary folder beside it.
+The proofs don't rule out a crash or a run that never ends. They begin with the tags that were found, and end before the files are written.
 
-Only tested: reading, pairing and writing out tags, telling other tags from prose, reading the rules, giving tags their new names, rewriting the bare words that a rule allows, finding every group, which reason is given, the rest of the inventory, writing the CSV files, printing the warnings, the exit code, and that the output is whole or absent after a crash. The tests include a model, generated tangled pages, simulated disk failures and pages of 100,000 shortcodes.
+Checked on every run: nothing is written but the `--out` folder, which is built in a temporary folder beside it.
+
+Only tested:
+- Reading the rules, and finding, reading and surveying the pages.
+- Finding every tag, escape, comment and code element, deciding that a tag is damaged, splitting a tag into its attributes, and choosing which tag of its name a closing tag goes to.
+- The other doubts, such as a tag that's never closed, a subscript or a link. So it's only tested that the tags which should be rewritten are.
+- That the revised page's brackets pair up as they should, which takes in adding slashes, holding back a tag that could clash, and the order of two containers that touch.
+- Finding every group, and each just once.
+- Line and column numbers, which reason is given, the inventory's other columns, and the table of counts.
+- Writing the revised pages and the CSV files, exit codes 2 and 3, and that the output is whole or absent after a crash.
+
+The tests include a model, generated tangled pages, simulated disk failures and pages of 100,000 shortcodes.
