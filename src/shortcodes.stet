@@ -22,10 +22,16 @@ pub data Shortcode { tag: Tag, closer: Tag? = none, doubt: Doubt? = none }
   where if closer is some(last) { tag.span.end <= last.span.start }
 
 pub fn Shortcode.span(self) -> Span {
+  // The claims about groups and losses rely on this and on `content` to reach just to the tags.
+  claim result.start == @tag.span.start and result.end == (@closer else @tag).span.end
+
   Span { start: @tag.span.start, end: @closer?.span.end else @tag.span.end }
 }
 
 pub fn Shortcode.content(self) -> Span {
+  claim result.start == @tag.span.end
+  claim result.end == if @closer is some(closer) { closer.span.start } else { result.start }
+
   Span { start: @tag.span.end, end: @closer?.span.start else @tag.span.end }
 }
 
