@@ -36,6 +36,28 @@ test "a tag that's in code, damaged or overlapping is left alone, and the next i
   expect migrated(site_rules, "{doubtful} [staff id=1]") == "{doubtful} [person id=1]"
 }
 
+test "a tag is left alone if a look-alike may have taken its closing tag" {
+  page = each(
+    "[tab title=a]Type <code>[tab]</code> here[/tab]",
+    "[staff id=1]<!-- [staff id=2] -->Dean[/staff]",
+    "[staff id=1]Ask the [staff] here[/staff]",
+    "[staff id=1]Ask [staff id=“2” /] here[/staff]",
+    "[tab id=1][tab id=2]Type <code>[/tab]</code>[/tab][/tab]",
+  )
+
+  rules = "[tab]\nrename to panel\ngroup in tabs\n[staff]\nrename to person\nmay stand alone"
+  expect migrated(rules, page) == page
+}
+
+test "a word in prose isn't rewritten for having the closing tag of a tag that ends in a path" {
+  page = each(
+    "Use this [link]: [link url=/fees/]Fees[/link]",
+    "[link url=/fees/]See this [link] here[/link]",
+  )
+
+  expect migrated("[link]\nrename to a", page) == page
+}
+
 test "a tag gets one rule, and not the rule for its new name too" {
   expect migrated("[a]\nrename to b\n[b]\nrename to a", "[a][b]x[/b][/a]") == "[b][a]x[/a][/b]"
 }
