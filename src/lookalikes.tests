@@ -1,0 +1,52 @@
+// Builds pages whose true shortcodes are known, among things that only look like their tags.
+import ./helpers { migration_of }
+import ./spans { Span }
+
+table Opener | text: Str {
+  bare       | "[a]"
+  named      | "[a x=1]"
+  path       | "[a x=/fees/]"
+  damaged    | "[a x=“1”]"
+}
+
+table Lookalike | text: Str {
+  word          | " Press [a] now "
+  phrase        | " [a bit late] "
+  link          | " [a](/campus) "
+  code          | "<code>[a]</code>"
+  code_closer   | "<code>[/a]</code>"
+  comment       | "<!-- [a x=1] -->"
+  damaged_card  | "[a x=“1” /]"
+}
+
+type Node = lookalike(Lookalike) | card | pair(Opener, List<Node>)
+
+type Sample { page: Text = "", true_spans: List<Span> = [] }
+
+fn Sample.add(edit self, nodes: [Node]) {
+  for node in nodes {
+    start = @page.size
+    match node {
+      :lookalike(lookalike) => {
+        @page += lookalike.text
+        continue
+      }
+      :card => @page += "[a x=1 /]"
+      :pair(opener, inside) => {
+        @page += opener.text
+        @add(inside)
+        @page += "[/a]"
+      }
+    }
+
+    @true_spans.push(Span { start, end: @page.size })
+  }
+}
+
+test "whatever is rewritten is a true shortcode, with its own closing tag" (nodes: List<Node>) {
+  var sample = Sample {}
+  sample.add(nodes)
+  for finding in migration_of("[a]\nrename to b\nmay stand alone", sample.page).findings {
+    if finding.verdict is :accepted(_) { expect sample.true_spans.has(finding.shortcode.span()) }
+  }
+}
