@@ -1,7 +1,6 @@
 # Notes
 
 ## Open questions about the spec
-- **Should a word in prose that takes a spare closing tag be reported?** In `Use this [link]: [link url=/fees/]Fees[/link]`, the second tag ends in a slash, so the first is the nearest open tag. It then has a closing tag and isn't a bare word, so it's rewritten with no warning.
 - **Should a tag inside an attribute's value be listed?** In `[tab title="[icon name=x] Fees"]`, the `[icon]` is part of the value. It's kept as it is, even if it has a rule, and isn't in the inventory. If the site runs such tags, rule 5 misses them.
 - **Should a tag be unwrapped in the middle of a bracketed phrase?** `[map [u]new[/u] id=1]` becomes `[map new id=1]`, which reads as a tag. Only a bracket that's beside the tag holds it back. The `[map` is reported as damaged if it has a rule, and otherwise there's no warning.
 
@@ -29,7 +28,8 @@
 - `[[tab]]` and all of `[[tab]…[/tab]]` are escaped text, and aren't listed anywhere.
 - A tag in an HTML comment, or in a code, kbd, pre, samp, script, style or textarea element, is left alone. Markdown's backticks don't protect one.
 - A tag with an unfinished quote or curly quotes around a value is left alone.
-- A pair with no named attributes is left alone if an earlier tag of its name on the page is never closed.
+- A pair with no named attributes is left alone if an earlier tag of its name on the page is never closed, since its opening tag may be prose.
+- A tag is left alone if it would gain, lose or change its closing tag, were such a tag prose, the tags in code not there, or the slash in `[link url=/fees/]` part of the address. An address is an unquoted value that has a dot or another slash.
 - A tag is left alone if its new closing tag could pair with another tag, or if unwrapping or grouping it could turn a bracket beside it into a tag or an escape.
 - A renamed tag that stands alone gains a slash if its new name is a container's, or is closed on that page.
 - Each tag gets one rule, once. The rule for its new name isn't applied in the same run.

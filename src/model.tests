@@ -53,7 +53,7 @@ type Word = dean | tutor
 type Node =
   | prose(Prose)
   | word(Word)
-  | card(Attributes, has_slash: Bool)
+  | card(Attributes, has_slash: Bool, is_unclear: Bool)
   | pair(Name, Attributes, List<Node>)
 
 fn source(nodes: [Node]) -> Text {
@@ -61,7 +61,7 @@ fn source(nodes: [Node]) -> Text {
     .map(node => match node {
       :prose(prose) => "{prose.text}"
       :word(word) => "[{word.name}]"
-      :card(attributes, has_slash) =>
+      :card(attributes, has_slash, _) =>
         "[staff id=1{attributes.text}{if has_slash { "/" } else { "" }}]"
       :pair(name, attributes, inside) =>
         "[{name.text}{attributes.text}]{source(inside)}[/{name.text}]"
@@ -73,7 +73,7 @@ fn source(nodes: [Node]) -> Text {
 fn close_inner_cards(edit nodes: List<Node>, in_staff: Bool) {
   for edit node in nodes {
     match edit node {
-      :card(_, has_slash) => has_slash = has_slash or in_staff
+      :card(_, has_slash, _) => has_slash = has_slash or in_staff
       :pair(name, _, inside) => close_inner_cards(edit inside, in_staff or name.text == "staff")
       :prose(_) | :word(_) => {}
     }
@@ -83,7 +83,7 @@ fn close_inner_cards(edit nodes: List<Node>, in_staff: Bool) {
 // A bare [staff] that comes after a card might be prose, with the closing tag being the card's.
 fn mark_unclear(edit nodes: List<Node>, edit follows_card: Bool) {
   for edit node in nodes {
-    if node is :card(_, false) { follows_card = true }
+    if node is :card(_, false, _) { follows_card = true }
     :pair(name, attributes, inside) = edit node else continue
     if name.text == "staff" {
       name = if follows_card and attributes is :bare { :unclear_staff } else { :staff }
@@ -93,10 +93,29 @@ fn mark_unclear(edit nodes: List<Node>, edit follows_card: Bool) {
   }
 }
 
+// If it is prose, the [staff] pairs around it end sooner, and the nearest free card gets closed.
+fn mark_rivals(edit nodes: List<Node>, edit spare_closers: Int) {
+  for index in reverse 0..nodes.size {
+    match edit nodes[index] {
+      :card(_, has_slash, is_unclear) => {
+        is_unclear = not has_slash and spare_closers > 0
+        if is_unclear { spare_closers -= 1 }
+      }
+      :pair(name, _, inside) => {
+        before = spare_closers
+        mark_rivals(edit inside, edit spare_closers)
+        if name is :unclear_staff { spare_closers += 1 }
+        if name is :staff and spare_closers > before { name = :unclear_staff }
+      }
+      :prose(_) | :word(_) => {}
+    }
+  }
+}
+
 fn is_blank(node: Node) -> Bool { node is :prose(prose) and prose.is_blank }
 
 fn is_left_alone(node: Node) -> Bool {
-  if node is :word(:tutor) { return true }
+  if node is :word(:tutor) | :card(_, _, true) { return true }
   :pair(name, attributes, inside) = node else return false
   match name {
     :notice => attributes is :both
@@ -115,7 +134,7 @@ fn left_alone_count(nodes: [Node]) -> Int {
 
 fn container_of(node: Node, in_tabs: Bool) -> Text? {
   if is_left_alone(node) { return none }
-  if node is :word(:dean) | :card(_, _) | :pair(:staff, _, _) { return "people" }
+  if node is :word(:dean) | :card(_, _, _) | :pair(:staff, _, _) { return "people" }
   if node is :pair(:tab, _, _) and not in_tabs { "tabs" } else { none }
 }
 
@@ -142,7 +161,7 @@ fn expected(nodes: [Node], in_tabs: Bool = false) -> Text {
 
 fn expected_node(node: Node, in_tabs: Bool) -> Text {
   if node is :word(:dean) { return "[person]" }
-  if node is :card(_, _) { return source([node]).replace("staff", "person") }
+  if node is :card(_, _, false) { return source([node]).replace("staff", "person") }
   :pair(name, attributes, inside) = node else return source([node])
   if not is_left_alone(node) {
     match name {
@@ -158,9 +177,10 @@ fn expected_node(node: Node, in_tabs: Bool) -> Text {
 }
 
 test "a well-formed page is migrated as the model says" (generated: List<Node>) {
-  var nodes = copy generated, follows_card = false
+  var nodes = copy generated, follows_card = false, spare_closers = 0
   close_inner_cards(edit nodes, in_staff: false)
   mark_unclear(edit nodes, edit follows_card)
+  mark_rivals(edit nodes, edit spare_closers)
   done = migration_of(rules, source(nodes))
   expect done.revised.utf8_lossy() == expected(nodes)
   expect done.findings.count(found => found.verdict is :refused(_) | :doubted(_))

@@ -44,10 +44,12 @@ pub fn find_all(page: [u8]) -> List<Shortcode> {
   claim doubts_code(result, markup.code_spans(page))
   claim doubts_overlaps(result)
 
-  var found = pair_unescaped(page)
-  mark_in_code(edit found, markup.code_spans(page))
+  all_tags = unescaped_tags(page)
+  code = markup.code_spans(page)
+  var found = pair(all_tags)
+  mark_in_code(edit found, code)
   mark_link_references(edit found, page)
-  mark_ambiguous(edit found)
+  mark_ambiguous(edit found, all_tags.filter(tag => not begins_in(tag, code)))
   mark_overlapping(edit found)
   found
 }
@@ -116,15 +118,14 @@ fn Shortcode.mark(edit self, doubt: Doubt) {
 }
 
 // All of [[a]…[/a]] is text, so the tags outside it are paired again without the ones in it.
-fn pair_unescaped(page: [u8]) -> List<Shortcode> {
-  claim every shortcode in result { was_read_from(page, shortcode) and is_well_paired(shortcode) }
-  claim share_no_bytes(result)
+fn unescaped_tags(page: [u8]) -> List<Tag> {
+  claim every tag in result { is_on_page(page, tag) }
+  claim are_in_order(result)
 
   var live = tags.find_all(page)
   loop {
-    found = pair(live)
-    escaped = escaped_spans(page, found)
-    if escaped.is_empty() { return found }
+    escaped = escaped_spans(page, pair(copy live))
+    if escaped.is_empty() { return live }
     live.retain(tag => not begins_in(tag, escaped))
   }
 }
@@ -245,16 +246,60 @@ pub fn Shortcode.is_bare_word(self) -> Bool {
   @closer is none and @tag.kind is :opening and @tag.attributes.is_empty()
 }
 
-// In "[tab id=1]Press [tab] now[/tab]", the nearest tag is prose, and took the other's closing tag.
-fn mark_ambiguous(edit found: List<Shortcode>) {
-  var left_open = Set<Text>()
+// Pairs the tags that aren't in code in each other way that their author may have meant. A
+// shortcode is in doubt unless it has the same closing tag every time.
+fn mark_ambiguous(edit found: List<Shortcode>, outside_code: [Tag]) {
+  proved require are_in_order(outside_code)
+
+  for reading in [copy outside_code, outside_code.map(with_slash_in_address)] {
+    paired = pair(reading)
+    mark_paired_otherwise(edit found, paired)
+
+    // In "[tab id=1]Press [tab] now[/tab]", the nearest tag is prose, and took the other's closer.
+    left_open = first_left_open([found, paired])
+    mark_paired_otherwise(edit found, pair(reading.filter(tag => not may_be_prose(tag, left_open))))
+  }
+}
+
+fn mark_paired_otherwise(edit found: List<Shortcode>, other: [Shortcode]) {
+  closers = Map.of(other, shortcode => (shortcode.tag.span.start, shortcode.closer?.span))
   for edit shortcode in found {
-    if shortcode.closer is none {
-      if shortcode.tag.kind is :opening | :unreadable { left_open.add(shortcode.tag.name) }
-    } else if left_open.has(shortcode.tag.name) and not shortcode.tag.has_named_attribute() {
+    if shortcode.closer?.span != (closers.get(shortcode.tag.span.start) else none) {
       shortcode.mark(:ambiguous)
     }
   }
+}
+
+// The slash in [link url=/fees/] may be the end of the address, and not meant to close the tag.
+fn with_slash_in_address(tag: Tag) -> Tag {
+  ends_address = tag.ending == "/]".bytes
+    and tag.attributes.last() is some(last)
+    and last.value.last() is not some('"' | '\'')
+    and (last.value.has('/') or last.value.has('.'))
+  Tag { ..tag, kind: if ends_address { :opening } else { tag.kind } }
+}
+
+// Returns where each name first has a tag that one of the pairings never closes.
+fn first_left_open(pairings: [[Shortcode]]) -> Map<Text, Size> {
+  var first = Map<Text, Size>()
+  for found in pairings {
+    for shortcode in found {
+      tag = shortcode.tag
+      if shortcode.closer is not none or tag.kind is :closing | :self_closing { continue }
+      edit start = first.get_or_insert(tag.name, tag.span.start)
+      start = min(start, tag.span.start)
+    }
+  }
+
+  first
+}
+
+// A tag that has a closing tag is only suspected if an earlier one could use that.
+fn may_be_prose(tag: Tag, left_open: Map<Text, Size>) -> Bool {
+  tag.kind is :opening | :unreadable
+    and not tag.has_named_attribute()
+    and left_open.get(tag.name) is some(start)
+    and start <= tag.span.start
 }
 
 // Marks both shortcodes in [a][b][/a][/b].

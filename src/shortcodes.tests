@@ -23,9 +23,19 @@ test "an unreadable tag keeps its own closing tag" {
 }
 
 test "a closing tag that could belong to another tag" {
-  expect outline("[tab id=1]Press [tab] now[/tab]") == "tab, tab( now) ambiguous"
+  expect outline("[tab id=1]Press [tab] now[/tab]") == "tab ambiguous, tab( now) ambiguous"
   expect outline("[tab id=]Press [tab] now[/tab]") == "tab unreadable, tab( now) ambiguous"
   expect outline("[link url=/fees/]Fees[/link]") == "link ambiguous, link never_opened"
+  expect outline("[a][a url=b.edu/]x[/a]") == "a([a url=b.edu/]x) ambiguous, a ambiguous"
+}
+
+test "tags that would pair the same way on any reading aren't in doubt" {
+  expect outline("[a id=1][a id=2][a]x[/a]") == "a, a ambiguous, a(x) ambiguous"
+  expect outline("[a id=1]<pre>[a]x[/a]</pre>") == "a, a(x) in_code"
+  expect outline("[a url=/b/][a url=c]x[/a]") == "a, a(x)"
+
+  card = each("[a id=1/]", "[a url=/b/ /]", `[a url="/b/"/]`)
+  expect outline("[a]{card}[/a]") == "a({card}), a"
 }
 
 test "a shortcode is in code if either of its tags is" {
