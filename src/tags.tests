@@ -31,6 +31,13 @@ test "a damaged tag is unreadable, and hides nothing after it" {
   expect kinds("{damaged}[/a]") == "unreadable a, closing a"
 }
 
+test "an unfinished quote isn't finished by one that comes after its tag" {
+  expect kinds("[icon name='x] [staff id=1] [the students' union]")
+    == "unreadable icon, opening staff, unreadable the"
+  expect kinds(`[tab title="Fees]a[/tab] [tab title=Dates"]b[/tab]`)
+    == "unreadable tab, closing tab, unreadable tab, closing tab"
+}
+
 test "a word processor's quotes and spaces make a tag unreadable" {
   quote = each("“", "”", "‘", "’", "„", "&quot;", "&#8220;", "&#8221;")
   expect kinds("[a b={quote}c d{quote}]") == "unreadable a"
