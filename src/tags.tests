@@ -70,3 +70,21 @@ test "a tag is written exactly as it was read" (picks: List<u8>) {
     done = tag.span.end
   }
 }
+
+table Neighbor | text: Str             | name: Str {
+  word         | " the students' "     | ""
+  inches       | ` 6" `                | ""
+  bracket      | "]"                   | ""
+  phrase       | "[b students' union]" | "b"
+  size         | `[c x=6"]`            | "c"
+  quoted       | `[d x="[1] y" z='']`  | "d"
+  closer       | "[/a]"                | "a"
+}
+
+test "a tag with an unfinished quote is damaged, and hides no tag" (after: List<Neighbor>) {
+  damaged = "[a {each("", "x=")}{each(`"`, "'")}{each("Fees]", "Fees [new]]", "Fees /]")}"
+  found = find_all(damaged + " " + after.map(neighbor => neighbor.text).join(" "))
+  expect found[0].kind is :unreadable
+  expect found.filter(tag => tag.span.start > damaged.size).map(tag => tag.name[..])
+    == after.map(neighbor => neighbor.name).filter(name => not name.is_empty())
+}
