@@ -27,7 +27,7 @@
 - Without `may be a bare word`, a bare word is reported even if its rule would change nothing. The reason is "it may be prose", unless it's in code or is "either prose or never closed".
 - `[[tab]]` and all of `[[tab]…[/tab]]` are escaped text, and aren't listed anywhere.
 - A tag in an HTML comment, or in a code, kbd, pre, samp, script, style or textarea element, is left alone. Markdown's backticks don't protect one.
-- A tag with an unfinished quote or curly quotes around a value is left alone.
+- A tag with an unfinished quote or curly quotes around a value is left alone. A quote counts as unfinished if the brackets in it don't balance, as in `title="a]"`.
 - A pair with no named attributes is left alone if an earlier tag of its name on the page is never closed, since its opening tag may be prose.
 - A tag is left alone if it would gain, lose or change its closing tag, were such a tag prose, the tags in code not there, or the slash in `[link url=/fees/]` part of the address. An address is an unquoted value that has a dot or another slash.
 - A tag is left alone if its new closing tag could pair with another tag, or if unwrapping or grouping it could turn a bracket beside it into a tag or an escape.

@@ -188,7 +188,11 @@ fn read_attribute(page: [u8], start: Size, space: [u8]) -> (Attribute, Size)? {
 // read to its end once for each of them.
 fn value_end(page: [u8], start: Size) -> Size? {
   first = try page.get(start)
-  if first is '"' | '\'' { return start + 2 + (try page[start + 1..].find(first)) }
+  if first is '"' | '\'' {
+    end = start + 2 + (try page[start + 1..].find(first))
+    return if has_balanced_brackets(page[start..end]) { end } else { none }
+  }
+
   if damaged_quotes.any(quote => page[start..].starts_with(quote)) { return none }
 
   var end = start
@@ -199,6 +203,17 @@ fn value_end(page: [u8], start: Size) -> Size? {
   }
 
   if end > start { end } else { none }
+}
+
+// A quote that was never finished takes in its own tag's closing bracket, up to some later quote.
+fn has_balanced_brackets(value: [u8]) -> Bool {
+  var depth = 0
+  for byte in value {
+    if byte == '[' { depth += 1 } else if byte == ']' { depth -= 1 }
+    if depth < 0 { return false }
+  }
+
+  depth == 0
 }
 
 fn name_at(page: [u8], start: Size) -> Str? {

@@ -16,8 +16,9 @@ test "attributes are quoted, bare or unnamed" {
     == [`one|="x y"`, `Two| = 'it"s'`, "url|=/a/b?c=d", "|open", `|"last one"`, `none|=""`]
 }
 
-test "a named value may hold brackets, but a quotation hides no tags" {
+test "a named value may hold pairs of brackets, but a quotation hides no tags" {
   expect kinds(`[tab title="Fees [new]"]`) == "opening tab"
+  expect kinds(each(`[tab title="Fees new]"]`, `[tab title="Fees [new"]`)) == "unreadable tab"
   expect kinds(`[see "the [b]fees[/b]" page]`) == "unreadable see, opening b, closing b"
 }
 
