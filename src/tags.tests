@@ -45,6 +45,18 @@ test "a word processor's quotes and spaces make a tag unreadable" {
   expect kinds("[a\u{a0}b=c]") == "unreadable a"
 }
 
+test "an editor's damage is seen in an old page, in entities, and between attributes" {
+  page: List<u8> = each(
+    concat(["[link title=&ldquo;Try url=b&rdquo;]"]),
+    concat(["[link title=".bytes, [0x93], "Try url=b".bytes, [0x94], "]".bytes]),
+    concat(["[notice type=a\u{a0}color=red]"]),
+    concat(["[staff".bytes, [0xa0], "id=1]".bytes]),
+    concat(["[staff<br />\nid=1]"]),
+  )
+
+  expect find_all(page).map(tag => tag.kind) == [:unreadable]
+}
+
 const fragments: List<Text> = [
   "[a",
   "[/a",
