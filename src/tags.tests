@@ -57,6 +57,52 @@ test "an editor's damage is seen in an old page, in entities, and between attrib
   expect find_all(page).map(tag => tag.kind) == [:unreadable]
 }
 
+table Special  | char: Char | entity: Str      | windows_byte: u8? {
+  left_double  | '“'        | "ldquo"          | 0x93
+  right_double | '”'        | "rdquo"          | 0x94
+  left_single  | '‘'        | "lsquo"          | 0x91
+  right_single | '’'        | "rsquo"          | 0x92
+  low_double   | '„'        | "bdquo"          | 0x84
+  low_single   | '‚'        | "sbquo"          | 0x82
+  left_angle   | '«'        | "laquo"          | 0xab
+  right_angle  | '»'        | "raquo"          | 0xbb
+  prime        | '′'        | "prime"          | none
+  double_prime | '\u{2033}' | "Prime"          | none
+  no_break     | '\u{a0}'   | "nbsp"           | 0xa0
+  thin         | '\u{2009}' | "thinsp"         | none
+  zero_width   | '\u{200b}' | "ZeroWidthSpace" | none
+  accent       | 'à'        | "agrave"         | 0xe0
+  dash         | '–'        | "ndash"          | 0x96
+}
+
+// Each way that a page in UTF-8 or Windows-1252 can hold the character.
+fn spellings(special: Special) -> List<List<u8>> {
+  code = Int(special.char)
+  var all = ["{special.char}", "&{special.entity};", "&#{code};", "&#x{code.hex(4)};"].map(
+    text => copy text.bytes
+  )
+  if special.windows_byte is some(byte) { all.push([byte]) }
+  all
+}
+
+fn kind_around(before: Str, middle: [u8], after: Str) -> Kind? {
+  find_all(concat([before.bytes, middle, after.bytes])).first()?.kind
+}
+
+test "however it's written, an odd quote or space damages a tag, and other text doesn't" {
+  special = each(Special.all)
+  is_space = special is :no_break | :thin | :zero_width
+  at_start: Kind = if special is :accent | :dash { :opening } else { :unreadable }
+  inside: Kind = if is_space { :unreadable } else { :opening }
+  for written in spellings(special) {
+    expect kind_around("[a b=", written, "c d=e]") == at_start
+    expect kind_around("[a b=c ", written, "d=e]") == at_start
+    expect kind_around("[a b=c", written, "d=e]") == inside
+    expect kind_around("[a", written, "b=c]") == if is_space { some(Kind.unreadable) } else { none }
+    expect kind_around(`[a b="`, written, `"]`) == :opening
+  }
+}
+
 const fragments: List<Text> = [
   "[a",
   "[/a",
