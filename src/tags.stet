@@ -1,4 +1,5 @@
 // Reads and writes single tags. Whether one is a shortcode or just prose is decided elsewhere.
+import ./characters
 import ./spans { Span, only_whitespace, whitespace }
 
 pub type Kind =
@@ -23,10 +24,6 @@ pub data Tag {
 }
 
 const name_bytes = ascii_set_where(c => c is 'a'..='z' | 'A'..='Z' | '0'..='9' | '_' | '-')
-
-// A word processor leaves these in place of quotes and spaces.
-const damaged_quotes: List<Text> = ["“", "”", "‘", "’", "„", "&quot;", "&#8220;", "&#8221;"]
-const damaged_spaces: List<Text> = ["\u{a0}", "&nbsp;"]
 
 pub fn is_attribute_name(word: Str) -> Bool { name_at(word, 0) == word }
 
@@ -136,9 +133,10 @@ fn read_tag(page: [u8], start: Size) -> Tag? {
   Tag { span: Span { start, end: name_end }, kind: :unreadable, name }
 }
 
+// An editor may have put markup such as <br> in place of the space.
 fn may_begin_attributes(rest: [u8]) -> Bool {
-  first = rest.first() else return false
-  whitespace.has(first) or first == '=' or damaged_spaces.any(space => rest.starts_with(space))
+  (first, _) = characters.first(rest) else return false
+  characters.is_space(first) or first is '=' | '<'
 }
 
 fn read_opening(page: [u8], start: Size, name: Str) -> Tag? {
@@ -193,13 +191,16 @@ fn value_end(page: [u8], start: Size) -> Size? {
     return if has_balanced_brackets(page[start..end]) { end } else { none }
   }
 
-  if damaged_quotes.any(quote => page[start..].starts_with(quote)) { return none }
-
   var end = start
   while page.get(end) is some(byte) {
     if whitespace.has(byte) or byte is '"' | '\'' | '[' | ']' { break }
     if page[end..].starts_with("/]") { break }
-    end += 1
+
+    // An odd quote or space makes it unclear where the value ends.
+    (character, size) = try characters.first(page[end..])
+    if characters.is_space(character) { return none }
+    if end == start and characters.is_quote(character) { return none }
+    end += size
   }
 
   if end > start { end } else { none }
