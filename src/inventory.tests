@@ -30,6 +30,13 @@ test "a tag with no rule is listed with any doubt about it, and gets no warning"
   expect inventory.warnings().is_empty()
 }
 
+test "a damaged tag with no rule is in the inventory, and not among the prose" {
+  inventory = inventory_of(`[map id=“2”] [see <a href="x">here</a>]`)
+  expect cells(inventory.remaining_csv())[1..]
+    == ["a.html,1,1,map,alone,no rule,its attributes can't be read,[map"]
+  expect cells(inventory.prose_csv())[1..] == ["a.html,1,14,see,alone,prose,,[see"]
+}
+
 table Piece     | text: Str                | is_listed: Bool {
   unix_break    | "\n"                     | false
   windows_break | "\r\n"                   | false
