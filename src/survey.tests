@@ -15,6 +15,15 @@ test "a name is a shortcode if it's ever closed or given a named attribute" {
   expect not survey.is_shortcode(each("sic", "see", "tmp", "i", "unseen"))
 }
 
+test "damage doesn't change whether a name is a shortcode" {
+  space = each(" ", "\n", "&nbsp;", "\u{a0} ", "<br />\n")
+  name = each("", "id=", "id = ")
+  value = each("b", `"b"`, `"b`, "“b”", "b&nbsp;c", `"b","c"`, `<a href="b">c</a>`)
+  page = "[a{space}{name}{value}]"
+  expect survey_of([page]).is_shortcode("a") == (name != "")
+  expect not survey_of(["<pre>{page}</pre>"]).is_shortcode("a")
+}
+
 test "a tag that's never closed anywhere stands alone" {
   expect doubt_about(each("[a id=1]", "x[a id=1](y)")) is none
 }
