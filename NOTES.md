@@ -21,7 +21,7 @@
 - A tag with no neighbor gets a container too, unless its rule asks for a larger group.
 - The inventory lists only the shortcodes that weren't rewritten, and not the new ones.
 - A tag's name begins with a letter, and its case matters. An attribute's case doesn't.
-- A name is a shortcode if it has a rule, or the site ever closes it, self-closes it or gives it a named attribute, outside code and comments. A heading with no instructions is a rule too.
+- A name is a shortcode if it has a rule, or the site ever closes it, self-closes it or gives it a named attribute, outside code and comments. In a damaged tag, only the first attribute counts. A heading with no instructions is a rule too.
 - An unclosed tag with named attributes stands alone if the site has more of those than pairs of its name. One with no named attributes does only if the site has no such pairs and its rule doesn't unwrap.
 - `items[map]`, `[map](/campus)`, `[map]:` and a Markdown link's label may be prose, so they're left alone, even under `may be a bare word`.
 - Without `may be a bare word`, a bare word is reported even if its rule would change nothing. The reason is "it may be prose", unless it's in code or is "either prose or never closed".

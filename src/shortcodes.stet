@@ -208,11 +208,14 @@ fn mark_in_code(edit found: List<Shortcode>, code: [Span]) {
   claim doubts_code(found, code)
 
   for edit shortcode in found {
-    if begins_in(shortcode.tag, code)
-        or (shortcode.closer is some(closer) and begins_in(closer, code)) {
-      shortcode.mark(:in_code)
-    }
+    if shortcode.has_tag_in(code) { shortcode.mark(:in_code) }
   }
+}
+
+pub fn Shortcode.has_tag_in(self, code: [Span]) -> Bool {
+  claim if are_ascending(code) { result == is_in_code(self, code) }
+
+  begins_in(@tag, code) or (@closer is some(closer) and begins_in(closer, code))
 }
 
 fn begins_in(tag: Tag, sorted: [Span]) -> Bool {

@@ -1,11 +1,18 @@
 // Works out, from how a whole site uses each name, which names are shortcodes and which of those
 // enclose text. One page can't show that [tab] has lost its closing tag, or that [sic] is prose.
+import ./markup
 import ./rule { Rule }
-import ./shortcodes { Doubt, Shortcode }
+import ./shortcodes { Doubt, Shortcode, is_in_code }
 import ./spans { Span }
+import ./tags
 
 // Counts only the uses that prose wouldn't have.
-type Usage { enclosing: Size = 0, self_closing: Size = 0, alone_with_attributes: Size = 0 }
+type Usage {
+  enclosing: Size = 0,
+  self_closing: Size = 0,
+  alone_with_attributes: Size = 0,
+  damaged: Size = 0,
+}
 
 pub type Survey { by_name: Map<Text, Usage> }
 
@@ -13,13 +20,14 @@ pub fn Survey.new() -> Survey { Survey { by_name: Map() } }
 
 pub fn Survey.add_page(edit self, page: [u8]) {
   // A name that's used as prose wouldn't be is a shortcode, whatever pages come before or after.
-  claim has_learned(old self, self, shortcodes.find_all(page))
+  claim has_learned(old self, self, page, shortcodes.find_all(page))
 
   found = shortcodes.find_all(page)
+  code = markup.code_spans(page)
   for at, shortcode in found {
-    invariant has_learned(old self, self, found[..at])
+    invariant has_learned(old self, self, page, found[..at])
 
-    if shortcode.doubt is some(:in_code) { continue }
+    if shortcode.has_tag_in(code) { continue }
     edit usage = @by_name.get_or_insert(shortcode.tag.name, Usage {})
     if shortcode.closer is not none {
       usage.enclosing += 1
@@ -27,21 +35,23 @@ pub fn Survey.add_page(edit self, page: [u8]) {
       usage.self_closing += 1
     } else if shortcode.tag.has_named_attribute() {
       usage.alone_with_attributes += 1
+    } else if tags.is_damaged_widget(page, shortcode.tag) {
+      usage.damaged += 1
     }
   }
 }
 
-spec fn has_learned(before: Survey, after: Survey, found: [Shortcode]) -> Bool {
+spec fn has_learned(before: Survey, after: Survey, page: [u8], found: [Shortcode]) -> Bool {
   every name: Text {
-    after.is_shortcode(name) == (before.is_shortcode(name) or shows_shortcode(found, name))
+    after.is_shortcode(name) == (before.is_shortcode(name) or shows_shortcode(page, found, name))
   }
 }
 
-spec fn shows_shortcode(found: [Shortcode], name: Str) -> Bool {
+spec fn shows_shortcode(page: [u8], found: [Shortcode], name: Str) -> Bool {
   any shortcode in found {
     shortcode.tag.name == name
-      and shortcode.doubt is not some(:in_code)
-      and not looks_like_prose(shortcode)
+      and not is_in_code(shortcode, markup.code_spans(page))
+      and (not looks_like_prose(shortcode) or tags.is_damaged_widget(page, shortcode.tag))
   }
 }
 

@@ -25,6 +25,8 @@ pub data Tag {
 
 const name_bytes = ascii_set_where(c => c is 'a'..='z' | 'A'..='Z' | '0'..='9' | '_' | '-')
 
+const line_breaks: List<Text> = ["<br>", "<br/>", "<br />"]
+
 pub fn is_attribute_name(word: Str) -> Bool { name_at(word, 0) == word }
 
 pub fn is_tag_name(word: Str) -> Bool { is_attribute_name(word) and word[0].is_letter() }
@@ -84,6 +86,28 @@ pub fn Attribute.key(self) -> Text? { @name.map(name => name.lower_ascii()) }
 
 pub fn Tag.has_named_attribute(self) -> Bool {
   @attributes.any(attribute => attribute.name is not none)
+}
+
+// An unreadable tag has no attributes, but one like [map id=“2”] is still no phrase in prose.
+pub fn is_damaged_widget(page: [u8], tag: Tag) -> Bool {
+  if tag.kind is not :unreadable { return false }
+  start = after_spaces_and_breaks(page, tag.span.end)
+  name = name_at(page, start) else return false
+  page.get(after_spaces_and_breaks(page, start + name.size)) == '='
+}
+
+fn after_spaces_and_breaks(page: [u8], start: Size) -> Size {
+  var at = start
+  while characters.first(page[at..]) is some((character, size)) {
+    if characters.is_space(character) {
+      at += size
+    } else {
+      at += line_breaks.first_where(written => page[at..].starts_with_no_case_ascii(written))?.size
+        else return at
+    }
+  }
+
+  at
 }
 
 pub fn Tag.make_self_closing(edit self) {
