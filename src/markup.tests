@@ -14,6 +14,10 @@ test "each element that holds code" {
   expect not is_code("<{name}></{name}>*")
 }
 
+test "an element isn't ended by an end tag that's for one inside it, or in a comment" {
+  expect is_code(each("<kbd><kbd>Ctrl</kbd>+*</kbd>", "<pre><!-- </pre> -->*</pre>"))
+}
+
 test "the rest of a page" {
   expect not is_code(
     each("*<code>", "<!-- <pre> -->*", "<!-->*", "<kbd></KBD >*", "<prefix>*", "*<")
