@@ -23,3 +23,36 @@ test "the rest of a page" {
     each("*<code>", "<!-- <pre> -->*", "<!-->*", "<kbd></KBD >*", "<prefix>*", "*<")
   )
 }
+
+type Element = code | kbd | p
+type RawText = comment | script | textarea
+
+table Noise | text: Str {
+  start_tag | "<kbd><script><textarea>"
+  end_tag   | "</kbd></code>"
+}
+
+type Node = text | raw(RawText, Noise) | element(Element, List<Node>)
+
+// Writes a star where the page is code, and a dot where it isn't.
+fn source(nodes: [Node], in_code: Bool) -> Text {
+  nodes
+    .map(node => match node {
+      :text => if in_code { "*" } else { "." }
+      :raw(:comment, noise) => "<!--{noise.text}*-->"
+      :raw(kind, noise) => "<{kind.name}>{noise.text}*</{kind.name}>"
+      :element(kind, inside) =>
+        "<{kind.name}>{source(inside, in_code or kind is not :p)}</{kind.name}>"
+    })
+    .join("")
+}
+
+test "however elements nest, code is just what's inside a code element" (nodes: List<Node>) {
+  page = source(nodes, in_code: false)
+  code = code_spans(page)
+  for at, byte in page.bytes {
+    if byte is '*' | '.' {
+      expect code.any(span => span.start <= at < span.end) == (byte == '*')
+    }
+  }
+}
