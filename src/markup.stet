@@ -1,7 +1,8 @@
 // Finds the parts of a page's HTML where brackets are more likely to be code than widgets.
 import ./spans { Span, are_ascending, whitespace }
 
-const code_elements: List<Text> = ["code", "kbd", "pre", "samp", "script", "style", "textarea"]
+const nesting_elements: List<Text> = ["code", "kbd", "pre", "samp"]
+const raw_elements: List<Text> = ["script", "style", "textarea"]  // These hold no markup.
 
 // Returns the comments and the code elements, in order. One that isn't closed runs to the page's
 // end.
@@ -26,9 +27,30 @@ pub fn code_spans(page: [u8]) -> List<Span> {
 
 // Returns none unless `rest` begins with a comment or a code element.
 fn code_size(rest: [u8]) -> Size? {
+  element = nesting_elements.first_where(name => starts_with_name(rest[1..], name))
+    else return raw_size(rest)
+
+  var at = 1, depth = 1
+  while rest[at..].find('<') is some(distance) {
+    at += distance
+    if rest[at..].starts_with("</") and starts_with_name(rest[at + 2..], element) {
+      depth -= 1
+      if depth == 0 { return at + 2 }
+    } else if starts_with_name(rest[at + 1..], element) {
+      depth += 1
+    }
+
+    at += raw_size(rest[at..]) else 1
+  }
+
+  rest.size
+}
+
+// Returns none unless `rest` begins with a comment or an element that holds no markup.
+fn raw_size(rest: [u8]) -> Size? {
   if rest.starts_with("<!--") { return rest.find_bytes("-->") else rest.size }
 
-  element = try code_elements.first_where(name => starts_with_name(rest[1..], name))
+  element = try raw_elements.first_where(name => starts_with_name(rest[1..], name))
   var at = 0
   while rest[at..].find_bytes("</") is some(distance) {
     at += distance + 2
