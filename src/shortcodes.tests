@@ -49,6 +49,11 @@ test "a Markdown link's label may be prose wherever it's used" {
   expect outline("[map] See the [map]: it's new") == "map, map"
 }
 
+test "a link's label may be defined on an indented line, or have several words" {
+  expect outline("See [map].\n\n  [map]: /campus") == "map may_be_prose, map may_be_prose"
+  expect outline("[map of campus]\n[map of campus]: /c") == "map may_be_prose, map may_be_prose"
+}
+
 test "escaped shortcodes are text" {
   expect outline("[[a][b /][/a]] [[c]] [d]") == "d"
   expect outline("[b][[a]x[/b][/a]]") == "b"
