@@ -54,6 +54,17 @@ test "a link's label may be defined on an indented line, or have several words" 
   expect outline("[map of campus]\n[map of campus]: /c") == "map may_be_prose, map may_be_prose"
 }
 
+test "a tag is in doubt just if the page defines its label, wherever Markdown allows that" {
+  line_start = each("", "\u{feff}", "text\n", "text\r\n", "text\r")
+  indent = each("", "   ", "\t", "> > ")
+  labels = ["map", "map of campus", "map of town"]
+  defined = each(labels)
+  spelled = each(defined, defined.upper_ascii(), defined.replace(" ", "\n "), "{defined} ")
+  page = "{line_start}{indent}[{spelled}]: /campus\n" + labels.map(label => "[{label}]").join(" ")
+  expect find_all(page)[1..].map(found => found.doubt is some(:may_be_prose))
+    == labels.map(label => label == defined)
+}
+
 test "escaped shortcodes are text" {
   expect outline("[[a][b /][/a]] [[c]] [d]") == "d"
   expect outline("[b][[a]x[/b][/a]]") == "b"
