@@ -229,20 +229,32 @@ fn begins_in(tag: Tag, sorted: [Span]) -> Bool {
 
 // On a Markdown page that has the line "[map]: /campus", each [map] is a link.
 fn mark_link_references(edit found: List<Shortcode>, page: [u8]) {
-  var labels = Set<Text>()
+  var labels = Set<List<u8>>()
   for shortcode in found {
     span = shortcode.tag.span
-    begins_line = span.start == 0 or page[span.start - 1] == '\n'
-    if shortcode.is_bare_word() and begins_line and page[span.end..].starts_with(":") {
-      labels.add(shortcode.tag.name.lower_ascii())
+    if page[span.end..].starts_with(":") and begins_line(page[..span.start]) {
+      if shortcode.link_label() is some(label) { labels.add(label) }
     }
   }
 
+  if labels.is_empty() { return }
   for edit shortcode in found {
-    if shortcode.is_bare_word() and labels.has(shortcode.tag.name.lower_ascii()) {
-      shortcode.mark(:may_be_prose)
-    }
+    if shortcode.link_label() is some(label) and labels.has(label) { shortcode.mark(:may_be_prose) }
   }
+}
+
+const indent = ascii_set(" \t>")  // That takes in a block quote's marks.
+
+fn begins_line(before: [u8]) -> Bool {
+  before.trim_end_chars(indent) is [] | [0xef, 0xbb, 0xbf] | [.., '\n' | '\r']
+}
+
+// Markdown compares labels by their words, in any case.
+fn Shortcode.link_label(self) -> List<u8>? {
+  if @closer is not none or @tag.kind is not :opening or @tag.has_named_attribute() { return none }
+  var label = concat([@tag.name])
+  for attribute in @tag.attributes { label += concat([" ".bytes, attribute.value]) }
+  label.lower_ascii()
 }
 
 pub fn Shortcode.is_bare_word(self) -> Bool {
