@@ -51,3 +51,8 @@ test "tags that already have their container don't get another" {
   ) == "[tabs][tab/][/tabs]"
   expect grouped("[tabset x=1][tab/][/tabset]") == "[tabset x=1][tab/][/tabset]"
 }
+
+test "a container that's commented out doesn't hold its neighbors" {
+  expect grouped("<!-- [tabs] -->[tab/]<!-- [/tabs] -->")
+    == "<!-- [tabs] -->[tabs][tab/][/tabs]<!-- [/tabs] -->"
+}
