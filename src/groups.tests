@@ -56,3 +56,13 @@ test "a container that's commented out doesn't hold its neighbors" {
   expect grouped("<!-- [tabs] -->[tab/]<!-- [/tabs] -->")
     == "<!-- [tabs] -->[tabs][tab/][/tabs]<!-- [/tabs] -->"
 }
+
+test "a pair of tags in comments or code changes nothing about the group between them" {
+  (hide, show) = each(("<!--", "-->"), ("<code>", "</code>"))
+  name = each("tabs", "tabset", "row", "center")
+  parent = each("tabs", "row")
+  start = "{hide}[{name}]{show}"
+  end = "{hide}[/{name}]{show}"
+  expect grouped("[{parent}]{start}[tab/]{end}[/{parent}]").replace(start, "").replace(end, "")
+    == grouped("[{parent}][tab/][/{parent}]")
+}
