@@ -38,5 +38,6 @@
 - An unnamed value is never renamed, and counts as lost if the rule lists the attributes that it allows.
 - Whitespace is space, tab, line feed, carriage return and form feed. `&nbsp;` and `<br>` aren't.
 - Neighbors are judged on the original page. A tag that's left alone splits a group, but the tags inside it are still rewritten.
+- A pair whose tags are both in code or comments isn't a container, and doesn't come between a tag and its container.
 - Where rules share a container, a run is grouped if it's large enough for any of its members.
 - Links, special files and pages with a UTF-16 byte-order mark are skipped and reported. A top-level .git isn't entered. A page that can't be read stops the run.

@@ -1,4 +1,5 @@
 // Finds the runs of neighbors that go into a new container.
+import ./markup
 import ./rule { Grouping, Rules }
 import ./spans { Span, only_whitespace, whitespace }
 import ./verdicts { Finding }
@@ -20,7 +21,7 @@ pub fn find_all(page: [u8], findings: [Finding], rules: Rules) -> List<Group> {
 
   claim every group in result { is_asked_for(findings, rules, group) }
 
-  by_start = candidates(findings, rules)
+  by_start = candidates(findings, rules, markup.code_spans(page))
   var found = List<Group>(), taken = Set<Size>()
   for start, first in by_start {
     if taken.has(start) { continue }
@@ -86,7 +87,7 @@ fn run_from(page: [u8], first: Candidate, by_start: Map<Size, Candidate>) -> Lis
 }
 
 // Returns the accepted shortcodes that need a container, in order, by where they start.
-fn candidates(findings: [Finding], rules: Rules) -> Map<Size, Candidate> {
+fn candidates(findings: [Finding], rules: Rules, code: [Span]) -> Map<Size, Candidate> {
   claim every start, candidate in result { candidate.span.start == start }
   claim every _, candidate in result { is_accepted(findings, candidate.span) }
   claim every _, candidate in result {
@@ -109,7 +110,9 @@ fn candidates(findings: [Finding], rules: Rules) -> Map<Size, Candidate> {
       if not is_contained { by_start[span.start] = Candidate { span, grouping } }
     }
 
-    if finding.closing_name() is not none { ancestors.push(index) }
+    if finding.closing_name() is not none and not finding.shortcode.has_only_tags_in(code) {
+      ancestors.push(index)
+    }
   }
 
   by_start

@@ -218,6 +218,10 @@ pub fn Shortcode.has_tag_in(self, code: [Span]) -> Bool {
   begins_in(@tag, code) or (@closer is some(closer) and begins_in(closer, code))
 }
 
+pub fn Shortcode.has_only_tags_in(self, code: [Span]) -> Bool {
+  begins_in(@tag, code) and begins_in(@closer else @tag, code)
+}
+
 fn begins_in(tag: Tag, sorted: [Span]) -> Bool {
   claim if are_ascending(sorted) {
     result == any span in sorted { span.start <= tag.span.start < span.end }
