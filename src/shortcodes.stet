@@ -205,6 +205,7 @@ spec fn awaits_closer(shortcode: Shortcode, name: Str) -> Bool {
 
 fn mark_in_code(edit found: List<Shortcode>, code: [Span]) {
   proved require are_ascending(code)
+  claim only_adds_doubts(old found, found)
   claim doubts_code(found, code)
 
   for edit shortcode in found {
@@ -233,6 +234,8 @@ fn begins_in(tag: Tag, sorted: [Span]) -> Bool {
 
 // On a Markdown page that has the line "[map]: /campus", each [map] is a link.
 fn mark_link_references(edit found: List<Shortcode>, page: [u8]) {
+  claim only_adds_doubts(old found, found)
+
   var labels = Set<List<u8>>()
   for shortcode in found {
     span = shortcode.tag.span
@@ -269,6 +272,7 @@ pub fn Shortcode.is_bare_word(self) -> Bool {
 // shortcode is in doubt unless it has the same closing tag every time.
 fn mark_ambiguous(edit found: List<Shortcode>, outside_code: [Tag]) {
   proved require are_in_order(outside_code)
+  claim only_adds_doubts(old found, found)
 
   for reading in [copy outside_code, outside_code.map(with_slash_in_address)] {
     paired = pair(reading)
@@ -281,6 +285,8 @@ fn mark_ambiguous(edit found: List<Shortcode>, outside_code: [Tag]) {
 }
 
 fn mark_paired_otherwise(edit found: List<Shortcode>, other: [Shortcode]) {
+  claim only_adds_doubts(old found, found)
+
   closers = Map.of(other, shortcode => (shortcode.tag.span.start, shortcode.closer?.span))
   for edit shortcode in found {
     if shortcode.closer?.span != (closers.get(shortcode.tag.span.start) else none) {
