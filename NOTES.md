@@ -3,6 +3,11 @@
 ## Open questions about the spec
 - **Should a tag inside an attribute's value be listed?** In `[tab title="[icon name=x] Fees"]`, the `[icon]` is part of the value. It's kept as it is, even if it has a rule, and isn't in the inventory. If the site runs such tags, rule 5 misses them.
 - **Should a tag be unwrapped in the middle of a bracketed phrase?** `[map [u]new[/u] id=1]` becomes `[map new id=1]`, which reads as a tag. Only a bracket that's beside the tag holds it back. The `[map` is reported as damaged if it has a rule, and otherwise there's no warning.
+- **Should a closing tag with a slip in it hold back its opening tag?** WordPress doesn't see a closing tag in `[staff id=1]Dean[/ staff]`, `[/staff&nbsp;]` or `[/Staff]`, and nor does this command. If `staff` usually stands alone, the first tag is rewritten with no warning. Likewise, if the slip is in the opening tag, as in `Press [tab]. [Tab]Fees[/tab]`, the word in prose takes the closing tag and is rewritten.
+- **Should a closing tag go to the first open tag, as in WordPress?** In `[staff id=1]Ask [staff id=2] here[/staff]`, the first is rewritten as standing alone, though WordPress has it enclose the text. The alternative is to leave both alone.
+- **Should Markdown's backticks and code blocks protect a tag?** .md files are pages, and a sample such as `` `[map id=1]` `` is rewritten with no warning.
+- **Does the site have names like `[3d id=1]` or `[wp:map id=1]`?** WordPress allows them. Here they can't have a rule, and aren't listed anywhere.
+- **Should the output be as private as the pages?** A private page's copy is private, but a private folder's isn't, and the CSV files quote tags from every page.
 
 ## Rules that must always hold
 1. Nothing on my page changes outside the tags that were rewritten, not even one byte.

@@ -41,7 +41,7 @@ A rule is a heading with the old tag's name, and an instruction on each line bel
 | `may have unnamed values` | Says that a tag like `[video intro.mp4]` isn't prose. |
 | `may be a bare word` | Says that a tag like `[toc]` isn't prose. |
 
-A tag is left alone and reported if its rule would lose an attribute (by unwrapping it, not allowing it or giving another its name) or enclosed text. So is one that's damaged, overlaps another, is in code or a comment, or may be prose. NOTES.md has the details.
+A tag is left alone and reported if its rule would lose an attribute (by unwrapping it, not allowing it or giving another its name) or enclosed text. So is one that's damaged, overlaps another, is in code or a comment, or may be prose, and one whose closing tag may have gone to a look-alike. NOTES.md has the details.
 
 A *bare word* is a tag with no attribute or value, no slash and no closing tag. It looks just like prose, so if its name has a rule, it's left alone and reported. For a real widget such as `[toc]`, add `may be a bare word`. That can go with any other instruction, and no other implies it. If the rule unwraps, or the site ever closes that tag, it needs `may stand alone` as well.
 
@@ -54,7 +54,7 @@ Proved for every page and rule:
 - **Tags.** Reading a tag and writing it out gives back its exact bytes. A closing tag only goes with an earlier tag of its name, and pairing loses no tag and uses none twice.
 - **Rewriting.** A tag and its attributes get just the names that its rule declares, and keep their values, order and spacing. Attributes with different names still have different names. A tag is only unwrapped if its rule says so and it has no attributes. Otherwise one that enclosed text keeps its closing tag, and only one that ends up standing alone can gain a slash.
 - **What's left alone.** A tag is never rewritten or made a member of a group if it has no rule, can't be read, closes nothing, overlaps another, or is in the code or comments that were found. The check for losses refuses a tag exactly when its rule would lose something.
-- **Prose.** A bare word is never renamed, removed or made a member of a group unless its rule says `may be a bare word`. Nor is a phrase like `[map not to scale]` without `may have unnamed values`. A tag is only listed as prose if it has no rule, and no surveyed page closes it, self-closes it or gives it a named attribute outside code.
+- **Prose.** A bare word is never renamed, removed or made a member of a group unless its rule says `may be a bare word`. Nor is a phrase like `[map not to scale]` without `may have unnamed values`. A tag is only listed as prose if it has no rule, and no surveyed page closes it, self-closes it or gives it a named attribute outside code. Seeing that attribute in a damaged tag is only tested.
 - **Groups.** Nothing but whitespace separates the members. Each member's rule names that container, and the group is large enough for one of those rules.
 - **The inventory.** Each shortcode that was found and wasn't rewritten is added once, with its page and its status, and is still there at the end of the run. If it has a rule, and is in doubt or would lose something, it's marked as left alone, with a reason. That includes bare words.
 - **Warnings.** A run that finishes prints a line for each tag that it left alone, with its entry's place, name and reason. It exits with 0 if it left none alone and skipped no file, and otherwise with 1.
@@ -67,10 +67,11 @@ Checked on every run: nothing is written but the `--out` folder, which is built 
 Only tested:
 - Reading the rules, and finding, reading and surveying the pages.
 - Finding every tag, escape, comment and code element, deciding that a tag is damaged, splitting a tag into its attributes, and choosing which tag of its name a closing tag goes to.
+- That a word in prose or a sample in code doesn't take a real tag's closing tag. A word that has one isn't a bare word, so the proof about prose doesn't cover it.
 - The other doubts, such as a tag that's never closed, a subscript or a link. So it's only tested that the tags which should be rewritten are.
 - That the revised page's brackets pair up as they should, which takes in adding slashes, holding back a tag that could clash, and the order of two containers that touch.
 - Finding every group, and each just once.
 - Line and column numbers, which reason is given, the inventory's other columns, and the table of counts.
 - Writing the revised pages and the CSV files, exit codes 2 and 3, and that the output is whole or absent after a crash.
 
-The tests include a model, generated tangled pages, simulated disk failures and pages of 100,000 shortcodes.
+The tests include a model, generated tangled pages, real tags among look-alikes, simulated disk failures and pages of 100,000 shortcodes.
