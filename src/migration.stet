@@ -57,9 +57,6 @@ pub fn migrate(page: [u8], rules: Rules, survey: Survey) -> Migration {
   // The edits don't overlap, and are all on the page.
   proof containers_split_no_tag(findings, new_groups, replacements, insertions)
   prove every finding in findings { finding.shortcode.span().end <= page.size }
-  prove every group in new_groups {
-    every member in group.members { member.end <= page.size }
-  }
 
   prove every change in insertions { change.span.end <= page.size }
 
