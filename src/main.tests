@@ -261,3 +261,50 @@ test "a bare word isn't a member of a group" with scenarios {
     staff          0      4          2          2
     """)
 }
+
+// Each page has its name, its text and what it should become.
+fn expect_migration(rules: Str, pages: [(Str, Str, Str)], exit_code: Int, stdout: Str) {
+  scenarios.run(main, autostart: false, () => {
+    write_file("rules", rules)
+    for (name, text, _) in pages { write_file("site/{name}", text) }
+    expect run_command("site --rules rules --out new") == CommandResult { exit_code, stdout }
+    for (name, _, revised) in pages { expect read_file("new/pages/{name}") == revised }
+  })
+}
+
+test "a sample in Markdown's backticks or fences is kept and reported" with scenarios {
+  samples = "Type `[map id=1]` or ``a ` [map id=2]``.\n\n```text\n[map id=3]\n\n```\n"
+  pages: List<(Str, Str, Str)> = [
+    ("guide.md", "{samples}[map id=4]\n", "{samples}[campus id=4]\n"),
+    ("old.html", "<p>Type `[map id=5]`.</p>\n", "<p>Type `[campus id=5]`.</p>\n"),
+  ]
+
+  expect_migration("[map]\nrename to campus\n", pages, exit_code: 1, stdout: """
+    guide.md:1:7: left [map] alone: it's in an HTML comment or in code
+    guide.md:1:28: left [map] alone: it's in an HTML comment or in code
+    guide.md:4:1: left [map] alone: it's in an HTML comment or in code
+
+    tag  enclosing  alone  rewritten  remaining
+    map          0      5          2          3
+
+    Read 2 pages, and passed over 0 other files.
+
+    """)
+}
+
+test "a lone backtick or an indent protects nothing, and an open fence does" with scenarios {
+  text = "It`s here: [map id=1]\n\nIt`s there: [map id=2]\n\n"
+    + "The `<code>` element: [map id=3]\n\n    [map id=4]\n\n"
+  fenced = "~~~~\n~~~\n[map id=5]\n"
+  page = text + fenced
+  revised = text.replace("[map", "[campus") + fenced
+  expect_migration("[map]\nrename to campus\n", [("edges.MD", page, revised)], 1, """
+    edges.MD:11:1: left [map] alone: it's in an HTML comment or in code
+
+    tag  enclosing  alone  rewritten  remaining
+    map          0      5          4          1
+
+    Read 1 page, and passed over 0 other files.
+
+    """)
+}
