@@ -5,7 +5,6 @@
 - **Should a tag be unwrapped in the middle of a bracketed phrase?** `[map [u]new[/u] id=1]` becomes `[map new id=1]`, which reads as a tag. Only a bracket that's beside the tag holds it back. The `[map` is reported as damaged if it has a rule, and otherwise there's no warning.
 - **Should a closing tag with a slip in it hold back its opening tag?** WordPress doesn't see a closing tag in `[staff id=1]Dean[/ staff]`, `[/staff&nbsp;]` or `[/Staff]`, and nor does this command. If `staff` usually stands alone, the first tag is rewritten with no warning. Likewise, if the slip is in the opening tag, as in `Press [tab]. [Tab]Fees[/tab]`, the word in prose takes the closing tag and is rewritten.
 - **Should a closing tag go to the first open tag, as in WordPress?** In `[staff id=1]Ask [staff id=2] here[/staff]`, the first is rewritten as standing alone, though WordPress has it enclose the text. The alternative is to leave both alone.
-- **Should Markdown's backticks and code blocks protect a tag?** .md files are pages, and a sample such as `` `[map id=1]` `` is rewritten with no warning.
 - **Does the site have names like `[3d id=1]` or `[wp:map id=1]`?** WordPress allows them. Here they can't have a rule, and aren't listed anywhere.
 - **Should the output be as private as the pages?** A private page's copy is private, but a private folder's isn't, and the CSV files quote tags from every page.
 
@@ -18,6 +17,7 @@
 6. My original pages are never written to, and I get the whole output or none of it.
 7. A bare word is never renamed, removed or made a member of a group unless its rule says `may be a bare word`.
 8. Every bare word that has a rule and is left alone is reported.
+9. A sample in a Markdown page's backticks or fences is never rewritten, and is reported if it has a rule.
 
 ## Other rules
 - The syntax is WordPress's.
@@ -32,7 +32,10 @@
 - Without `may be a bare word`, a bare word is reported even if its rule would change nothing. The reason is "it may be prose", unless it's in code or is "either prose or never closed".
 - `[[tab]]` and all of `[[tab]…[/tab]]` are escaped text, and aren't listed anywhere.
 - A tag is left alone if it has an odd space, such as a no-break one, outside its quotes, or markup such as `<br>` straight after its name. Odd spaces and curly quotes count in UTF-8, in Windows-1252 and as entities.
-- A tag in an HTML comment, or in a code, kbd, pre, samp, script, style or textarea element, is left alone. Markdown's backticks don't protect one.
+- A tag in an HTML comment, or in a code, kbd, pre, samp, script, style or textarea element, is left alone.
+- In a page that ends in .md or .markdown, in any case, fenced blocks and backtick spans are code too. Whichever begins first, of these and HTML's code and comments, holds until its own end. Indenting protects nothing.
+- A fenced block begins at a line that starts, after any spaces or tabs, with three or more backticks or tildes, and has no further backtick. It ends with the next line that has only whitespace around a run of at least as many, or at the page's end.
+- A span goes from a run of backticks to the next run of the same length, with no blank line or fence between. A run with no partner is text, and a backslash escapes nothing.
 - A tag with an unfinished quote or curly quotes around a value is left alone. A quote counts as unfinished if the brackets in it don't balance, as in `title="a]"`.
 - A pair with no named attributes is left alone if an earlier tag of its name on the page is never closed, since its opening tag may be prose.
 - A tag is left alone if it would gain, lose or change its closing tag, were such a tag prose, the tags in code not there, or the slash in `[link url=/fees/]` part of the address. An address is an unquoted value that has a dot or another slash.

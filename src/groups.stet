@@ -1,5 +1,5 @@
 // Finds the runs of neighbors that go into a new container.
-import ./markup
+import ./markup { Format }
 import ./rule { Grouping, Rules }
 import ./spans { Span, only_whitespace, whitespace }
 import ./verdicts { Finding }
@@ -13,7 +13,7 @@ pub fn Group.span(self) -> Span {
 
 type Candidate { span: Span, grouping: Grouping }
 
-pub fn find_all(page: [u8], findings: [Finding], rules: Rules) -> List<Group> {
+pub fn find_all(page: [u8], format: Format, findings: [Finding], rules: Rules) -> List<Group> {
   claim every group in result { are_neighbors(page, group.members) }
   claim every group in result {
     every member in group.members { is_accepted(findings, member) }
@@ -21,7 +21,7 @@ pub fn find_all(page: [u8], findings: [Finding], rules: Rules) -> List<Group> {
 
   claim every group in result { is_asked_for(findings, rules, group) }
 
-  by_start = candidates(findings, rules, markup.code_spans(page))
+  by_start = candidates(findings, rules, markup.code_spans(page, format))
   var found = List<Group>(), taken = Set<Size>()
   for start, first in by_start {
     if taken.has(start) { continue }

@@ -1,20 +1,35 @@
-// Finds the parts of a page's HTML where brackets are more likely to be code than widgets.
+// Finds the parts of a page where brackets are more likely to be code than widgets.
+import ./markdown
 import ./spans { Span, are_ascending, whitespace }
 
 const nesting_elements: List<Text> = ["code", "kbd", "pre", "samp"]
 const raw_elements: List<Text> = ["script", "style", "textarea"]  // These hold no markup.
 
-// Returns the comments and the code elements, in order. One that isn't closed runs to the page's
-// end.
-pub fn code_spans(page: [u8]) -> List<Span> {
+const opening_bytes = ascii_set("<`~")
+
+// A page in Markdown may hold HTML too.
+pub type Format = html | markdown
+
+pub fn format_of(page_name: Str) -> Format {
+  is_markdown =
+    page_name.ends_with_no_case_ascii(".md") or page_name.ends_with_no_case_ascii(".markdown")
+  if is_markdown { :markdown } else { :html }
+}
+
+// Returns the comments, the code elements and any Markdown code, in order. Whichever begins first
+// holds until its own end, or else the page's.
+pub fn code_spans(page: [u8], format: Format) -> List<Span> {
   claim are_ascending(result)
 
+  openings = if format is :markdown { markdown.openings(page) } else { Map() }
   var found = List<Span>(), at = 0
-  while page[at..].find('<') is some(distance) {
+  while page[at..].find_in(opening_bytes) is some(distance) {
     invariant are_ascending(found) and every span in found { span.end <= at }
 
     start = at + distance
-    if code_size(page[start..]) is some(size) {
+    rest = page[start..]
+    code = if rest[0] == '<' { html_size(rest) } else { openings.get(start)?.code_size(rest) }
+    if code is some(size) {
       found.push(Span { start, end: start + size })
       at = start + size
     } else {
@@ -26,7 +41,7 @@ pub fn code_spans(page: [u8]) -> List<Span> {
 }
 
 // Returns none unless `rest` begins with a comment or a code element.
-fn code_size(rest: [u8]) -> Size? {
+fn html_size(rest: [u8]) -> Size? {
   element = nesting_elements.first_where(name => starts_with_name(rest[1..], name))
     else return raw_size(rest)
 

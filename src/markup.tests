@@ -1,6 +1,6 @@
 fn is_code(page: Str) -> Bool {
   at = page.find('*') else panic("a star marks the place to look at")
-  code_spans(page).any(span => span.start <= at < span.end)
+  code_spans(page, :html).any(span => span.start <= at < span.end)
 }
 
 test "comments and code elements" {
@@ -49,7 +49,7 @@ fn source(nodes: [Node], in_code: Bool) -> Text {
 
 test "however elements nest, code is just what's inside a code element" (nodes: List<Node>) {
   page = source(nodes, in_code: false)
-  code = code_spans(page)
+  code = code_spans(page, :html)
   for at, byte in page.bytes {
     if byte is '*' | '.' {
       expect code.any(span => span.start <= at < span.end) == (byte == '*')

@@ -1,7 +1,7 @@
 // Migrates one page.
 import ./edits { Edit, adds_nothing_else, keeps_the_rest, writes_each }
 import ./groups { Group, are_neighbors, is_accepted, is_asked_for }
-import ./markup
+import ./markup { Format }
 import ./rule { Rules }
 import ./shortcodes { Shortcode, has_no_empty_tag, is_in_code, overlaps, share_no_bytes }
 import ./spans { Span, are_apart }
@@ -16,7 +16,7 @@ pub data Migration {
   edits: List<Edit>,
 }
 
-pub fn migrate(page: [u8], rules: Rules, survey: Survey) -> Migration {
+pub fn migrate(page: [u8], format: Format, rules: Rules, survey: Survey) -> Migration {
   // The edits write the accepted tags' revisions and the groups' containers, and nothing else.
   claim every change in result.edits {
     is_container_edit(result.groups, change) or is_tag_edit(result.findings, change)
@@ -38,7 +38,7 @@ pub fn migrate(page: [u8], rules: Rules, survey: Survey) -> Migration {
 
   // Every tag is judged, none is accepted in doubt or on a guess, and only accepted tags are
   // grouped.
-  claim result.findings.map(finding => finding.shortcode) == shortcodes.find_all(page)
+  claim result.findings.map(finding => finding.shortcode) == shortcodes.find_all(page, format)
   claim every finding in result.findings { makes_no_guess(rules, finding) }
   claim every finding in result.findings { is_justified(page, rules, survey, finding) }
   claim every group in result.groups {
@@ -46,11 +46,13 @@ pub fn migrate(page: [u8], rules: Rules, survey: Survey) -> Migration {
   }
 
   claim every finding in result.findings {
-    if finding.verdict is :accepted(_) { is_sound(page, result.findings, finding.shortcode) }
+    if finding.verdict is :accepted(_) {
+      is_sound(page, format, result.findings, finding.shortcode)
+    }
   }
 
-  findings = verdicts.judge_page(page, rules, survey)
-  new_groups = groups.find_all(page, findings, rules)
+  findings = verdicts.judge_page(page, format, rules, survey)
+  new_groups = groups.find_all(page, format, findings, rules)
   replacements = tag_edits(findings)
   insertions = container_edits(new_groups)
 
@@ -113,9 +115,9 @@ fn replacing(tag: Tag, replacement: Tag?) -> Edit {
 }
 
 // The shortcode isn't damaged, stray or in code, and doesn't overlap another.
-spec fn is_sound(page: [u8], findings: [Finding], shortcode: Shortcode) -> Bool {
+spec fn is_sound(page: [u8], format: Format, findings: [Finding], shortcode: Shortcode) -> Bool {
   shortcode.tag.kind is :opening | :self_closing
-    and not is_in_code(shortcode, markup.code_spans(page))
+    and not is_in_code(shortcode, markup.code_spans(page, format))
     and every other in findings {
       not overlaps(shortcode, other.shortcode) and not overlaps(other.shortcode, shortcode)
     }

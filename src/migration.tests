@@ -146,7 +146,7 @@ test "on a tangled page, the revised tags enclose what the old ones did" (picks:
     .filter(found => found.closing_name() is not none)
     .map(found => found.shortcode.span())
   added = done.groups.map(group => group.span())
-  reread = shortcodes.find_all(done.revised).map(shortcode => shortcode.span())
+  reread = shortcodes.find_all(done.revised, :html).map(shortcode => shortcode.span())
   expect enclosed_letters(done.revised, reread) == enclosed_letters(page, kept + added)
   expect done.revised.find_all_bytes(" x=1").size == page.count(" x=1")
 

@@ -4,7 +4,7 @@ import ./rules_file
 fn revised(instructions: Str, page: Str) -> Text {
   rules = rules_file.parse("[a]\n{instructions}")
   rule = rules.get("a") else panic("it was just declared")
-  shortcode = shortcodes.find_all(page)[0]
+  shortcode = shortcodes.find_all(page, :html)[0]
   content = page.bytes[shortcode.content().start..shortcode.content().end]
   revision = revise(rule, shortcode, content) catch loss { return loss.message() }
   opener = revision.opener?.written() else []

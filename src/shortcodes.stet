@@ -1,5 +1,5 @@
 // Pairs a page's opening and closing tags, to find which enclose text and which stand alone.
-import ./markup
+import ./markup { Format }
 import ./spans { Span, are_apart, are_ascending }
 import ./tags { Tag, are_in_order, is_on_page }
 
@@ -37,15 +37,15 @@ pub fn Shortcode.content(self) -> Span {
 
 // Returns all that may be a shortcode, in the order that they begin. That includes prose like
 // [sic].
-pub fn find_all(page: [u8]) -> List<Shortcode> {
+pub fn find_all(page: [u8], format: Format) -> List<Shortcode> {
   claim every shortcode in result { was_read_from(page, shortcode) }
   claim every shortcode in result { is_well_paired(shortcode) }
   claim share_no_bytes(result)
-  claim doubts_code(result, markup.code_spans(page))
+  claim doubts_code(result, markup.code_spans(page, format))
   claim doubts_overlaps(result)
 
   all_tags = unescaped_tags(page)
-  code = markup.code_spans(page)
+  code = markup.code_spans(page, format)
   var found = pair(all_tags)
   mark_in_code(edit found, code)
   mark_link_references(edit found, page)

@@ -1,6 +1,6 @@
 // Shows each shortcode as its name, what it encloses and its doubt.
 fn outline(page: Str) -> Text {
-  find_all(page)
+  find_all(page, :html)
     .map(shortcode => {
       content = shortcode.content()
       var line = "{shortcode.tag.name}"
@@ -61,7 +61,7 @@ test "a tag is in doubt just if the page defines its label, wherever Markdown al
   defined = each(labels)
   spelled = each(defined, defined.upper_ascii(), defined.replace(" ", "\n "), "{defined} ")
   page = "{line_start}{indent}[{spelled}]: /campus\n" + labels.map(label => "[{label}]").join(" ")
-  expect find_all(page)[1..].map(found => found.doubt is some(:may_be_prose))
+  expect find_all(page, :html)[1..].map(found => found.doubt is some(:may_be_prose))
     == labels.map(label => label == defined)
 }
 
@@ -84,7 +84,7 @@ fn crosses(first: Span, second: Span) -> Bool {
 
 test "overlaps are those found by comparing every two shortcodes" (picks: List<(Name, Bool)>) {
   middle = picks.map(((name, opens)) => if opens { "[{name.name} id=1]" } else { "[/{name.name}]" })
-  found = find_all("[a id=1][b id=1]{middle.join("")}[/c][/b][/a]")
+  found = find_all("[a id=1][b id=1]{middle.join("")}[/c][/b][/a]", :html)
   for one in found {
     expect (one.doubt is some(:overlapping))
       == found.any(other => crosses(one.span(), other.span()) or crosses(other.span(), one.span()))

@@ -1,6 +1,7 @@
 // Reads a folder of pages, and migrates them one at a time.
 import io
 import ./inventory { Inventory }
+import ./markup
 import ./migration
 import ./rule { Rules }
 import ./survey { Survey }
@@ -38,7 +39,7 @@ fn Site.add(edit self, take page: Page) {
     return
   }
 
-  @survey.add_page(bytes)
+  @survey.add_page(bytes, markup.format_of(page.name))
   @pages.push(page)
 }
 
@@ -53,7 +54,7 @@ pub fn Site.migrate<E>(self, rules: Rules, deliver: fn(Page, [u8]) fails E) -> I
     invariant covers(inventory, @pages[..at], migration.migrate.calls)
 
     original = io.read(page.path)
-    done = migration.migrate(original, rules, @survey)
+    done = migration.migrate(original, markup.format_of(page.name), rules, @survey)
     inventory.add_page(page.name, original, done)
     deliver(page, done.revised)
   }

@@ -1,6 +1,6 @@
 // Works out, from how a whole site uses each name, which names are shortcodes and which of those
 // enclose text. One page can't show that [tab] has lost its closing tag, or that [sic] is prose.
-import ./markup
+import ./markup { Format }
 import ./rule { Rule }
 import ./shortcodes { Doubt, Shortcode, is_in_code }
 import ./spans { Span }
@@ -18,14 +18,14 @@ pub type Survey { by_name: Map<Text, Usage> }
 
 pub fn Survey.new() -> Survey { Survey { by_name: Map() } }
 
-pub fn Survey.add_page(edit self, page: [u8]) {
+pub fn Survey.add_page(edit self, page: [u8], format: Format) {
   // A name that's used as prose wouldn't be is a shortcode, whatever pages come before or after.
-  claim has_learned(old self, self, page, shortcodes.find_all(page))
+  claim has_learned(old self, self, page, format, shortcodes.find_all(page, format))
 
-  found = shortcodes.find_all(page)
-  code = markup.code_spans(page)
+  found = shortcodes.find_all(page, format)
+  code = markup.code_spans(page, format)
   for at, shortcode in found {
-    invariant has_learned(old self, self, page, found[..at])
+    invariant has_learned(old self, self, page, format, found[..at])
 
     if shortcode.has_tag_in(code) { continue }
     edit usage = @by_name.get_or_insert(shortcode.tag.name, Usage {})
@@ -41,16 +41,23 @@ pub fn Survey.add_page(edit self, page: [u8]) {
   }
 }
 
-spec fn has_learned(before: Survey, after: Survey, page: [u8], found: [Shortcode]) -> Bool {
+spec fn has_learned(
+  before: Survey,
+  after: Survey,
+  page: [u8],
+  format: Format,
+  found: [Shortcode],
+) -> Bool {
   every name: Text {
-    after.is_shortcode(name) == (before.is_shortcode(name) or shows_shortcode(page, found, name))
+    after.is_shortcode(name)
+      == (before.is_shortcode(name) or shows_shortcode(page, format, found, name))
   }
 }
 
-spec fn shows_shortcode(page: [u8], found: [Shortcode], name: Str) -> Bool {
+spec fn shows_shortcode(page: [u8], format: Format, found: [Shortcode], name: Str) -> Bool {
   any shortcode in found {
     shortcode.tag.name == name
-      and not is_in_code(shortcode, markup.code_spans(page))
+      and not is_in_code(shortcode, markup.code_spans(page, format))
       and (not looks_like_prose(shortcode) or tags.is_damaged_widget(page, shortcode.tag))
   }
 }

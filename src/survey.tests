@@ -1,12 +1,12 @@
 fn survey_of(pages: [Str]) -> Survey {
   var survey = Survey()
-  for page in pages { survey.add_page(page) }
+  for page in pages { survey.add_page(page, :html) }
   survey
 }
 
 // Judges the first tag on a page, in a site that has one other page.
 fn doubt_about(page: Str, elsewhere: Str = "", rule: Rule = Rule {}) -> Doubt? {
-  survey_of([page, elsewhere]).doubt(page, shortcodes.find_all(page)[0], rule)
+  survey_of([page, elsewhere]).doubt(page, shortcodes.find_all(page, :html)[0], rule)
 }
 
 test "a name is a shortcode if it's ever closed or given a named attribute" {

@@ -1,4 +1,5 @@
 // Decides what happens to each shortcode on a page.
+import ./markup { Format }
 import ./revision { Loss, Revision, follows_rule, keeps_all, would_lose }
 import ./rule { Rule, Rules }
 import ./shortcodes { Doubt, Shortcode }
@@ -10,13 +11,13 @@ pub type Verdict = prose | no_rule | doubted(Doubt) | refused(Loss) | accepted(R
 
 pub data Finding { shortcode: Shortcode, verdict: Verdict }
 
-pub fn judge_page(page: [u8], rules: Rules, survey: Survey) -> List<Finding> {
-  claim result.map(finding => finding.shortcode) == shortcodes.find_all(page)
+pub fn judge_page(page: [u8], format: Format, rules: Rules, survey: Survey) -> List<Finding> {
+  claim result.map(finding => finding.shortcode) == shortcodes.find_all(page, format)
   claim every finding in result { loses_nothing(page, finding) }
   claim every finding in result { makes_no_guess(rules, finding) }
   claim every finding in result { is_justified(page, rules, survey, finding) }
 
-  var findings = shortcodes.find_all(page)
+  var findings = shortcodes.find_all(page, format)
     .map(shortcode => Finding { shortcode, verdict: judge(page, shortcode, rules, survey) })
 
   // A tag that's held back keeps its old name, which may clash with another's new one.
