@@ -308,3 +308,39 @@ test "a lone backtick or an indent protects nothing, and an open fence does" wit
 
     """)
 }
+
+test "a widget's name may begin with a digit or an underscore" with scenarios {
+  rest = "[2col]Fees [1] for [2026-27] [2nd ed.][/2col]\n[_ad slot=1] [wp:map id=1]\n"
+  with_page("[3d-flip-book]\nrename to flipbook\n", "[3d-flip-book id=7]\n{rest}", () => {
+    expect run_command("site --rules rules --out new") == CommandResult {
+      stdout: """
+        tag           enclosing  alone  rewritten  remaining
+        2col                  1      0          0          1
+        3d-flip-book          0      1          1          0
+        _ad                   0      1          0          1
+
+        Read 1 page, and passed over 0 other files.
+
+        """,
+    }
+
+    expect read_file("new/pages/news.html") == "[flipbook id=7]\n{rest}"
+    expect read_file("new/prose.csv") == """
+      \u{feff}page,line,column,tag,form,status,reason,text
+      "news.html","2","30","2nd","alone","prose","","[2nd ed.]"
+
+      """
+
+    expect run_command("new/pages") == CommandResult {
+      stdout: """
+        tag       enclosing  alone  rewritten  remaining
+        2col              1      0          0          1
+        _ad               0      1          0          1
+        flipbook          0      1          0          1
+
+        Read 1 page, and passed over 0 other files.
+
+        """,
+    }
+  })
+}
