@@ -96,3 +96,22 @@ test "a rule that unwraps can't change the tag too" {
 test "the order of a rule's lines doesn't matter" {
   expect parse("[a]\ngroup in a\nrename to b") == parse("[a]\nrename to b\ngroup in a")
 }
+
+test "pages and rules agree on which words are names" {
+  characters = ["", "a", "Z", "3", "_", "-", ":", "é"]
+  word = each(characters) + each(characters) + each(characters)
+  is_name = (word.has('a') or word.has('Z'))
+    and not (word.starts_with("-") or word.has(':') or word.contains("é"))
+
+  found = tags.find_all("[{word} id=1] [/{word}] [{word}/]").map(tag => tag.name)
+  expect found == if is_name { [word, word, word] } else { List<Text>() }
+
+  for text in ["[{word}]", "[b]\nrename to {word}", "[b]\ngroup in {word}"] {
+    expect ({
+      _ = parse(text)
+      true
+    } catch _ {
+      false
+    }) == is_name
+  }
+}
