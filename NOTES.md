@@ -5,7 +5,6 @@
 - **Should a tag be unwrapped in the middle of a bracketed phrase?** `[map [u]new[/u] id=1]` becomes `[map new id=1]`, which reads as a tag. Only a bracket that's beside the tag holds it back. The `[map` is reported as damaged if it has a rule, and otherwise there's no warning.
 - **Should a closing tag with a slip in it hold back its opening tag?** WordPress doesn't see a closing tag in `[staff id=1]Dean[/ staff]`, `[/staff&nbsp;]` or `[/Staff]`, and nor does this command. If `staff` usually stands alone, the first tag is rewritten with no warning. Likewise, if the slip is in the opening tag, as in `Press [tab]. [Tab]Fees[/tab]`, the word in prose takes the closing tag and is rewritten.
 - **Should a closing tag go to the first open tag, as in WordPress?** In `[staff id=1]Ask [staff id=2] here[/staff]`, the first is rewritten as standing alone, though WordPress has it enclose the text. The alternative is to leave both alone.
-- **Does the site have names like `[3d id=1]` or `[wp:map id=1]`?** WordPress allows them. Here they can't have a rule, and aren't listed anywhere.
 - **Should the output be as private as the pages?** A private page's copy is private, but a private folder's isn't, and the CSV files quote tags from every page.
 
 ## Rules that must always hold
@@ -25,7 +24,7 @@
 - No rule can drop an attribute, even on purpose.
 - A tag with no neighbor gets a container too, unless its rule asks for a larger group.
 - The inventory lists only the shortcodes that weren't rewritten, and not the new ones.
-- A tag's name begins with a letter, and its case matters. An attribute's case doesn't.
+- A tag's name is any run of letters, digits, `_` and `-` that has a letter and doesn't begin with `-`. So `[2nd ed.]` is listed as prose, and `[1]` and `[2026-27]` aren't listed. Its case matters. An attribute's case doesn't.
 - A name is a shortcode if it has a rule, or the site ever closes it, self-closes it or gives it a named attribute, outside code and comments. In a damaged tag, only the first attribute counts. A heading with no instructions is a rule too.
 - An unclosed tag with named attributes stands alone if the site has more of those than pairs of its name. One with no named attributes does only if the site has no such pairs and its rule doesn't unwrap.
 - `items[map]`, `[map](/campus)`, `[map]:` and a Markdown link's label may be prose, so they're left alone, even under `may be a bare word`.

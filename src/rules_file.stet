@@ -7,7 +7,7 @@ pub data InvalidLine { number: Int, mistake: Mistake }
 pub table Mistake     | message: Str {
   no_heading          | "expected a heading such as [notice] before this"
   unknown_instruction | "expected rename to, rename attribute, allow, unwrap, group or may, as in the README"
-  bad_tag_name        | "a tag's name is a letter, and then letters, digits, _ or -"
+  bad_tag_name        | "a tag's name has only letters, digits, _ or -, needs a letter, and can't begin with -"
   bad_attribute_name  | "an attribute's name has only letters, digits, _ or -"
   bad_group_size      | "a group's size is a whole number, and at least 1"
   repeated_heading    | "this tag already has a rule"

@@ -56,7 +56,10 @@ fn expect_last_line(text: Str, mistake: Mistake) {
 test "each mistake is reported with its line" {
   expect_last_line("\nunwrap", :no_heading)
   expect_last_line("[a]\ndrop attribute b", :unknown_instruction)
-  expect_last_line(each("[]", "[1a]", "[a]\nrename to [b]", "[a]\ngroup in b/"), :bad_tag_name)
+  expect_last_line(
+    each("[]", "[12]", "[-a]", "[a]\nrename to [b]", "[a]\ngroup in b/"),
+    :bad_tag_name,
+  )
   expect_last_line("[a]\nallow attributes b, c", :bad_attribute_name)
   expect_last_line(
     "[a]\ngroup {each("0", "-1", "99999999999999999999")} or more in b",

@@ -29,7 +29,9 @@ const line_breaks: List<Text> = ["<br>", "<br/>", "<br />"]
 
 pub fn is_attribute_name(word: Str) -> Bool { name_at(word, 0) == word }
 
-pub fn is_tag_name(word: Str) -> Bool { is_attribute_name(word) and word[0].is_letter() }
+pub fn is_tag_name(word: Str) -> Bool {
+  is_attribute_name(word) and word[0] != '-' and word.bytes.any(byte => byte.is_letter())
+}
 
 pub fn ends_in_unfinished_name(bytes: [u8]) -> Bool {
   before_name = bytes.trim_end_chars(name_bytes)
