@@ -344,3 +344,50 @@ test "a widget's name may begin with a digit or an underscore" with scenarios {
     }
   })
 }
+
+test "a tag whose closing tag is misspelled is kept and reported" with scenarios {
+  pages: List<(Str, Str, Str)> = [
+    ("a.html", "[staff id=1]Dean[/Staff]\n", "[staff id=1]Dean[/Staff]\n"),
+    ("b.html", "[staff id=2]Bursar[/ staff]\n", "[staff id=2]Bursar[/ staff]\n"),
+    ("c.html", "[staff id=3]Chair[/staff&nbsp;]\n", "[staff id=3]Chair[/staff&nbsp;]\n"),
+    (
+      "d.html",
+      "[Staff] only: [staff id=4] [staff id=5]\n",
+      "[Staff] only: [person id=4] [person id=5]\n",
+    ),
+  ]
+
+  expect_migration("[staff]\nrename to person\nallow no text\n", pages, exit_code: 1, stdout: """
+    a.html:1:1: left [staff] alone: it's unclear which tag a closing tag belongs to
+    b.html:1:1: left [staff] alone: it's unclear which tag a closing tag belongs to
+    c.html:1:1: left [staff] alone: it's unclear which tag a closing tag belongs to
+
+    tag    enclosing  alone  rewritten  remaining
+    staff          0      5          2          3
+
+    Read 4 pages, and passed over 0 other files.
+
+    """)
+}
+
+test "a word in prose isn't rewritten for having a misspelled tag's closing tag" with scenarios {
+  pages: List<(Str, Str, Str)> = [
+    ("help.html", "Press [tab]. [Tab]Fees[/tab]\n", "Press [tab]. [Tab]Fees[/tab]\n"),
+    (
+      "ok.html",
+      "[Tab]Old[/Tab]\n[tab title=a]New[/tab]\n",
+      "[Tab]Old[/Tab]\n[tabs][panel title=a]New[/panel][/tabs]\n",
+    ),
+  ]
+
+  expect_migration("[tab]\nrename to panel\ngroup in tabs\n", pages, exit_code: 1, stdout: """
+    help.html:1:7: left [tab] alone: it's unclear which tag a closing tag belongs to
+
+    tag  enclosing  alone  rewritten  remaining
+    Tab          1      1          0          2
+    tab          2      0          1          1
+
+    Read 2 pages, and passed over 0 other files.
+
+    """)
+}
