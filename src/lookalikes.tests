@@ -9,6 +9,12 @@ table Opener | text: Str {
   damaged    | "[a x=“1”]"
 }
 
+table Closer | text: Str {
+  exact      | "[/a]"
+  capital    | "[/A]"
+  spaced     | "[/ a]"
+}
+
 table Lookalike | text: Str {
   word          | " Press [a] now "
   phrase        | " [a bit late] "
@@ -19,7 +25,7 @@ table Lookalike | text: Str {
   damaged_card  | "[a x=“1” /]"
 }
 
-type Node = lookalike(Lookalike) | card | pair(Opener, List<Node>)
+type Node = lookalike(Lookalike) | card | pair(Opener, List<Node>, Closer)
 
 type Sample { page: Text = "", true_spans: List<Span> = [] }
 
@@ -32,10 +38,10 @@ fn Sample.add(edit self, nodes: [Node]) {
         continue
       }
       :card => @page += "[a x=1 /]"
-      :pair(opener, inside) => {
+      :pair(opener, inside, closer) => {
         @page += opener.text
         @add(inside)
-        @page += "[/a]"
+        @page += closer.text
       }
     }
 

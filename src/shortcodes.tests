@@ -38,6 +38,65 @@ test "tags that would pair the same way on any reading aren't in doubt" {
   expect outline("[a]{card}[/a]") == "a({card}), a"
 }
 
+table Spelled | text: Str             | name: Str | is_closer: Bool | is_read: Bool {
+  a           | "[a x=1]"             | "a"       | false           | true
+  capital_a   | "[A x=1]"             | "A"       | false           | true
+  b           | "[b x=1]"             | "b"       | false           | true
+  end_a       | "[/a]"                | "a"       | true            | true
+  capital_end | "[/A ]"               | "A"       | true            | true
+  end_b       | "[/b]"                | "b"       | true            | true
+  space_first | "[/ a]"               | "a"       | true            | false
+  odd_last    | "[/a&nbsp;]"          | "a"       | true            | false
+  odd_both    | "[/\u{a0}\nB &#160;]" | "B"       | true            | false
+}
+
+// Returns the index of the opening tag's closing tag, by counting those of its name after it.
+fn closer_of(written: [Spelled], index: Size, forgives: Bool) -> Size? {
+  name = written[index].name
+  var depth = 0
+  for at in index..written.size {
+    tag = written[at]
+    counts = if forgives {
+      tag.name.equals_no_case_ascii(name)
+    } else {
+      tag.is_read and tag.name == name
+    }
+
+    if counts {
+      depth += if tag.is_closer { -1 } else { 1 }
+    }
+
+    if depth == 0 { return at }
+  }
+
+  none
+}
+
+test "a tag is unclear just if a slip decides its closing tag" (written: List<Spelled>) {
+  found = find_all(written.map(tag => tag.text).join(""), :html)
+  var unclear = List<Bool>()
+  for index, tag in written {
+    if tag.is_closer { continue }
+    unclear.push(closer_of(written, index, true) != closer_of(written, index, false))
+  }
+
+  expect found.filter(one => one.tag.kind is :opening).map(one => one.doubt == :ambiguous)
+    == unclear
+}
+
+test "a slip counts wherever the tag would if it were spelled right" {
+  closer = each("[/A]", "[/ a]")
+  expect outline("[a url=/b/]x{closer}").starts_with("a ambiguous")
+  expect outline("[a id=1]Ask the [a] here{closer}").starts_with("a ambiguous, a ambiguous")
+  expect outline("[a id=1]<code>{closer}</code>").starts_with("a ambiguous")
+  expect outline("[a id=1] [b x='{closer}'] [{closer}] [[c]{closer}[/c]]") == "a, b"
+}
+
+test "otherwise names differ by case, and a misspaced closing tag is text" {
+  expect outline("See [A]. [a]x[/a] [/ a]") == "A, a(x)"
+  expect outline("[a id=1]x{each("[ /a]", "[/ a b]", "[/ ab]", "[/ a")}") == "a"
+}
+
 test "a shortcode is in code if either of its tags is" {
   expect outline("<kbd>[a]</kbd>[b]<pre>x</pre>[/b]") == "a in_code, b(<pre>x</pre>)"
   expect outline("[a]<!--[/a]-->") == "a(<!--) in_code"
