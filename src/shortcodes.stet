@@ -46,10 +46,11 @@ pub fn find_all(page: [u8], format: Format) -> List<Shortcode> {
 
   all_tags = unescaped_tags(page)
   code = markup.code_spans(page, format)
-  var found = pair(all_tags)
+  var found = pair(well_spaced(all_tags))
   mark_in_code(edit found, code)
   mark_link_references(edit found, page)
   mark_ambiguous(edit found, all_tags.filter(tag => not begins_in(tag, code)))
+  mark_misspelled(edit found, all_tags)
   mark_overlapping(edit found)
   found
 }
@@ -119,15 +120,20 @@ fn Shortcode.mark(edit self, doubt: Doubt) {
 
 // All of [[a]…[/a]] is text, so the tags outside it are paired again without the ones in it.
 fn unescaped_tags(page: [u8]) -> List<Tag> {
-  claim every tag in result { is_on_page(page, tag) }
+  claim every tag in result { tag.is_misspaced or is_on_page(page, tag) }
   claim are_in_order(result)
 
   var live = tags.find_all(page)
   loop {
-    escaped = escaped_spans(page, pair(copy live))
+    escaped = escaped_spans(page, pair(well_spaced(copy live)))
     if escaped.is_empty() { return live }
     live.retain(tag => not begins_in(tag, escaped))
   }
+}
+
+fn well_spaced(take all_tags: List<Tag>) -> List<Tag> {
+  all_tags.retain(tag => not tag.is_misspaced)
+  all_tags
 }
 
 fn escaped_spans(page: [u8], found: [Shortcode]) -> List<Span> {
@@ -275,13 +281,39 @@ fn mark_ambiguous(edit found: List<Shortcode>, outside_code: [Tag]) {
   claim only_adds_doubts(old found, found)
 
   for reading in [copy outside_code, outside_code.map(with_slash_in_address)] {
-    paired = pair(reading)
+    paired = pair(well_spaced(reading))
     mark_paired_otherwise(edit found, paired)
+    mark_misspelled(edit found, reading)
 
     // In "[tab id=1]Press [tab] now[/tab]", the nearest tag is prose, and took the other's closer.
     left_open = first_left_open([found, paired])
-    mark_paired_otherwise(edit found, pair(reading.filter(tag => not may_be_prose(tag, left_open))))
+    without_prose = reading.filter(tag => not may_be_prose(tag, left_open))
+    mark_misspelled(edit found, without_prose)
+    mark_paired_otherwise(edit found, pair(well_spaced(without_prose)))
   }
+}
+
+// Pairs the tags again as if [/Staff] and [/ staff] were [/staff].
+fn mark_misspelled(edit found: List<Shortcode>, reading: [Tag]) {
+  proved require are_in_order(reading)
+  claim only_adds_doubts(old found, found)
+
+  if not has_slips(reading) { return }
+  mark_paired_otherwise(edit found, pair(reading.map(tag => Tag {
+    ..tag,
+    name: tag.name.lower_ascii(),
+  })))
+}
+
+// Most pages have none, and needn't be paired again.
+fn has_slips(reading: [Tag]) -> Bool {
+  var names = Set<Text>()
+  for tag in reading {
+    if tag.is_misspaced { return true }
+    names.add(tag.name)
+  }
+
+  Set.of(names.map(name => name.lower_ascii())).size < names.size
 }
 
 fn mark_paired_otherwise(edit found: List<Shortcode>, other: [Shortcode]) {

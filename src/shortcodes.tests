@@ -15,7 +15,7 @@ test "a tag encloses text if it's closed, and otherwise stands alone" {
   expect outline("[a]x[b]y[/a][c /]") == "a(x[b]y), b, c"
   expect outline("[a][a]x[/a][a /][/a]") == "a([a]x[/a][a /]), a(x), a"
   expect outline("[a id=1] [a id=2]x[/a]") == "a, a(x)"
-  expect outline("[A]x[/a]") == "A, a never_opened"
+  expect outline("[A]x[/a]") == "A ambiguous, a never_opened"
 }
 
 test "an unreadable tag keeps its own closing tag" {
@@ -93,7 +93,8 @@ test "a slip counts wherever the tag would if it were spelled right" {
 }
 
 test "otherwise names differ by case, and a misspaced closing tag is text" {
-  expect outline("See [A]. [a]x[/a] [/ a]") == "A, a(x)"
+  expect outline("See [A]. [a]x[/a]") == "A, a(x)"
+  expect outline("[a]x[/a] [/ a]") == "a(x)"
   expect outline("[a id=1]x{each("[ /a]", "[/ a b]", "[/ ab]", "[/ a")}") == "a"
 }
 

@@ -20,7 +20,8 @@ pub data Tag {
   kind: Kind,
   name: Text,
   attributes: List<Attribute> = [],
-  ending: List<u8> = [],  // All that follows the attributes, such as " /]".
+  ending: List<u8> = [],       // All that follows the attributes, such as " /]".
+  is_misspaced: Bool = false,  // [/ tab] is only text, but may have been meant as a closing tag.
 }
 
 const name_bytes = ascii_set_where(c => c is 'a'..='z' | 'A'..='Z' | '0'..='9' | '_' | '-')
@@ -40,13 +41,13 @@ pub fn ends_in_unfinished_name(bytes: [u8]) -> Bool {
 
 // Returns everything that's written like a tag, in order, apart from escaped ones such as [[tab]].
 pub fn find_all(page: [u8]) -> List<Tag> {
-  claim every tag in result { is_on_page(page, tag) }
+  claim every tag in result { tag.is_misspaced or is_on_page(page, tag) }
   claim are_in_order(result)
 
   var found = List<Tag>(), at = 0
   while page[at..].find('[') is some(distance) {
     at += distance
-    if read_tag(page, at) is some(tag) {
+    if (read_tag(page, at) else read_misspaced_closer(page, at)) is some(tag) {
       at = tag.span.end
       if not is_escaped(page, tag.span) { found.push(tag) }
     } else {
@@ -100,13 +101,17 @@ pub fn is_damaged_widget(page: [u8], tag: Tag) -> Bool {
 
 fn after_spaces_and_breaks(page: [u8], start: Size) -> Size {
   var at = start
-  while characters.first(page[at..]) is some((character, size)) {
-    if characters.is_space(character) {
-      at += size
-    } else {
-      at += line_breaks.first_where(written => page[at..].starts_with_no_case_ascii(written))?.size
-        else return at
-    }
+  loop {
+    at = after_spaces(page, at)
+    at += line_breaks.first_where(written => page[at..].starts_with_no_case_ascii(written))?.size
+      else return at
+  }
+}
+
+fn after_spaces(page: [u8], start: Size) -> Size {
+  var at = start
+  while characters.first(page[at..]) is some((character, size)) and characters.is_space(character) {
+    at += size
   }
 
   at
@@ -157,6 +162,20 @@ fn read_tag(page: [u8], start: Size) -> Tag? {
   if read_opening(page, start, name) is some(tag) { return tag }
   if not may_begin_attributes(page[name_end..]) { return none }
   Tag { span: Span { start, end: name_end }, kind: :unreadable, name }
+}
+
+// Reads [/ tab] or [/tab&nbsp;]. The spaces aren't kept, since it's never written.
+fn read_misspaced_closer(page: [u8], start: Size) -> Tag? {
+  claim if result is some(tag) {
+    tag.is_misspaced and start == tag.span.start < tag.span.end <= page.size
+  }
+
+  name_start = after_spaces(page, try end_of(page, start, "[/"))
+  name = try name_at(page, name_start)
+  if not is_tag_name(name) { return none }
+
+  end = try end_of(page, after_spaces(page, name_start + name.size), "]")
+  Tag { span: Span { start, end }, kind: :closing, name, is_misspaced: true }
 }
 
 // An editor may have put markup such as <br> in place of the space.
