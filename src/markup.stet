@@ -23,7 +23,7 @@ pub fn code_spans(page: [u8], format: Format) -> List<Span> {
 
   openings = if format is :markdown { markdown.openings(page) } else { Map() }
   var found = List<Span>(), at = 0
-  while page[at..].find_in(opening_bytes) is some(distance) {
+  while find_opening(page[at..], format) is some(distance) {
     invariant are_ascending(found) and every span in found { span.end <= at }
 
     start = at + distance
@@ -38,6 +38,11 @@ pub fn code_spans(page: [u8], format: Format) -> List<Span> {
   }
 
   found
+}
+
+// Searching for one byte is faster.
+fn find_opening(rest: [u8], format: Format) -> Int? {
+  if format is :markdown { rest.find_in(opening_bytes) } else { rest.find('<') }
 }
 
 // Returns none unless `rest` begins with a comment or a code element.
