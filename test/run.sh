@@ -18,6 +18,11 @@ expect_text() {
   grep -qF -- "$2" "$1" || { echo "expected '$2' in $1, but got: $(cat "$1")"; exit 1; }
 }
 
+expect_mode() {
+  ls -ld "$1" | grep -q "^$2" || { echo "expected $2, but got: $(ls -ld "$1")"; exit 1; }
+}
+
+umask 022
 mkdir site
 printf '[notice]\nrename to callout\n' > rules
 printf 'caf\351 [sic]\r\n[notice]\000\377[/notice]' > site/latin1.html
@@ -36,6 +41,20 @@ ls -l new/pages/latin1.html | grep -q '^-rw-------'
 
 ln -s site alias
 expect_exit 2 site --out alias/new
+
+# A private folder stays private, even if it's named by a link, and the lists always are.
+mkdir -p staff/open/closed
+echo '[salary id=1] [sic]' > staff/open/closed/pay.html
+chmod 700 staff staff/open/closed
+ln -s staff staff-alias
+for pages in staff staff-alias; do
+  expect_exit 0 "$pages" --out "$pages-copy"
+  expect_mode "$pages-copy/pages" drwx------
+  expect_mode "$pages-copy/pages/open" drwxr-xr-x
+  expect_mode "$pages-copy/pages/open/closed" drwx------
+  expect_mode "$pages-copy/inventory.csv" -rw-------
+  expect_mode "$pages-copy/prose.csv" -rw-------
+done
 
 # A link isn't followed, and a pipe isn't waited for.
 ln -s ../rules site/link.html
