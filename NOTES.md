@@ -5,7 +5,6 @@
 - **Should a tag inside an attribute's value be listed?** In `[tab title="[icon name=x] Fees"]`, the `[icon]` is part of the value. It's kept as it is, even if it has a rule, and isn't in the inventory. If the site runs such tags, rule 5 misses them.
 - **Should a tag be unwrapped in the middle of a bracketed phrase?** `[map [u]new[/u] id=1]` becomes `[map new id=1]`, which reads as a tag. Only a bracket that's beside the tag holds it back. The `[map` is reported as damaged if it has a rule, and otherwise there's no warning.
 - **Should a closing tag go to the first open tag, as in WordPress?** In `[staff id=1]Ask [staff id=2] here[/staff]`, the first is rewritten as standing alone, though WordPress has it enclose the text. The alternative is to leave both alone.
-- **Should the output be as private as the pages?** A private page's copy is private, but a private folder's isn't, and the CSV files quote tags from every page.
 
 ## Rules that must always hold
 1. Nothing on my page changes outside the tags that were rewritten, not even one byte.
@@ -18,6 +17,7 @@
 8. Every bare word that has a rule and is left alone is reported.
 9. A sample in a Markdown page's backticks or fences is never rewritten, and is reported if it has a rule.
 10. A tag isn't rewritten if a slip of case or spacing decides which closing tag it gets.
+11. What was private in my pages is private in the output.
 
 ## Other rules
 - The syntax is WordPress's.
@@ -49,4 +49,5 @@
 - Neighbors are judged on the original page. A tag that's left alone splits a group, but the tags inside it are still rewritten.
 - A pair whose tags are both in code or comments isn't a container, and doesn't come between a tag and its container.
 - Where rules share a container, a run is grouped if it's large enough for any of its members.
+- A folder is only copied if there's a page below it. Whoever may list it but not enter it can do neither with the copy.
 - Links, special files and pages with a UTF-16 byte-order mark are skipped and reported. A top-level .git isn't entered. A page that can't be read stops the run.

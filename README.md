@@ -17,6 +17,8 @@ The `--out` folder has to be new or empty, and outside the pages. It gets:
 - `inventory.csv`: each shortcode that wasn't rewritten, its place in the original page, and why.
 - `prose.csv`: each bracketed word that has no rule and was taken for prose, such as `[sic]`. Look here for widgets that need a rule.
 
+The copy of a private page or folder is private, and that includes `pages/` itself. Only their owner can read the two CSV files.
+
 The exit code is 0 if all went well, 1 if it finished but left a tag alone or skipped a file, 2 for bad input, and 3 if it couldn't write.
 
 ## Rules
@@ -73,6 +75,6 @@ Only tested:
 - That the revised page's brackets pair up as they should, which takes in adding slashes, holding back a tag that could clash, and the order of two containers that touch.
 - Finding every group, and each just once.
 - Line and column numbers, which reason is given, the inventory's other columns, and the table of counts.
-- Writing the revised pages and the CSV files, exit codes 2 and 3, and that the output is whole or absent after a crash.
+- Writing the revised pages and the CSV files, keeping them private, exit codes 2 and 3, and that the output is whole or absent after a crash.
 
 The tests include a model, generated tangled pages, real tags among look-alikes, simulated disk failures and pages of 100,000 shortcodes.

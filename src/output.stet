@@ -24,16 +24,36 @@ fn tree_options() -> system.TreeOptions {
 pub fn save(folder: Path, site: Site, rules: Rules) -> Inventory {
   var inventory = Inventory()
   file_trees.save_tree_with(folder, tree_options(), tree => {
+    // Passing the modes keeps a private folder or page private. PAGES itself may be a link.
+    for original in site.folders {
+      name = if original.name.is_empty() { "pages" } else { "pages/{original.name}" }
+      tree.add_folder(name, mode: folder_mode(mode_of(original.path, follow: true)))
+    }
+
     inventory = site.migrate(rules, (page, revised) => {
-      // Passing the mode keeps a private page private.
-      original =
-        file_details.metadata(page.path, follow: false) else fail io.error(page.path, :missing)
-      tree.add_file("pages/{page.name}", mode: original.mode, add => add(revised))
+      tree.add_file(
+        "pages/{page.name}",
+        mode: mode_of(page.path, follow: false),
+        add => add(revised),
+      )
     })
 
-    tree.add_file("inventory.csv", add => add(inventory.remaining_csv()))
-    tree.add_file("prose.csv", add => add(inventory.prose_csv()))
+    // These quote the pages, and some of those may be private.
+    tree.add_file("inventory.csv", mode: 0o600, add => add(inventory.remaining_csv()))
+    tree.add_file("prose.csv", mode: 0o600, add => add(inventory.prose_csv()))
   })
 
   inventory
+}
+
+// The library lets whoever may list a folder enter it too, which would open up one with mode 744.
+fn folder_mode(original: Int) -> Int {
+  var mode = original
+  if (original & 0o010) == 0 { mode &= ~0o070 }
+  if (original & 0o001) == 0 { mode &= ~0o007 }
+  mode
+}
+
+fn mode_of(path: Path, follow: Bool) -> Int {
+  file_details.metadata(path, follow)?.mode else fail io.error(path, :missing)
 }

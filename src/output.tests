@@ -15,15 +15,15 @@ const pages: List<Text> = ["/p.html", "/a/b/p.html", "/a/b/q.html", "/a b/p.html
 
 fn path_of(name: Str) -> Path { system.any_path(name) }
 
-fn mode_of(name: Str) -> Int {
+fn mode_at(name: Str) -> Int {
   file_details.metadata(path_of(name), follow: false)?.mode else panic("it was written")
 }
 
 // `shift` is 3 for the group, and 0 for everyone else.
 fn may_read(top: Str, page: Str, shift: Int) -> Bool {
   above = folders.filter(folder => page.starts_with("{folder}/"))
-  above.all(folder => ((mode_of(top + folder) >> shift) & 1) != 0)
-    and ((mode_of(top + page) >> shift) & 4) != 0
+  above.all(folder => ((mode_at(top + folder) >> shift) & 1) != 0)
+    and ((mode_at(top + page) >> shift) & 4) != 0
 }
 
 test "nobody can read in the output what they couldn't in the pages" (modes: [(Access, Access); 8])
@@ -43,11 +43,11 @@ test "nobody can read in the output what they couldn't in the pages" (modes: [(A
   }
 
   for name in folders + pages {
-    original = mode_of("site{name}")
-    copied = mode_of("new/pages{name}")
+    original = mode_at("site{name}")
+    copied = mode_at("new/pages{name}")
     expect (copied & ~original) == 0
     if (original & 0o55) == 0o55 { expect (copied & 0o44) == 0o44 }
   }
 
-  expect mode_of("new/inventory.csv") == 0o600 and mode_of("new/prose.csv") == 0o600
+  expect mode_at("new/inventory.csv") == 0o600 and mode_at("new/prose.csv") == 0o600
 }

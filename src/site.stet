@@ -8,15 +8,31 @@ import ./survey { Survey }
 
 pub data Page { name: Text, path: Path }
 
-// `skipped` has a message for each file that may hold pages' text, and that can't be migrated.
-pub data Site { pages: List<Page>, survey: Survey, skipped: List<Text>, other_file_count: Size }
+// The top folder's name is empty.
+pub data Folder { name: Text, path: Path }
+
+pub data Site {
+  pages: List<Page>,
+  folders: List<Folder>,  // Those with a page below them. Each comes before the ones inside it.
+  survey: Survey,
+  skipped: List<Text>,  // A message for each file that may hold pages' text, and can't be migrated.
+  other_file_count: Size,
+}
 
 // Finds and surveys the pages below `folder`. A link is never followed.
 pub fn scan(folder: Path, extensions: [Text]) -> Site {
-  var site = Site { pages: [], survey: Survey(), skipped: [], other_file_count: 0 }
+  var site = Site {
+    pages: [],
+    folders: [Folder { name: "", path: folder }],
+    survey: Survey(),
+    skipped: [],
+    other_file_count: 0,
+  }
+
   for entry in io.walk(folder, enter: below => below != ".git") {
-    if entry.stat.kind is :folder { continue }
-    if entry.stat.kind is not :file {
+    if entry.stat.kind is :folder {
+      site.folders.push(Folder { name: entry.name, path: entry.path })
+    } else if entry.stat.kind is not :file {
       site.skipped.push("{entry.name}: skipped: it's a link or a special file")
     } else if has_extension(entry.name, extensions) {
       site.add(Page { name: entry.name, path: entry.path })
@@ -25,7 +41,15 @@ pub fn scan(folder: Path, extensions: [Text]) -> Site {
     }
   }
 
+  with_pages = Set.of(site.pages.flat_map(page => folders_above(page.name)))
+  site.folders.retain(found => with_pages.has(found.name))
   site
+}
+
+fn folders_above(name: Str) -> List<Text> {
+  var names: List<Text> = [""]
+  for slash in name.bytes.find_all_bytes("/") { names.push(name[..slash]) }
+  names
 }
 
 fn has_extension(name: Str, extensions: [Text]) -> Bool {
