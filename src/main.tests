@@ -391,3 +391,17 @@ test "a word in prose isn't rewritten for having a misspelled tag's closing tag"
 
     """)
 }
+
+test "a shortcode between brackets isn't unwrapped" with scenarios {
+  page = "[map [u]new[/u] id=1]\n[1] [u]See[/u] [2] and [sic] [u]this[/u]\n"
+  revised = "[map [u]new[/u] id=1]\n[1] See [2] and [sic] this\n"
+  expect_migration("[u]\nunwrap\n", [("a.html", page, revised)], exit_code: 1, stdout: """
+    a.html:1:6: left [u] alone: its rule could make a bracket beside it part of a tag or an escape
+
+    tag  enclosing  alone  rewritten  remaining
+    u            3      0          2          1
+
+    Read 1 page, and passed over 0 other files.
+
+    """)
+}
