@@ -195,3 +195,48 @@ test "whatever else its rule says, a bare word is kept and reported" (lines: Lis
     })
   }
 }
+
+// Each has the brackets in it that are no part of a whole tag.
+table Filler | text: Str         | brackets: Str {
+  words      | " id=1 "          | ""
+  line_break | "\n\n"            | ""
+  unfinished | " [map “x "       | "["
+  left       | " [ "             | "["
+  right      | " ] "             | "]"
+  footnote   | " [1] "           | "[]"
+  escaped    | " [[b]] "         | "[]"
+  damaged    | " [b x=“1”] "     | "[]"
+  word       | " [sic] "         | ""
+  widget     | " [b x='[1]' /] " | ""
+  pair       | " [b]x[/b] "      | ""
+  stray      | " [/c] "          | ""
+  unwrapped  | " [v]x[/v] "      | ""
+}
+
+fn text_of(fillers: [Filler]) -> Text { fillers.map(filler => filler.text).join("") }
+
+fn is_between(before: [Filler], after: [Filler]) -> Bool {
+  before.map(filler => filler.brackets).join("").ends_with("[")
+    and after.map(filler => filler.brackets).join("").starts_with("]")
+}
+
+test "a shortcode is unwrapped unless one of its tags is between brackets" (
+  before: List<Filler>,
+  inside: List<Filler>,
+  after: List<Filler>,
+) {
+  page = "{text_of(before)}[u]{text_of(inside)}[/u]{text_of(after)}"
+  done = migration_of("[u]\nunwrap\n[v]\nunwrap", page)
+  finding = done.findings.first_where(found => found.shortcode.tag.name == "u")
+    else panic("the page has one")
+  if is_between(before, inside + after) or is_between(before + inside, after) {
+    expect finding.verdict is :doubted(:beside_bracket)
+  } else {
+    expect finding.verdict is :accepted(_)
+  }
+}
+
+test "a tag between brackets can be renamed or grouped, but not removed" {
+  rules = "[a]\nrename to b\ngroup in c\n[u]\nunwrap"
+  expect migrated(rules, "[map [a /] [u /] id=1]") == "[map [c][b /][/c] [u /] id=1]"
+}
