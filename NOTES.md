@@ -3,7 +3,6 @@
 ## Open questions about the spec
 - **Should a misspelled opening tag cast doubt on a word inside it?** In `[Tab title=a]Press [tab] now[/tab]`, the word gets the closing tag whether or not case is ignored, so it's rewritten with no warning. Holding it back would also hold back the real pair in `[Tab id=1] [tab]Fees[/tab]`, where the ticket says that names still differ by case.
 - **Should a tag inside an attribute's value be listed?** In `[tab title="[icon name=x] Fees"]`, the `[icon]` is part of the value. It's kept as it is, even if it has a rule, and isn't in the inventory. If the site runs such tags, rule 5 misses them.
-- **Should a tag be unwrapped in the middle of a bracketed phrase?** `[map [u]new[/u] id=1]` becomes `[map new id=1]`, which reads as a tag. Only a bracket that's beside the tag holds it back. The `[map` is reported as damaged if it has a rule, and otherwise there's no warning.
 - **Should a closing tag go to the first open tag, as in WordPress?** In `[staff id=1]Ask [staff id=2] here[/staff]`, the first is rewritten as standing alone, though WordPress has it enclose the text. The alternative is to leave both alone.
 
 ## Rules that must always hold
@@ -41,6 +40,7 @@
 - A tag is left alone if it would gain, lose or change its closing tag, were such a tag prose, the tags in code not there, or the slash in `[link url=/fees/]` part of the address. An address is an unquoted value that has a dot or another slash.
 - So is one that would, were case ignored in names, and spaces, odd ones too, ignored around the name in closing tags. That's tried on the page as it stands, and on each of those other readings. Otherwise `[/Staff]` is a tag of another name, and `[/ staff]` is text.
 - A tag is left alone if its new closing tag could pair with another tag, or if unwrapping or grouping it could turn a bracket beside it into a tag or an escape.
+- A shortcode isn't unwrapped if either of its tags stands between brackets: leaving whole tags out of account, the nearest bracket before it is `[` and the nearest after it is `]`. A word like `[sic]` is a whole tag, and a damaged tag isn't.
 - A renamed tag that stands alone gains a slash if its new name is a container's, or is closed on that page.
 - Each tag gets one rule, once. The rule for its new name isn't applied in the same run.
 - Unwrapping a tag that stands alone removes it.

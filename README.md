@@ -43,7 +43,7 @@ A rule is a heading with the old tag's name, and an instruction on each line bel
 | `may have unnamed values` | Says that a tag like `[video intro.mp4]` isn't prose. |
 | `may be a bare word` | Says that a tag like `[toc]` isn't prose. |
 
-A tag is left alone and reported if its rule would lose an attribute (by unwrapping it, not allowing it or giving another its name) or enclosed text. So is one that's damaged, overlaps another, is in code or a comment, or may be prose, and one whose closing tag may have gone to a look-alike or depends on a slip such as `[/Staff]` or `[/ staff]`. In a page that ends in .md or .markdown, code includes backtick spans and fenced blocks, but not indented ones. NOTES.md has the details.
+A tag is left alone and reported if its rule would lose an attribute (by unwrapping it, not allowing it or giving another its name) or enclosed text. So is one that's damaged, overlaps another, is in code or a comment, or may be prose, and one whose closing tag may have gone to a look-alike or depends on a slip such as `[/Staff]` or `[/ staff]`. A shortcode isn't unwrapped between brackets, as in `[map [u]new[/u] id=1]`. In a page that ends in .md or .markdown, code includes backtick spans and fenced blocks, but not indented ones. NOTES.md has the details.
 
 A *bare word* is a tag with no attribute or value, no slash and no closing tag. It looks just like prose, so if its name has a rule, it's left alone and reported. For a real widget such as `[toc]`, add `may be a bare word`. That can go with any other instruction, and no other implies it. If the rule unwraps, or the site ever closes that tag, it needs `may stand alone` as well.
 
@@ -72,7 +72,7 @@ Only tested:
 - That a word in prose or a sample in code doesn't take a real tag's closing tag. A word that has one isn't a bare word, so the proof about prose doesn't cover it.
 - That a tag is left alone if a slip of case or spacing decides its closing tag.
 - The other doubts, such as a tag that's never closed, a subscript or a link. So it's only tested that the tags which should be rewritten are.
-- That the revised page's brackets pair up as they should, which takes in adding slashes, holding back a tag that could clash, and the order of two containers that touch.
+- That the revised page's brackets pair up as they should, which takes in adding slashes, holding back a tag that could clash or is between brackets, and the order of two containers that touch.
 - Finding every group, and each just once.
 - Line and column numbers, which reason is given, the inventory's other columns, and the table of counts.
 - Writing the revised pages and the CSV files, keeping them private, exit codes 2 and 3, and that the output is whole or absent after a crash.

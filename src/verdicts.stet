@@ -7,6 +7,8 @@ import ./spans { only_whitespace }
 import ./survey { Survey }
 import ./tags { Tag }
 
+const brackets = ascii_set("[]")
+
 pub type Verdict = prose | no_rule | doubted(Doubt) | refused(Loss) | accepted(Revision)
 
 pub data Finding { shortcode: Shortcode, verdict: Verdict }
@@ -17,8 +19,17 @@ pub fn judge_page(page: [u8], format: Format, rules: Rules, survey: Survey) -> L
   claim every finding in result { makes_no_guess(rules, finding) }
   claim every finding in result { is_justified(page, rules, survey, finding) }
 
-  var findings = shortcodes.find_all(page, format)
-    .map(shortcode => Finding { shortcode, verdict: judge(page, shortcode, rules, survey) })
+  found = shortcodes.find_all(page, format)
+  loose = if rules.any((_, rule) => rule.unwraps) {
+    loose_brackets(page, found)
+  } else {
+    List<Size>()
+  }
+
+  var findings = found.map(shortcode => Finding {
+    shortcode,
+    verdict: judge(page, loose, shortcode, rules, survey),
+  })
 
   // A tag that's held back keeps its old name, which may clash with another's new one.
   while hold_back_clashes(edit findings, rules) {}
@@ -77,7 +88,7 @@ spec fn is_lossy(page: [u8], shortcode: Shortcode, rule: Rule) -> Bool {
     and would_lose(rule, shortcode.tag.attributes, page[content.start..content.end])
 }
 
-fn judge(page: [u8], shortcode: Shortcode, rules: Rules, survey: Survey) -> Verdict {
+fn judge(page: [u8], loose: [Size], shortcode: Shortcode, rules: Rules, survey: Survey) -> Verdict {
   claim loses_nothing(page, Finding { shortcode, verdict: result })
   claim makes_no_guess(rules, Finding { shortcode, verdict: result })
   claim is_justified(page, rules, survey, Finding { shortcode, verdict: result })
@@ -85,7 +96,7 @@ fn judge(page: [u8], shortcode: Shortcode, rules: Rules, survey: Survey) -> Verd
   name = shortcode.tag.name
   rule = rules.get(name) else return if survey.is_shortcode(name) { :no_rule } else { :prose }
   if survey.doubt(page, shortcode, rule) is some(doubt) { return :doubted(doubt) }
-  if disturbs_brackets(page, shortcode, rule) { return :doubted(:beside_bracket) }
+  if disturbs_brackets(page, loose, shortcode, rule) { return :doubted(:beside_bracket) }
 
   content = shortcode.content()
   revised = revision.revise(rule, shortcode, page[content.start..content.end]) catch loss {
@@ -95,18 +106,50 @@ fn judge(page: [u8], shortcode: Shortcode, rules: Rules, survey: Survey) -> Verd
   :accepted(revised)
 }
 
-// Unwrapping "[[u]notice[/u] x=1]" would make a tag, and grouping "[[a/] [a/]]" an escape.
-fn disturbs_brackets(page: [u8], shortcode: Shortcode, rule: Rule) -> Bool {
+// Unwrapping "[map [u]new[/u] id=1]" would make a tag, and grouping "[[a/] [a/]]" an escape.
+fn disturbs_brackets(page: [u8], loose: [Size], shortcode: Shortcode, rule: Rule) -> Bool {
   if rule.unwraps {
-    touches_bracket(page, shortcode.tag)
-      or (shortcode.closer is some(closer) and touches_bracket(page, closer))
+    is_by_brackets(page, loose, shortcode.tag)
+      or (shortcode.closer is some(closer) and is_by_brackets(page, loose, closer))
   } else {
     rule.grouping is not none and page[..shortcode.tag.span.start].ends_with("[")
   }
 }
 
+fn is_by_brackets(page: [u8], loose: [Size], tag: Tag) -> Bool {
+  touches_bracket(page, tag) or is_between_brackets(page, loose, tag)
+}
+
 fn touches_bracket(page: [u8], tag: Tag) -> Bool {
   tags.ends_in_unfinished_name(page[..tag.span.start]) or page[tag.span.end..].starts_with("]")
+}
+
+fn is_between_brackets(page: [u8], loose: [Size], tag: Tag) -> Bool {
+  next = loose.partition_point(position => position < tag.span.start)
+  0 < next < loose.size and page[loose[next - 1]] == '[' and page[loose[next]] == ']'
+}
+
+// Returns where the page has a bracket that's no part of a whole tag, in order.
+fn loose_brackets(page: [u8], found: [Shortcode]) -> List<Size> {
+  var tag_ends = Map<Size, Size>()
+  for shortcode in found {
+    tag = shortcode.tag
+    if tag.kind is not :unreadable { tag_ends[tag.span.start] = tag.span.end }
+    if shortcode.closer is some(closer) { tag_ends[closer.span.start] = closer.span.end }
+  }
+
+  var loose = List<Size>(), at = 0
+  while page[at..].find_in(brackets) is some(distance) {
+    at += distance
+    if tag_ends.get(at) is some(end) {
+      at = end
+    } else {
+      loose.push(at)
+      at += 1
+    }
+  }
+
+  loose
 }
 
 // Returns whether it held any back.

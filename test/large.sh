@@ -18,11 +18,13 @@ repeat '[a x=1]t[/a]' > site/flat.html
 repeat '[[a x="' > site/unfinished.html
 repeat 'the [a] ' > site/words.html
 repeat '[a x=1]t[/ A]' > site/misspelled.html
+{ printf '[ '; repeat '[u]t[/u] '; printf ']'; } > site/bracketed.html
 
 # No run of backticks here has a partner, apart from those around the samples.
 awk 'BEGIN { run = "`"; for (i = 0; i < 4000; i++) { run = run "`"; print "a" run } }' > site/runs.md
 repeat '`[a /]` ' >> site/runs.md
-cp site/overlapping.html site/unfinished.html site/words.html site/misspelled.html site/runs.md expected
+cp site/overlapping.html site/unfinished.html site/words.html site/runs.md expected
+cp site/misspelled.html site/bracketed.html expected
 
 for number in $(seq 2000); do
   echo "[u]Page $number[/u]" > "site/$number.html"
@@ -33,4 +35,4 @@ code=0
 "$PROGRAM" site --rules rules --out new > printed || code=$?
 test "$code" = 1
 diff -qr expected new/pages
-test "$(grep -c 'left alone' new/inventory.csv)" = 600000
+test "$(grep -c 'left alone' new/inventory.csv)" = 700000
