@@ -46,6 +46,8 @@ pub fn find_all(page: [u8]) -> List<Tag> {
 
   var found = List<Tag>(), at = 0
   while page[at..].find('[') is some(distance) {
+    invariant are_in_order(found) and every tag in found { tag.span.end <= at }
+
     at += distance
     if (read_tag(page, at) else read_misspaced_closer(page, at)) is some(tag) {
       at = tag.span.end
