@@ -2,8 +2,7 @@
 
 ## Open questions about the spec
 - **Should a misspelled opening tag cast doubt on a word inside it?** In `[Tab title=a]Press [tab] now[/tab]`, the word gets the closing tag whether or not case is ignored, so it's rewritten with no warning. Holding it back would also hold back the real pair in `[Tab id=1] [tab]Fees[/tab]`, where the ticket says that names still differ by case.
-- **Should a tag inside an attribute's value be listed?** In `[tab title="[icon name=x] Fees"]`, the `[icon]` is part of the value. It's kept as it is, even if it has a rule, and isn't in the inventory. If the site runs such tags, rule 5 misses them.
-- **Should a closing tag go to the first open tag, as in WordPress?** In `[staff id=1]Ask [staff id=2] here[/staff]`, the first is rewritten as standing alone, though WordPress has it enclose the text. The alternative is to leave both alone.
+- **Should .markdown files be pages by default?** They're read as Markdown, but only with `--extension markdown`, since the ticket doesn't change the list of pages.
 
 ## Rules that must always hold
 1. Nothing on my page changes outside the tags that were rewritten, not even one byte.
@@ -19,8 +18,7 @@
 11. What was private in my pages is private in the output.
 
 ## Other rules
-- The syntax is WordPress's.
-- A closing tag goes to the nearest open tag of its name, where WordPress would choose the first. In `[staff id=1] [staff id=2]Dean[/staff]`, the first stands alone.
+- The syntax is WordPress's, within the limits in README.md.
 - No rule can drop an attribute, even on purpose.
 - A tag with no neighbor gets a container too, unless its rule asks for a larger group.
 - The inventory lists only the shortcodes that weren't rewritten, and not the new ones.

@@ -49,6 +49,15 @@ A *bare word* is a tag with no attribute or value, no slash and no closing tag. 
 
 **Under `may be a bare word`, the same word in a sentence is rewritten too,** with no warning, as in `See the [toc] above`.
 
+## Limits
+
+- A tag inside an attribute's value, as in `[tab title="[icon name=x] Fees"]`, is part of the value. It's neither rewritten nor listed.
+- A closing tag goes to the nearest open tag of its name, unlike in WordPress, which chooses the first. In `[staff id=1] [staff id=2]Dean[/staff]`, the first stands alone.
+- A name has only letters, digits, `_` and `-`. Names with other characters, such as `[wp:map]`, aren't seen.
+- `--out` needs the folder's name, and refuses `.`.
+- Only the nearest brackets keep a shortcode from being unwrapped, so `[map x="[1]" [u]new[/u] id=1]` still becomes a tag.
+- Privacy goes by the permission bits of the pages' folder and what's in it. The folders above it aren't looked at, and groups and access lists aren't copied, so what a page's group may read, the copy's group may.
+
 ## What's proved, and what's tested
 
 Proved for every page and rule:
@@ -77,4 +86,4 @@ Only tested:
 - Line and column numbers, which reason is given, the inventory's other columns, and the table of counts.
 - Writing the revised pages and the CSV files, keeping them private, exit codes 2 and 3, and that the output is whole or absent after a crash.
 
-The tests include a model, generated tangled pages, real tags among look-alikes, simulated disk failures and pages of 100,000 shortcodes.
+The tests include a model, generated tangled pages, real tags among look-alikes, Markdown pages beside their twins in HTML, generated permissions, simulated disk failures and pages of 100,000 shortcodes.

@@ -405,3 +405,26 @@ test "a shortcode between brackets isn't unwrapped" with scenarios {
 
     """)
 }
+
+test "a tag in a value is just text, and a closing tag goes to the nearest" with scenarios {
+  page = """
+    [staff id=1]Ask [staff id=2 title="[icon name=x] Dean"] here[/staff]
+    [staff id=3] [staff id=4]
+
+    """
+
+  revised = """
+    [person id=1 /]Ask [person id=2 title="[icon name=x] Dean"] here[/person]
+    [person id=3 /] [person id=4 /]
+
+    """
+
+  rules = "[staff]\nrename to person\n[icon]\nrename to glyph\n"
+  expect_migration(rules, [("a.html", page, revised)], 0, """
+    tag    enclosing  alone  rewritten  remaining
+    staff          1      3          4          0
+
+    Read 1 page, and passed over 0 other files.
+
+    """)
+}
