@@ -1,8 +1,7 @@
 # Notes
 
 ## Open questions about the spec
-- **Should a misspelled opening tag cast doubt on a word inside it?** In `[Tab title=a]Press [tab] now[/tab]`, the word gets the closing tag whether or not case is ignored, so it's rewritten with no warning. Holding it back would also hold back the real pair in `[Tab id=1] [tab]Fees[/tab]`, where the ticket says that names still differ by case.
-- **Should .markdown files be pages by default?** They're read as Markdown, but only with `--extension markdown`, since the ticket doesn't change the list of pages.
+- **Should `change attribute` be refused if `allow attributes` leaves its attribute out?** It's accepted, since it writes no name. It can never apply, as each tag that has the attribute is left alone and reported.
 
 ## Rules that must always hold
 1. Nothing on my page changes outside the tags that were rewritten, not even one byte.
@@ -16,6 +15,9 @@
 9. A sample in a Markdown page's backticks or fences is never rewritten, and is reported if it has a rule.
 10. A tag isn't rewritten if a slip of case or spacing decides which closing tag it gets.
 11. What was private in my pages is private in the output.
+12. No value is changed, added or overwritten except as my rule declares.
+13. A rewritten tag reads back with exactly the names and values that its rule gave it.
+14. `--changes` lists each rewritten shortcode once, with the opening tag that `--out` writes.
 
 ## Other rules
 - The syntax is WordPress's, within the limits in README.md.
@@ -42,7 +44,14 @@
 - A renamed tag that stands alone gains a slash if its new name is a container's, or is closed on that page.
 - Each tag gets one rule, once. The rule for its new name isn't applied in the same run.
 - Unwrapping a tag that stands alone removes it.
-- An unnamed value is never renamed, and counts as lost if the rule lists the attributes that it allows.
+- A value that `name values` doesn't name counts as lost if the rule lists the attributes that it allows.
+- A name in `name values` only clashes with another attribute if a value is given it. So under `name values id size`, `[video x7 size=big]` is rewritten.
+- A name that a rule gives or adds is written as the rule spells it. An attribute that's already there keeps its own spelling unless it's renamed.
+- A changed value keeps its spacing and its kind of quotes. It gets double quotes if single ones would hold an apostrophe, or if it had none and isn't now a run of ASCII letters, digits, `_` and `-`.
+- A tag that's left alone gets one reason: a doubt, or else the first lost attribute as the page has it, two attributes with one name, lost text, or quotes inside an HTML tag, in that order. A clash of closing tags is only looked for among the tags that have none of those.
+- The nearest angle bracket before a tag is looked for on the original page, even in code or in another tag's value. The letter after it has to be ASCII.
+- A rule that unwraps and has an instruction about values, or that writes what its `allow` lines forbid, is refused at its heading's line.
+- `--changes` also lists a shortcode whose only change is that it joins a new group.
 - Whitespace is space, tab, line feed, carriage return and form feed. `&nbsp;` and `<br>` aren't.
 - Neighbors are judged on the original page. A tag that's left alone splits a group, but the tags inside it are still rewritten.
 - A pair whose tags are both in code or comments isn't a container, and doesn't come between a tag and its container.

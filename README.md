@@ -54,6 +54,8 @@ A *bare word* is a tag with no attribute or value, no slash and no closing tag. 
 - A tag inside an attribute's value, as in `[tab title="[icon name=x] Fees"]`, is part of the value. It's neither rewritten nor listed.
 - A closing tag goes to the nearest open tag of its name, unlike in WordPress, which chooses the first. In `[staff id=1] [staff id=2]Dean[/staff]`, the first stands alone.
 - A name has only letters, digits, `_` and `-`. Names with other characters, such as `[wp:map]`, aren't seen.
+- A misspelled opening tag casts no doubt on a word inside it. In `[Tab title=a]Press [tab] now[/tab]`, the word gets the closing tag, and is rewritten with no warning.
+- Files that end in .markdown are only pages with `--extension markdown`.
 - `--out` needs the folder's name, and refuses `.`.
 - Only the nearest brackets keep a shortcode from being unwrapped, so `[map x="[1]" [u]new[/u] id=1]` still becomes a tag.
 - Privacy goes by the permission bits of the pages' folder and what's in it. The folders above it aren't looked at, and groups and access lists aren't copied, so what a page's group may read, the copy's group may.
