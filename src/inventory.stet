@@ -1,4 +1,4 @@
-// Lists what remains after a migration, and counts what was done.
+// Lists what remains after a migration, and counts or lists what was done.
 import csv
 import printf
 import unicode
@@ -24,11 +24,28 @@ type Entry {
   written: Text,
 }
 
+// A shortcode that was rewritten, with its opening tags.
+type Change {
+  page: Text,
+  position: Position,
+  old_tag: List<u8>,
+  new_tag: List<u8>?,  // None means that it was unwrapped.
+  container: Text?,    // Only a member of a new group has one.
+}
+
 type Counts { enclosing: Size = 0, alone: Size = 0, rewritten: Size = 0, remaining: Size = 0 }
 
-pub type Inventory { remaining: List<Entry>, prose: List<Entry>, counts: Map<Text, Counts> }
+pub type Inventory {
+  remaining: List<Entry>,
+  prose: List<Entry>,
+  counts: Map<Text, Counts>,
+  lists_changes: Bool,  // A large site's changes take memory, so they're only kept on request.
+  changes: List<Change>,
+}
 
-pub fn Inventory.new() -> Inventory { Inventory { remaining: [], prose: [], counts: Map() } }
+pub fn Inventory.new(lists_changes: Bool = false) -> Inventory {
+  Inventory { remaining: [], prose: [], counts: Map(), lists_changes, changes: [] }
+}
 
 pub fn Inventory.add_page(edit self, page_name: Str, page: [u8], migration: Migration) {
   // Each tag that wasn't rewritten gets one entry, in order, and the earlier entries are kept.
@@ -69,6 +86,29 @@ pub fn Inventory.add_page(edit self, page_name: Str, page: [u8], migration: Migr
     entry = Entry { page: page_name, position, name: tag.name, encloses, status, reason, written }
     if status is :prose { @prose.push(entry) } else { @remaining.push(entry) }
   }
+
+  if @lists_changes { @changes.append(changes_on(page_name, page, migration)) }
+}
+
+fn changes_on(page_name: Str, page: [u8], migration: Migration) -> List<Change> {
+  var containers = Map<Size, Text>()
+  for group in migration.groups {
+    for member in group.members { containers[member.start] = group.container }
+  }
+
+  var changes = List<Change>(), position = Position {}
+  for finding in migration.findings {
+    :accepted(revision) = finding.verdict else continue
+    tag = finding.shortcode.tag
+    container = containers.get(tag.span.start)
+    if status_of(finding, is_grouped: container is not none).0 is not :rewritten { continue }
+
+    position.advance_to(page, tag.span.start)
+    new_tag = revision.opener?.written()
+    changes.push(Change { page: page_name, position, old_tag: tag.written(), new_tag, container })
+  }
+
+  changes
 }
 
 pub spec fn Inventory.covers(self, page_name: Str, migration: Migration) -> Bool {
@@ -149,6 +189,16 @@ fn Position.advance_to(edit self, page: [u8], offset: Size) {
   }
 
   @offset = offset
+}
+
+// One line for each shortcode that was rewritten, made safe for a terminal.
+pub fn Inventory.change_lines(self) -> List<Text> { @changes.map(change => change.line()) }
+
+fn Change.line(self) -> Text {
+  place = "{@page}:{@position.line}:{@position.column}"
+  new_tag = @new_tag?.utf8_lossy() else "(unwrapped)"
+  group = if @container is some(name) { " in [{name}]" } else { "" }
+  printf.replace_control_chars("{place}: {@old_tag.utf8_lossy()} -> {new_tag}{group}")
 }
 
 // One line for each tag that has a rule and was left alone, made safe for a terminal.

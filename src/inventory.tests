@@ -2,7 +2,7 @@ import ./helpers { migration_of }
 
 fn inventory_of(page: [u8], page_name: Str = "a.html") -> Inventory {
   rules = "[center]\nunwrap\n[tab]\ngroup in tabs\n[sitemap]\nmay be a bare word"
-  var inventory = Inventory()
+  var inventory = Inventory(lists_changes: true)
   inventory.add_page(page_name, page, migration_of(rules, page))
   inventory
 }
@@ -84,4 +84,16 @@ test "a page can't control the terminal or run a spreadsheet's formula" {
   inventory = inventory_of("[center x='\u{1b}c\n']a[/center]", page_name: "=1.html")
   expect inventory.warnings()[0].bytes.all(byte => byte >= ' ')
   expect csv.rows(inventory.remaining_csv(), ',')[1][0] == "'=1.html"
+}
+
+test "a change is listed if a tag is only grouped or unwrapped, and not if it stays as it was" {
+  expect inventory_of("{sample} [tabs][tab/][/tabs]").change_lines()
+    == ["a.html:1:1: [tab/] -> [tab/] in [tabs]", "a.html:3:1: [center] -> (unwrapped)"]
+}
+
+test "a change takes one line, and can't control the terminal" {
+  page = concat(["[tab\nx='\u{1b}".bytes, [0xe9], "'/]".bytes])
+  tag = "[tab\u{fffd}x='\u{fffd}\u{fffd}'/]"
+  expect inventory_of(page, page_name: "a\tb").change_lines()
+    == ["a\u{fffd}b:1:1: {tag} -> {tag} in [tabs]"]
 }

@@ -1,4 +1,4 @@
-// shortcodes PAGES [--rules FILE] [--out FOLDER] [--extension EXT]...
+// shortcodes PAGES [--rules FILE] [--out FOLDER] [--changes] [--extension EXT]...
 import cli
 import error
 import io
@@ -15,6 +15,7 @@ data Options {
   pages: cli.File,
   rules: cli.File?,        // the rules to apply. Without any, it only takes an inventory
   out: cli.File?,          // the new folder to write. Without one, it only reports
+  changes: Bool,           // list each rewritten shortcode, with its old and new opening tags
   extensions: List<Text>,  // what pages' names end in, in place of html, htm, md and txt
 }
 
@@ -44,7 +45,7 @@ fn run(options: Options) -> u8 {
   claim if options.out is none { output.save never called }
 
   // The output is only saved once it's known to be outside the folder of pages.
-  claim before output.save(folder, _, _) {
+  claim before output.save(folder, _, _, _) {
     any io.is_within(inner, outer) returned is_inside {
       inner == folder and outer == options.pages.path() and not is_inside
     }
@@ -103,18 +104,20 @@ fn migrate(found: Site, rules: Rules, options: Options) -> Inventory {
     last Site.migrate returned listed and identical(listed, result)
   }
 
-  out = options.out else return found.migrate(rules, (_, _) => {})
+  out = options.out else return found.migrate(rules, options.changes, (_, _) => {})
   if io.is_within(out.path(), options.pages.path()) {
     fail Failure.bad_input("--out has to be outside the folder of pages")
   }
 
-  output.save(out.path(), found, rules) catch error.Error(e) {
+  output.save(out.path(), found, rules, options.changes) catch error.Error(e) {
     fail Failure.write_failed(e.operator_message())
   }
 }
 
 fn print_report(found: Site, inventory: Inventory, warnings: [Text]) {
-  print_lines(warnings)
+  var changes = inventory.change_lines()
+  if not changes.is_empty() { changes.push("") }
+  print_lines(changes + warnings)
   pages = found.pages.size.with_noun("page", "pages")
   others = found.other_file_count.with_noun("other file", "other files")
   io.with_stdout(add => {

@@ -428,3 +428,30 @@ test "a tag in a value is just text, and a closing tag goes to the nearest" with
 
     """)
 }
+
+test "--changes prints its lines before any warning, and changes nothing else" with scenarios {
+  with_site(() => {
+    write_file("site/about.html", "[tab] é [tab /]")
+    write_file("site/0.html", [0xff, 0xfe])
+    plain = run_command("site --rules rules --out plain")
+    expect plain.stdout.starts_with("0.html: skipped")
+
+    stdout = """
+      about.html:1:9: [tab /] -> [panel /] in [tabs]
+      index.html:1:1: [tab id=1] -> [panel id=1] in [tabs]
+
+      {plain.stdout}
+      """
+
+    expect run_command("site --rules rules --changes") == CommandResult { ..plain, stdout }
+    expect run_command("site --changes --rules rules --out new")
+      == CommandResult { ..plain, stdout }
+    for name in ["pages/about.html", "pages/index.html", "inventory.csv", "prose.csv"] {
+      expect read_file("new/{name}") == read_file("plain/{name}")
+    }
+  })
+}
+
+test "--changes prints no blank line if nothing was rewritten" with scenarios {
+  with_site(() => { expect run_command("site --changes") == run_command("site") })
+}

@@ -21,7 +21,7 @@ fn tree_options() -> system.TreeOptions {
 }
 
 // The folder appears complete or not at all, and never replaces one that has anything in it.
-pub fn save(folder: Path, site: Site, rules: Rules) -> Inventory {
+pub fn save(folder: Path, site: Site, rules: Rules, lists_changes: Bool) -> Inventory {
   var inventory = Inventory()
   file_trees.save_tree_with(folder, tree_options(), tree => {
     // Passing the modes keeps a private folder or page private. PAGES itself may be a link.
@@ -30,7 +30,7 @@ pub fn save(folder: Path, site: Site, rules: Rules) -> Inventory {
       tree.add_folder(name, mode: folder_mode(mode_of(original.path, follow: true)))
     }
 
-    inventory = site.migrate(rules, (page, revised) => {
+    inventory = site.migrate(rules, lists_changes, (page, revised) => {
       tree.add_file(
         "pages/{page.name}",
         mode: mode_of(page.path, follow: false),

@@ -34,7 +34,7 @@ test "nobody can read in the output what they couldn't in the pages" (modes: [(A
     file_details.chmod(path_of("site{name}"), 0o700 + group.bits * 8 + others.bits)
   }
 
-  _ = save("new", site.scan("site", ["html"]), Map())
+  _ = save("new", site.scan("site", ["html"]), Map(), lists_changes: false)
 
   for page in pages {
     for shift in [3, 0] {

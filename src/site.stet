@@ -69,11 +69,16 @@ fn Site.add(edit self, take page: Page) {
 
 // Passes each revised page to `deliver`. Pages are read again, so that a site needn't fit in
 // memory.
-pub fn Site.migrate<E>(self, rules: Rules, deliver: fn(Page, [u8]) fails E) -> Inventory {
+pub fn Site.migrate<E>(
+  self,
+  rules: Rules,
+  lists_changes: Bool,
+  deliver: fn(Page, [u8]) fails E,
+) -> Inventory {
   // Each page is migrated, and the inventory has all that remains on it.
   claim if succeeds { covers(result, @pages, migration.migrate.calls) }
 
-  var inventory = Inventory()
+  var inventory = Inventory(lists_changes)
   for at, page in @pages {
     invariant covers(inventory, @pages[..at], migration.migrate.calls)
 

@@ -66,9 +66,10 @@ fn outcome(name: Str, page: Str) -> List<Text> {
 
   rules = rules_file.parse("[map]\nrename to campus\n[tab]\nrename to panel\ngroup in tabs")
   var lines = List<Text>()
-  listed = scan("site", ["md", "markdown", "html", "txt"]).migrate(rules, (_, revised) => {
-    lines += revised.utf8_lossy().split('[').list()[1..].map(rest => copy rest.cut(']').0)
-  })
+  listed = scan("site", ["md", "markdown", "html", "txt"])
+    .migrate(rules, lists_changes: false, (_, revised) => {
+      lines += revised.utf8_lossy().split('[').list()[1..].map(rest => copy rest.cut(']').0)
+    })
 
   rows = csv.rows(listed.remaining_csv(), ',') + csv.rows(listed.prose_csv(), ',')
   lines + rows.map(row => row[3..].join(",")) + [listed.summary()]
