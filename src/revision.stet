@@ -33,57 +33,68 @@ pub fn revise(rule: Rule, shortcode: Shortcode, content: [u8]) -> Revision {
     rule.unwraps or only_whitespace(content)
   }
 
-  attributes = shortcode.tag.attributes
-  if attributes.first_where(attribute => not has_place(rule, attribute)) is some(lost) {
-    fail Loss.attribute(lost)
+  tag = shortcode.tag
+  kept = renamed(rule, tag.attributes)
+  if kept.find_where(attribute => not has_place(rule, attribute)) is some(at) {
+    fail Loss.attribute(tag.attributes[at])
   }
 
-  if collision(rule, attributes) is some(name) { fail Loss.collision(name) }
+  if collision(tag.attributes, kept) is some(name) { fail Loss.collision(name) }
   if not rule.allows_text and not is_blank(content) { fail Loss.text }
   if rule.unwraps { return Revision { opener: none, closer: none } }
 
-  opener = renamed(rule, shortcode.tag)
+  name = rule.new_name else tag.name
+  opener = Tag { ..tag, name, attributes: kept }
   if not rule.allows_text { return Revision { opener, closer: none } }
-  Revision { opener, closer: shortcode.closer.map(closer => renamed(rule, closer)) }
+  Revision { opener, closer: shortcode.closer.map(closer => Tag { ..closer, name }) }
 }
 
-fn renamed(rule: Rule, tag: Tag) -> Tag {
-  attributes = tag.attributes.map(attribute => renamed_attribute(rule, attribute))
-  Tag { ..tag, name: rule.new_name else tag.name, attributes }
+fn renamed(rule: Rule, attributes: [Attribute]) -> List<Attribute> {
+  var done = List<Attribute>(), unnamed_count = 0
+  done.reserve(attributes.size)
+  for attribute in attributes {
+    key = attribute.key()
+    new_name = if key is some(old_name) {
+      rule.attribute_renames.get(old_name)
+    } else {
+      rule.value_names.get(unnamed_count)
+    }
+
+    if key is none { unnamed_count += 1 }
+    done.push(if new_name is some(name) { attribute.with_name(name) } else { attribute })
+  }
+
+  done
 }
 
-fn renamed_attribute(rule: Rule, attribute: Attribute) -> Attribute {
-  key = attribute.key() else return attribute
-  name = rule.attribute_renames.get(key) else return attribute
-  Attribute { ..attribute, name }
-}
-
-fn new_key(rule: Rule, attribute: Attribute) -> Text? {
-  claim result == declared_name(rule, attribute)?.lower_ascii()
-
-  renamed_attribute(rule, attribute).key()
-}
-
+// The attribute already has its new name.
 fn has_place(rule: Rule, attribute: Attribute) -> Bool {
   if rule.unwraps { return false }
   allowed = rule.allowed_attributes else return true
-  new_key(rule, attribute) is some(key) and allowed.has(key)
+  attribute.key() is some(key) and allowed.has(key)
 }
 
-fn collision(rule: Rule, attributes: [Attribute]) -> Text? {
-  claim (result is none) == stay_distinct(rule, attributes)
+fn collision(before: [Attribute], after: [Attribute]) -> Text? {
+  proved require after.size == before.size
+  claim (result is none) == every i in 0..before.size {
+    every j in 0..before.size {
+      if before[i].key() != before[j].key() and after[i].name is not none {
+        after[i].key() != after[j].key()
+      }
+    }
+  }
 
   var old_keys = Map<Text, Text?>()
-  for at, attribute in attributes {
-    invariant every done in attributes[..at] {
-      if new_key(rule, done) is some(taken) { old_keys.get(taken) == some(done.key()) }
+  for at, attribute in before {
+    invariant every done in 0..at {
+      if after[done].key() is some(taken) { old_keys.get(taken) == some(before[done].key()) }
     }
 
     invariant every taken, old_key in old_keys {
-      any done in attributes[..at] { new_key(rule, done) == taken and done.key() == old_key }
+      any done in 0..at { after[done].key() == taken and before[done].key() == old_key }
     }
 
-    key = new_key(rule, attribute) else continue
+    key = after[at].key() else continue
     if old_keys.get(key) is some(earlier) and earlier != attribute.key() { return key }
     old_keys[key] = attribute.key()
   }
@@ -97,10 +108,12 @@ pub spec fn follows_rule(rule: Rule, shortcode: Shortcode, revised: Revision) ->
   if rule.unwraps { return revised.opener is none and revised.closer is none }
   opener = revised.opener else return false
   if not is_renamed(rule, shortcode.tag, opener) { return false }
+  if not are_as_declared(rule, shortcode.tag.attributes, opener.attributes) { return false }
   if rule.allows_text and shortcode.closer is some(old_closer) {
     closer = revised.closer else return false
     ends_alike(shortcode.tag, opener)
       and is_renamed(rule, old_closer, closer)
+      and closer.attributes == old_closer.attributes
       and ends_alike(old_closer, closer)
   } else {
     revised.closer is none
@@ -109,19 +122,34 @@ pub spec fn follows_rule(rule: Rule, shortcode: Shortcode, revised: Revision) ->
 }
 
 spec fn is_renamed(rule: Rule, before: Tag, after: Tag) -> Bool {
-  after.name == (rule.new_name else before.name)
-    and after.span == before.span
-    and after.attributes.size == before.attributes.size
-    and every i, attribute in before.attributes {
-      after.attributes[i].name == declared_name(rule, attribute)
-        and after.attributes[i].space == attribute.space
-        and after.attributes[i].value == attribute.value
-    }
+  after.name == (rule.new_name else before.name) and after.span == before.span
 }
 
-spec fn declared_name(rule: Rule, attribute: Attribute) -> Text? {
-  name = attribute.name else return none
+spec fn are_as_declared(rule: Rule, before: [Attribute], after: [Attribute]) -> Bool {
+  after.size == before.size and every i in 0..before.size {
+    after[i].name == declared_name(rule, before, i)
+      and after[i].space == before[i].space
+      and keeps_value(before[i], after[i])
+  }
+}
+
+// A value that's given a name gains only an equals sign.
+spec fn keeps_value(before: Attribute, after: Attribute) -> Bool {
+  if before.name is none and after.name is not none {
+    after.value == "=".bytes + before.value
+  } else {
+    after.value == before.value
+  }
+}
+
+spec fn declared_name(rule: Rule, attributes: [Attribute], at: Int) -> Text? {
+  name = (try attributes.get(at)).name
+    else return rule.value_names.get(attributes[..at].count(earlier => earlier.name is none))
   rule.attribute_renames.get(name.lower_ascii()) else name
+}
+
+spec fn declared_key(rule: Rule, attributes: [Attribute], at: Int) -> Text? {
+  declared_name(rule, attributes, at)?.lower_ascii()
 }
 
 spec fn ends_alike(before: Tag, after: Tag) -> Bool {
@@ -141,13 +169,17 @@ pub spec fn would_lose(rule: Rule, attributes: [Attribute], content: [u8]) -> Bo
 
 spec fn are_allowed(rule: Rule, attributes: [Attribute]) -> Bool {
   allowed = rule.allowed_attributes else return true
-  every attribute in attributes { new_key(rule, attribute) is some(key) and allowed.has(key) }
+  every i in 0..attributes.size {
+    declared_key(rule, attributes, i) is some(key) and allowed.has(key)
+  }
 }
 
 spec fn stay_distinct(rule: Rule, attributes: [Attribute]) -> Bool {
-  every one in attributes {
-    every other in attributes {
-      if one.key() != other.key() { new_key(rule, one) != new_key(rule, other) }
+  every i, one in attributes {
+    every j, other in attributes {
+      if one.key() != other.key() {
+        declared_key(rule, attributes, i) != declared_key(rule, attributes, j)
+      }
     }
   }
 }
@@ -155,7 +187,7 @@ spec fn stay_distinct(rule: Rule, attributes: [Attribute]) -> Bool {
 // Each value is in its place, and none is hidden by another that has taken the same name.
 pub spec fn keeps_all(before: [Attribute], after: [Attribute]) -> Bool {
   after.size == before.size and every i in 0..before.size {
-    after[i].value == before[i].value and every j in 0..before.size {
+    keeps_value(before[i], after[i]) and every j in 0..before.size {
       if before[i].key() != before[j].key() { after[i].key() != after[j].key() }
     }
   }

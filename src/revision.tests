@@ -47,3 +47,24 @@ test "the new tag may have no place for text" {
   expect revised("allow no text", "[a]{each("Dean", "&nbsp;", "\u{a0}", "[b /]")}[/a]")
     == "its rule would lose the text that it encloses"
 }
+
+test "unnamed values are named in order, and keep their bytes" {
+  expect revised("name values Id size", "[a x=1  'y 8'\n=big loud]")
+    == "[a x=1  Id='y 8'\nsize==big loud]"
+  expect revised("name values id size", "[a x7 size=big]") == "[a id=x7 size=big]"
+}
+
+test "values are named after renaming, and can't hide another attribute" {
+  instructions = "name values id\nrename attribute id to x\nrename attribute v to id"
+  expect revised(instructions, "[a 1 id=2]") == "[a id=1 x=2]"
+
+  message = "its rule would give two attributes the name id, and lose one"
+  expect revised(instructions, "[a 1 v=2]") == message
+  expect revised("name values Id", each("[a 1 ID=1]", "[a id=2 1]")) == message
+}
+
+test "a value is allowed by the name that it's given" {
+  instructions = "name values id\nallow attributes id"
+  expect revised(instructions, "[a x7]") == "[a id=x7]"
+  expect revised(instructions, "[a x7 loud]") == "its rule would lose loud"
+}

@@ -7,6 +7,7 @@ pub data Rule {
   unwraps: Bool = false,
   new_name: Text? = none,
   attribute_renames: Map<Text, Text> = Map(),  // The old names are in lower case.
+  value_names: List<Text> = [],  // For the unnamed values, in order. No two are alike in any case.
   allowed_attributes: List<Text>? = none,  // These are new names, in lower case. None allows any.
   allows_text: Bool = true,
   grouping: Grouping? = none,

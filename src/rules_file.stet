@@ -6,13 +6,15 @@ pub data InvalidLine { number: Int, mistake: Mistake }
 
 pub table Mistake     | message: Str {
   no_heading          | "expected a heading such as [notice] before this"
-  unknown_instruction | "expected rename to, rename attribute, allow, unwrap, group or may, as in the README"
+  unknown_instruction | "expected rename to, rename attribute, name values, allow, unwrap, group or may, as in the README"
   bad_tag_name        | "a tag's name has only letters, digits, _ or -, needs a letter, and can't begin with -"
   bad_attribute_name  | "an attribute's name has only letters, digits, _ or -"
   bad_group_size      | "a group's size is a whole number, and at least 1"
   repeated_heading    | "this tag already has a rule"
+  repeated_name       | "two values can't be given the same name"
   conflict            | "this repeats or contradicts an earlier line of the rule"
   unwrap_with_change  | "an unwrapped tag is removed, so its rule can't also rename, allow or group"
+  unwrap_with_values  | "an unwrapped tag is removed, so its rule can't have an instruction about values"
   own_container       | "a tag can't be grouped in a container of its own name"
 }
 
@@ -57,6 +59,15 @@ fn add_instruction(edit current: Rule, words: [Str]) {
       if current.attribute_renames.has(key) { fail Mistake.conflict }
       current.attribute_renames[key] = attribute_name(to)
     }
+    ["name", "values", _, ..] => {
+      if not current.value_names.is_empty() { fail Mistake.conflict }
+      names = words[2..].map(attribute_name)
+      if Set.of(names.map(name => name.lower_ascii())).size < names.size {
+        fail Mistake.repeated_name
+      }
+
+      current.value_names = names
+    }
     ["allow", "attributes", _, ..] => {
       names = words[2..].map(word => attribute_name(word).lower_ascii())
       set_once(edit current.allowed_attributes, names)
@@ -82,6 +93,9 @@ fn check_consistent(name: Str, current: Rule) {
     or not current.allows_text
     or current.grouping is not none
   if current.unwraps and keeps_tag { fail Mistake.unwrap_with_change }
+
+  has_values = not current.value_names.is_empty()
+  if current.unwraps and has_values { fail Mistake.unwrap_with_values }
   if current.grouping is some(grouping) and grouping.container == (current.new_name else name) {
     fail Mistake.own_container
   }

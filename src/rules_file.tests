@@ -118,3 +118,19 @@ test "pages and rules agree on which words are names" {
     }) == is_name
   }
 }
+
+test "values are named once, and each differently" {
+  expect parse("[a]\nname values Id size").get("a") == Rule { value_names: ["Id", "size"] }
+  expect_last_line("[a]\nname values", :unknown_instruction)
+  expect_last_line("[a]\nname values b, c", :bad_attribute_name)
+  expect_last_line("[a]\nname values b\nname values c", :conflict)
+  expect_last_line("[a]\nname values b c B", :repeated_name)
+}
+
+test "a rule that unwraps can't have an instruction about values" {
+  instruction = "name values x"
+  expect parse(each("[a]\nunwrap\n{instruction}", "[a]\n{instruction}\nunwrap")) fails InvalidLine {
+    number: 1,
+    mistake: :unwrap_with_values,
+  }
+}

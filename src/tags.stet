@@ -89,6 +89,14 @@ pub fn is_escaped(page: [u8], span: Span) -> Bool {
 // An attribute's name is the same in any case, unlike a tag's.
 pub fn Attribute.key(self) -> Text? { @name.map(name => name.lower_ascii()) }
 
+pub fn Attribute.with_name(self, name: Str) -> Attribute {
+  Attribute {
+    ..self,
+    name,
+    value: if @name is none { concat(["=".bytes, @value]) } else { @value },
+  }
+}
+
 pub fn Tag.has_named_attribute(self) -> Bool {
   @attributes.any(attribute => attribute.name is not none)
 }
