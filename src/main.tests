@@ -455,3 +455,42 @@ test "--changes prints its lines before any warning, and changes nothing else" w
 test "--changes prints no blank line if nothing was rewritten" with scenarios {
   with_site(() => { expect run_command("site --changes") == run_command("site") })
 }
+
+fn expect_changes(rules: Str, page: Str, exit_code: Int, printed: Str) {
+  files: List<(Str, [u8])> = [("rules", rules), ("site/a.html", page)]
+  stdout = "{printed}\n\nRead 1 page, and passed over 0 other files.\n"
+  scenarios.run(main, autostart: false, files: files, () => {
+    expect run_command("site --rules rules --changes") == CommandResult { exit_code, stdout }
+  })
+}
+
+test "two values can be swapped, and one gains quotes only if it needs them" with scenarios {
+  rules = """
+    [map]
+    change attribute site from "north" to "south"
+    change attribute site from "south" to "north"
+    change attribute site from "dean" to "Dean's office"
+    change attribute site from "none" to ""
+    change attribute site from "old" to "/maps/old/"
+    """
+
+  page = """
+    [map site=north]
+    [map site='south' zoom=north]
+    [map site='dean']
+    [map site=none/]
+    [map site=old]
+    [map site=east]
+    """
+
+  expect_changes(rules, page, exit_code: 0, printed: """
+    a.html:1:1: [map site=north] -> [map site=south]
+    a.html:2:1: [map site='south' zoom=north] -> [map site='north' zoom=north]
+    a.html:3:1: [map site='dean'] -> [map site="Dean's office"]
+    a.html:4:1: [map site=none/] -> [map site=""/]
+    a.html:5:1: [map site=old] -> [map site="/maps/old/"]
+
+    tag  enclosing  alone  rewritten  remaining
+    map          0      6          5          1
+    """)
+}

@@ -34,7 +34,7 @@ pub fn migrate(page: [u8], format: Format, rules: Rules, survey: Survey) -> Migr
   // Only neighbors are grouped, as their rules ask, and no attribute or enclosed text is lost.
   claim every group in result.groups { are_neighbors(page, group.members) }
   claim every group in result.groups { is_asked_for(result.findings, rules, group) }
-  claim every finding in result.findings { loses_nothing(page, finding) }
+  claim every finding in result.findings { loses_nothing(page, rules, finding) }
 
   // Every tag is judged, none is accepted in doubt or on a guess, and only accepted tags are
   // grouped.

@@ -1,5 +1,5 @@
 // Applies a rule to one shortcode, unless that would lose something.
-import ./rule { Rule }
+import ./rule { Rule, Value }
 import ./shortcodes { Shortcode }
 import ./spans { is_blank, only_whitespace }
 import ./tags { Attribute, Tag, closes_itself }
@@ -28,13 +28,13 @@ pub fn revise(rule: Rule, shortcode: Shortcode, content: [u8]) -> Revision {
 
   // Every attribute is still there, and text that was enclosed still is, unless it's unwrapped.
   claim if succeeds and result.opener is none { before.is_empty() and result.closer is none }
-  claim if succeeds and result.opener is some(opener) { keeps_all(before, opener.attributes) }
+  claim if succeeds and result.opener is some(opener) { keeps_all(rule, before, opener.attributes) }
   claim if succeeds and shortcode.closer is not none and result.closer is none {
     rule.unwraps or only_whitespace(content)
   }
 
   tag = shortcode.tag
-  kept = renamed(rule, tag.attributes)
+  kept = with_changed_values(rule, renamed(rule, tag.attributes))
   if kept.find_where(attribute => not has_place(rule, attribute)) is some(at) {
     fail Loss.attribute(tag.attributes[at])
   }
@@ -67,7 +67,18 @@ fn renamed(rule: Rule, attributes: [Attribute]) -> List<Attribute> {
   done
 }
 
-// The attribute already has its new name.
+fn with_changed_values(rule: Rule, take attributes: List<Attribute>) -> List<Attribute> {
+  if rule.value_changes.is_empty() { return attributes }
+  for edit attribute in attributes {
+    key = attribute.key() else continue
+    text = rule.value_changes.get(key)?.get(attribute.text()) else continue
+    attribute = attribute.with_text(text)
+  }
+
+  attributes
+}
+
+// The attribute already has its new name and value.
 fn has_place(rule: Rule, attribute: Attribute) -> Bool {
   if rule.unwraps { return false }
   allowed = rule.allowed_attributes else return true
@@ -129,8 +140,17 @@ spec fn are_as_declared(rule: Rule, before: [Attribute], after: [Attribute]) -> 
   after.size == before.size and every i in 0..before.size {
     after[i].name == declared_name(rule, before, i)
       and after[i].space == before[i].space
-      and keeps_value(before[i], after[i])
+      and has_declared_value(rule, before[i], after[i])
   }
+}
+
+spec fn has_declared_value(rule: Rule, before: Attribute, after: Attribute) -> Bool {
+  text = declared_change(rule, after.key(), before) else return keeps_value(before, after)
+  after.text() == text
+}
+
+spec fn declared_change(rule: Rule, new_key: Text?, attribute: Attribute) -> Value? {
+  rule.value_changes.get(try new_key)?.get(attribute.text())
 }
 
 // A value that's given a name gains only an equals sign.
@@ -184,10 +204,11 @@ spec fn stay_distinct(rule: Rule, attributes: [Attribute]) -> Bool {
   }
 }
 
-// Each value is in its place, and none is hidden by another that has taken the same name.
-pub spec fn keeps_all(before: [Attribute], after: [Attribute]) -> Bool {
+// Each value is in its place, and changed only as declared. None is hidden by another that has
+// taken the same name.
+pub spec fn keeps_all(rule: Rule, before: [Attribute], after: [Attribute]) -> Bool {
   after.size == before.size and every i in 0..before.size {
-    keeps_value(before[i], after[i]) and every j in 0..before.size {
+    has_declared_value(rule, before[i], after[i]) and every j in 0..before.size {
       if before[i].key() != before[j].key() { after[i].key() != after[j].key() }
     }
   }

@@ -68,3 +68,27 @@ test "a value is allowed by the name that it's given" {
   expect revised(instructions, "[a x7]") == "[a id=x7]"
   expect revised(instructions, "[a x7 loud]") == "its rule would lose loud"
 }
+
+test "a changed value keeps its spacing, and its quotes if they can hold it" {
+  (before, text, after) = each(
+    ("=1", "a-B_2", "=a-B_2"),
+    ("=1", "", `=""`),
+    (" = 1", "a.b", ` = "a.b"`),
+    ("=1", "é", `="é"`),
+    ("\n=\t'1'", "a b", "\n=\t'a b'"),
+    ("='1'", "", "=''"),
+    ("='1'", "it's", `="it's"`),
+    (`="1"`, "a", `="a"`),
+  )
+
+  expect revised("change attribute x from \"1\" to \"{text}\"", "[a X{before} y=1]")
+    == "[a X{after} y=1]"
+}
+
+test "a value is matched byte for byte, apart from its quotes, wherever it occurs" {
+  instructions = `change attribute x from "a&b" to "c"`
+  expect revised(instructions, `[a x=a&b x='a&b' x="a&b"]`) == `[a x=c x='c' x="c"]`
+
+  others = `[a x=A&b x=a&amp;b x=" a&b" x="'a&b'" x==a&b a&b]`
+  expect revised(instructions, others) == others
+}

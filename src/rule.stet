@@ -3,11 +3,16 @@
 pub type GroupSize = Int where it >= 1
 pub data Grouping { container: Text, min_size: GroupSize = 1 }
 
+// An attribute's value, without its quotes.
+pub type Value = List<u8> where it.all(byte => byte is not '"' | '[' | ']')
+
 pub data Rule {
   unwraps: Bool = false,
   new_name: Text? = none,
   attribute_renames: Map<Text, Text> = Map(),  // The old names are in lower case.
   value_names: List<Text> = [],  // For the unnamed values, in order. No two are alike in any case.
+  // By new name in lower case, then old value.
+  value_changes: Map<Text, Map<List<u8>, Value>> = Map(),
   allowed_attributes: List<Text>? = none,  // These are new names, in lower case. None allows any.
   allows_text: Bool = true,
   grouping: Grouping? = none,

@@ -1,14 +1,16 @@
 // Reads the rules file, whose format README.md describes.
-import ./rule { GroupSize, Grouping, Rule, Rules }
+import ./rule { GroupSize, Grouping, Rule, Rules, Value }
+import ./spans { whitespace }
 import ./tags
 
 pub data InvalidLine { number: Int, mistake: Mistake }
 
 pub table Mistake     | message: Str {
   no_heading          | "expected a heading such as [notice] before this"
-  unknown_instruction | "expected rename to, rename attribute, name values, allow, unwrap, group or may, as in the README"
+  unknown_instruction | "expected rename, name, change, set, default, allow, unwrap, group or may, as in the README"
   bad_tag_name        | "a tag's name has only letters, digits, _ or -, needs a letter, and can't begin with -"
   bad_attribute_name  | "an attribute's name has only letters, digits, _ or -"
+  bad_value           | "a value goes in double quotes, and has no double quote or square bracket inside"
   bad_group_size      | "a group's size is a whole number, and at least 1"
   repeated_heading    | "this tag already has a rule"
   repeated_name       | "two values can't be given the same name"
@@ -23,7 +25,7 @@ type Heading { name: Str, line_number: Int }
 pub fn parse(text: Str) -> Rules {
   var rules = Map<Text, Rule>(), headings = List<Heading>()
   for index, line in text.trim_prefix("\u{feff}").lines() {
-    words = line.cut('#').0.words().list()
+    words = words_of(line)
     if words.is_empty() { continue }
     {
       if words is [word] and word.strip_prefix("[")?.strip_suffix("]") is some(name) {
@@ -50,6 +52,19 @@ pub fn parse(text: Str) -> Rules {
   rules
 }
 
+// Returns the words before any comment. One that begins with a quote runs at least to the next.
+fn words_of(line: Str) -> List<Str> {
+  var words = List<Str>(), at = 0
+  loop {
+    start = line.skip(at, whitespace)
+    at = start
+    if line.get(start) == '"' { at += 1 + line[start + 1..].find_or_end('"') }
+    while line.get(at) is some(byte) and byte != '#' and not whitespace.has(byte) { at += 1 }
+    if at == start { return words }
+    words.push(line[start..at])
+  }
+}
+
 fn add_instruction(edit current: Rule, words: [Str]) {
   match words {
     ["unwrap"] => current.unwraps = true
@@ -67,6 +82,12 @@ fn add_instruction(edit current: Rule, words: [Str]) {
       }
 
       current.value_names = names
+    }
+    ["change", "attribute", name, "from", from, "to", to] => {
+      edit changes = current.value_changes.get_or_insert(attribute_name(name).lower_ascii(), Map())
+      old_value = quoted_value(from)
+      if changes.has(old_value) { fail Mistake.conflict }
+      changes[old_value] = quoted_value(to)
     }
     ["allow", "attributes", _, ..] => {
       names = words[2..].map(word => attribute_name(word).lower_ascii())
@@ -94,7 +115,7 @@ fn check_consistent(name: Str, current: Rule) {
     or current.grouping is not none
   if current.unwraps and keeps_tag { fail Mistake.unwrap_with_change }
 
-  has_values = not current.value_names.is_empty()
+  has_values = not current.value_names.is_empty() or not current.value_changes.is_empty()
   if current.unwraps and has_values { fail Mistake.unwrap_with_values }
   if current.grouping is some(grouping) and grouping.container == (current.new_name else name) {
     fail Mistake.own_container
@@ -114,6 +135,11 @@ fn tag_name(word: Str) -> Text {
 fn attribute_name(word: Str) -> Text {
   if not tags.is_attribute_name(word) { fail Mistake.bad_attribute_name }
   word
+}
+
+fn quoted_value(word: Str) -> Value {
+  inside = word.strip_prefix("\"")?.strip_suffix("\"") else fail Mistake.bad_value
+  Value.of(copy inside.bytes) else fail Mistake.bad_value
 }
 
 fn group_size(word: Str) -> GroupSize {

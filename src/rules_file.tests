@@ -128,9 +128,30 @@ test "values are named once, and each differently" {
 }
 
 test "a rule that unwraps can't have an instruction about values" {
-  instruction = "name values x"
+  instruction = each("name values x", `change attribute x from "1" to "2"`)
   expect parse(each("[a]\nunwrap\n{instruction}", "[a]\n{instruction}\nunwrap")) fails InvalidLine {
     number: 1,
     mistake: :unwrap_with_values,
   }
+}
+
+test "a value may be empty or hold spaces and #, and a comment may hold quotes" {
+  text = each("", " ", "a  b\t", "#1 # é", "it's", `\`, "to")
+  comment = each("", "#", ` # a "quote`)
+  rules = parse("[a]\nchange attribute X from \"{text}\" to \"{text}\"{comment}")
+  expect rules.get("a")?.value_changes.get("x")?.get(text.bytes)?.utf8() == text
+}
+
+test "a value needs double quotes, and can't hold one or a bracket" {
+  word =
+    each("b", "'b'", `"`, `"b`, `b"`, `"b # c`, `"b"c`, `"b""c"`, `"b\"c"`, `"["`, `"]"`, `"[1]"`)
+  expect_last_line("[a]\nchange attribute x from \"a\" to {word}", :bad_value)
+}
+
+test "an attribute's value can't be changed in two ways" {
+  first = "[a]\nchange attribute x from \"a\" to \"b\"\n"
+  expect_last_line(first + `change attribute X from "a" to "b"`, :conflict)
+  _ = parse(
+    first + each(`change attribute x from "A" to "b"`, `change attribute y from "a" to "b"`)
+  )
 }

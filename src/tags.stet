@@ -97,6 +97,35 @@ pub fn Attribute.with_name(self, name: Str) -> Attribute {
   }
 }
 
+// The value, without any equals sign or quotes.
+pub fn Attribute.text(self) -> [u8] { unquoted(@value[@value_start()..]) }
+
+// Keeps the spacing, and the kind of quotes if those can hold the new text.
+pub fn Attribute.with_text(take self, text: [u8]) -> Attribute {
+  start = @value_start()
+  quote = quote_for(text, old_value: @value[start..])
+  Attribute { ..self, value: concat([@value[..start], quote.bytes, text, quote.bytes]) }
+}
+
+// Returns where the value itself begins, after any equals sign and the spaces around that.
+fn Attribute.value_start(self) -> Size {
+  first = @value.skip(0, whitespace)
+  has_equals = @name is not none and @value.get(first) == '='
+  if has_equals { @value.skip(first + 1, whitespace) } else { first }
+}
+
+fn unquoted(value: [u8]) -> [u8] {
+  if value is ['"', .., '"'] | ['\'', .., '\''] { value[1..value.size - 1] } else { value }
+}
+
+fn quote_for(text: [u8], old_value: [u8]) -> Str {
+  match old_value.first() {
+    some('"') => "\""
+    some('\'') => if text.has('\'') { "\"" } else { "'" }
+    else => if not text.is_empty() and text.all(byte => name_bytes.has(byte)) { "" } else { "\"" }
+  }
+}
+
 pub fn Tag.has_named_attribute(self) -> Bool {
   @attributes.any(attribute => attribute.name is not none)
 }

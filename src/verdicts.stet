@@ -15,7 +15,7 @@ pub data Finding { shortcode: Shortcode, verdict: Verdict }
 
 pub fn judge_page(page: [u8], format: Format, rules: Rules, survey: Survey) -> List<Finding> {
   claim result.map(finding => finding.shortcode) == shortcodes.find_all(page, format)
-  claim every finding in result { loses_nothing(page, finding) }
+  claim every finding in result { loses_nothing(page, rules, finding) }
   claim every finding in result { makes_no_guess(rules, finding) }
   claim every finding in result { is_justified(page, rules, survey, finding) }
 
@@ -38,11 +38,12 @@ pub fn judge_page(page: [u8], format: Format, rules: Rules, survey: Survey) -> L
 }
 
 // An accepted shortcode keeps its attributes. Unless it's unwrapped, it still encloses any text.
-pub spec fn loses_nothing(page: [u8], finding: Finding) -> Bool {
+pub spec fn loses_nothing(page: [u8], rules: Rules, finding: Finding) -> Bool {
   :accepted(revised) = finding.verdict else return true
   tag = finding.shortcode.tag
   opener = revised.opener else return tag.attributes.is_empty()
-  keeps_all(tag.attributes, opener.attributes)
+  rule = rules.get(tag.name) else return false
+  keeps_all(rule, tag.attributes, opener.attributes)
     and if finding.shortcode.closer is some(closer) and revised.closer is none {
       closer.span.start <= page.size and only_whitespace(page[tag.span.end..closer.span.start])
     } else {
@@ -89,7 +90,7 @@ spec fn is_lossy(page: [u8], shortcode: Shortcode, rule: Rule) -> Bool {
 }
 
 fn judge(page: [u8], loose: [Size], shortcode: Shortcode, rules: Rules, survey: Survey) -> Verdict {
-  claim loses_nothing(page, Finding { shortcode, verdict: result })
+  claim loses_nothing(page, rules, Finding { shortcode, verdict: result })
   claim makes_no_guess(rules, Finding { shortcode, verdict: result })
   claim is_justified(page, rules, survey, Finding { shortcode, verdict: result })
 
