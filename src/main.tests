@@ -494,3 +494,94 @@ test "two values can be swapped, and one gains quotes only if it needs them" wit
     map          0      6          5          1
     """)
 }
+
+test "attributes are set or given defaults, and a second run changes nothing" with scenarios {
+  rules = """
+    [warning]
+    rename to callout
+    set attribute tone to "danger"
+    default attribute title to "Step #1: take care"  # the editor's "title" wins
+    [callout]
+    set attribute tone to "danger"
+    """
+
+  page = """
+    [warning]Closed[/warning]
+    [warning title='Ice' ]Slippery[/warning]
+    [warning TONE=danger]Gas[/warning]
+    [warning tone="mild"]Wet[/warning]
+    This is a [warning] to all.
+    """
+
+  first = """
+    a.html:1:1: [warning] -> [callout tone="danger" title="Step #1: take care"]
+    a.html:2:1: [warning title='Ice' ] -> [callout title='Ice' tone="danger" ]
+    a.html:3:1: [warning TONE=danger] -> [callout TONE=danger title="Step #1: take care"]
+
+    a.html:4:1: left [warning] alone: its rule would lose tone="mild"
+    a.html:5:11: left [warning] alone: it's either prose or never closed
+
+    tag      enclosing  alone  rewritten  remaining
+    warning          4      1          3          2
+
+    Read 1 page, and passed over 0 other files.
+
+    """
+
+  second = """
+    a.html:4:1: left [warning] alone: its rule would lose tone="mild"
+    a.html:5:11: left [warning] alone: it's either prose or never closed
+
+    tag      enclosing  alone  rewritten  remaining
+    callout          3      0          0          3
+    warning          1      1          0          2
+
+    Read 1 page, and passed over 0 other files.
+
+    """
+
+  files: List<(Str, [u8])> = [("rules", rules), ("site/a.html", page)]
+  scenarios.run(main, autostart: false, files: files, () => {
+    expect run_command("site --rules rules --changes --out new")
+      == CommandResult { exit_code: 1, stdout: first }
+    expect run_command("new/pages --rules rules --changes")
+      == CommandResult { exit_code: 1, stdout: second }
+  })
+}
+
+test "unnamed values are named, and can then be changed" with scenarios {
+  rules = """
+    [youtube]
+    rename to video
+    may have unnamed values
+    name values id size
+    change attribute size from "big" to "large"
+    set attribute host to "youtube"
+    allow attributes id size host
+    [map]
+    name values site
+    """
+
+  page = """
+    [youtube x7]
+    [youtube "y 8" big]
+    [youtube x7 big loud]
+    [youtube x7 id=z9]
+    [youtube id=z9]
+    [map not to scale]
+    """
+
+  expect_changes(rules, page, exit_code: 1, printed: """
+    a.html:1:1: [youtube x7] -> [video id=x7 host="youtube"]
+    a.html:2:1: [youtube "y 8" big] -> [video id="y 8" size=large host="youtube"]
+    a.html:5:1: [youtube id=z9] -> [video id=z9 host="youtube"]
+
+    a.html:3:1: left [youtube] alone: its rule would lose loud
+    a.html:4:1: left [youtube] alone: its rule would give two attributes the name id, and lose one
+    a.html:6:1: left [map] alone: it may be prose
+
+    tag      enclosing  alone  rewritten  remaining
+    map              0      1          0          1
+    youtube          0      5          3          2
+    """)
+}

@@ -1,5 +1,5 @@
 // Applies a rule to one shortcode, unless that would lose something.
-import ./rule { Rule, Value }
+import ./rule { Addition, Rule, Value }
 import ./shortcodes { Shortcode }
 import ./spans { is_blank, only_whitespace }
 import ./tags { Attribute, Tag, closes_itself }
@@ -44,7 +44,8 @@ pub fn revise(rule: Rule, shortcode: Shortcode, content: [u8]) -> Revision {
   if rule.unwraps { return Revision { opener: none, closer: none } }
 
   name = rule.new_name else tag.name
-  opener = Tag { ..tag, name, attributes: kept }
+  added = missing_attributes(rule, kept)
+  opener = Tag { ..tag, name, attributes: kept + added }
   if not rule.allows_text { return Revision { opener, closer: none } }
   Revision { opener, closer: shortcode.closer.map(closer => Tag { ..closer, name }) }
 }
@@ -81,8 +82,21 @@ fn with_changed_values(rule: Rule, take attributes: List<Attribute>) -> List<Att
 // The attribute already has its new name and value.
 fn has_place(rule: Rule, attribute: Attribute) -> Bool {
   if rule.unwraps { return false }
-  allowed = rule.allowed_attributes else return true
-  attribute.key() is some(key) and allowed.has(key)
+  key = attribute.key() else return rule.allowed_attributes is none
+  if rule.allowed_attributes is some(allowed) and not allowed.has(key) { return false }
+  addition = rule.additions.get(key) else return true
+  addition.is_default or addition.value == attribute.text()
+}
+
+fn missing_attributes(rule: Rule, kept: [Attribute]) -> List<Attribute> {
+  rule.additions.entry_list()
+    .filter(entry => not kept.any(attribute => attribute.key() == entry.key))
+    .map(entry => new_attribute(entry.value))
+}
+
+fn new_attribute(addition: Addition) -> Attribute {
+  value = concat(["=\"".bytes, addition.value, "\"".bytes])
+  Attribute { space: " ".bytes, name: addition.name, value }
 }
 
 fn collision(before: [Attribute], after: [Attribute]) -> Text? {
@@ -137,10 +151,23 @@ spec fn is_renamed(rule: Rule, before: Tag, after: Tag) -> Bool {
 }
 
 spec fn are_as_declared(rule: Rule, before: [Attribute], after: [Attribute]) -> Bool {
-  after.size == before.size and every i in 0..before.size {
-    after[i].name == declared_name(rule, before, i)
-      and after[i].space == before[i].space
-      and has_declared_value(rule, before[i], after[i])
+  after.size >= before.size
+    and are_the_additions(rule, after[..before.size], after[before.size..])
+    and every i in 0..before.size {
+      after[i].name == declared_name(rule, before, i)
+        and after[i].space == before[i].space
+        and has_declared_value(rule, before[i], after[i])
+    }
+}
+
+// Just the attributes that the tag lacks are added, in the rule's order.
+spec fn are_the_additions(rule: Rule, kept: [Attribute], added: [Attribute]) -> Bool {
+  lacking = rule.additions.entry_list()
+    .filter(entry => not kept.any(attribute => attribute.key() == entry.key))
+  added.size == lacking.size and every i, entry in lacking {
+    added[i].space == " ".bytes
+      and added[i].name == entry.value.name
+      and added[i].value == "=\"".bytes + entry.value.value + "\"".bytes
   }
 }
 
@@ -183,6 +210,7 @@ spec fn gains_slash(before: Tag, after: Tag) -> Bool {
 pub spec fn would_lose(rule: Rule, attributes: [Attribute], content: [u8]) -> Bool {
   (rule.unwraps and not attributes.is_empty())
     or not are_allowed(rule, attributes)
+    or would_overwrite(rule, attributes)
     or not stay_distinct(rule, attributes)
     or (not rule.allows_text and not only_whitespace(content))
 }
@@ -192,6 +220,19 @@ spec fn are_allowed(rule: Rule, attributes: [Attribute]) -> Bool {
   every i in 0..attributes.size {
     declared_key(rule, attributes, i) is some(key) and allowed.has(key)
   }
+}
+
+spec fn would_overwrite(rule: Rule, attributes: [Attribute]) -> Bool {
+  any i, attribute in attributes {
+    declared_key(rule, attributes, i) is some(key)
+      and rule.additions.get(key) is some(addition)
+      and not addition.is_default
+      and addition.value != declared_text(rule, key, attribute)
+  }
+}
+
+spec fn declared_text(rule: Rule, new_key: Text, attribute: Attribute) -> [u8] {
+  declared_change(rule, new_key, attribute) else attribute.text()
 }
 
 spec fn stay_distinct(rule: Rule, attributes: [Attribute]) -> Bool {
@@ -207,7 +248,7 @@ spec fn stay_distinct(rule: Rule, attributes: [Attribute]) -> Bool {
 // Each value is in its place, and changed only as declared. None is hidden by another that has
 // taken the same name.
 pub spec fn keeps_all(rule: Rule, before: [Attribute], after: [Attribute]) -> Bool {
-  after.size == before.size and every i in 0..before.size {
+  after.size >= before.size and every i in 0..before.size {
     has_declared_value(rule, before[i], after[i]) and every j in 0..before.size {
       if before[i].key() != before[j].key() { after[i].key() != after[j].key() }
     }

@@ -92,3 +92,21 @@ test "a value is matched byte for byte, apart from its quotes, wherever it occur
   others = `[a x=A&b x=a&amp;b x=" a&b" x="'a&b'" x==a&b a&b]`
   expect revised(instructions, others) == others
 }
+
+test "additions go after the last attribute or the name, in the rule's order" {
+  instructions = "default attribute Z to \"\"\nset attribute y to \"it's\""
+  expect revised(instructions, "[a\n]b[/a]") == "[a Z=\"\" y=\"it's\"\n]b[/a]"
+  expect revised(instructions, "[a x=1 y/]") == `[a x=1 y Z="" y="it's"/]`
+}
+
+test "a default keeps any value, and setting one overwrites none" {
+  expect revised(`default attribute x to "1"`, `[a X=2 x=""]`) == `[a X=2 x=""]`
+  expect revised(`set attribute x to "1"`, "[a X='1' x=1]") == "[a X='1' x=1]"
+  expect revised(`set attribute x to "1"`, "[a x=1 X = '2']") == "its rule would lose X = '2'"
+}
+
+test "a value is set after it's named and changed" {
+  instructions = "set attribute x to \"1\"\nchange attribute x from \"one\" to \"1\"\nname values x"
+  expect revised(instructions, "[a one]") == "[a x=1]"
+  expect revised(instructions, "[a two]") == "its rule would lose two"
+}

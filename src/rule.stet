@@ -6,6 +6,9 @@ pub data Grouping { container: Text, min_size: GroupSize = 1 }
 // An attribute's value, without its quotes.
 pub type Value = List<u8> where it.all(byte => byte is not '"' | '[' | ']')
 
+// An attribute for a tag that lacks it. Only a default lets a tag have another value.
+pub data Addition { name: Text, value: Value, is_default: Bool }
+
 pub data Rule {
   unwraps: Bool = false,
   new_name: Text? = none,
@@ -13,6 +16,7 @@ pub data Rule {
   value_names: List<Text> = [],  // For the unnamed values, in order. No two are alike in any case.
   // By new name in lower case, then old value.
   value_changes: Map<Text, Map<List<u8>, Value>> = Map(),
+  additions: Map<Text, Addition> = Map(),  // By name in lower case, in the rule's order.
   allowed_attributes: List<Text>? = none,  // These are new names, in lower case. None allows any.
   allows_text: Bool = true,
   grouping: Grouping? = none,

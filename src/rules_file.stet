@@ -1,5 +1,5 @@
 // Reads the rules file, whose format README.md describes.
-import ./rule { GroupSize, Grouping, Rule, Rules, Value }
+import ./rule { Addition, GroupSize, Grouping, Rule, Rules, Value }
 import ./spans { whitespace }
 import ./tags
 
@@ -89,6 +89,12 @@ fn add_instruction(edit current: Rule, words: [Str]) {
       if changes.has(old_value) { fail Mistake.conflict }
       changes[old_value] = quoted_value(to)
     }
+    ["set" | "default", "attribute", name, "to", value] => {
+      key = attribute_name(name).lower_ascii()
+      if current.additions.has(key) { fail Mistake.conflict }
+      is_default = words[0] == "default"
+      current.additions[key] = Addition { name, value: quoted_value(value), is_default }
+    }
     ["allow", "attributes", _, ..] => {
       names = words[2..].map(word => attribute_name(word).lower_ascii())
       set_once(edit current.allowed_attributes, names)
@@ -115,7 +121,9 @@ fn check_consistent(name: Str, current: Rule) {
     or current.grouping is not none
   if current.unwraps and keeps_tag { fail Mistake.unwrap_with_change }
 
-  has_values = not current.value_names.is_empty() or not current.value_changes.is_empty()
+  has_values = not current.value_names.is_empty()
+    or not current.value_changes.is_empty()
+    or not current.additions.is_empty()
   if current.unwraps and has_values { fail Mistake.unwrap_with_values }
   if current.grouping is some(grouping) and grouping.container == (current.new_name else name) {
     fail Mistake.own_container

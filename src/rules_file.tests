@@ -128,7 +128,12 @@ test "values are named once, and each differently" {
 }
 
 test "a rule that unwraps can't have an instruction about values" {
-  instruction = each("name values x", `change attribute x from "1" to "2"`)
+  instruction = each(
+    "name values x",
+    `change attribute x from "1" to "2"`,
+    `set attribute x to "1"`,
+    `default attribute x to "1"`,
+  )
   expect parse(each("[a]\nunwrap\n{instruction}", "[a]\n{instruction}\nunwrap")) fails InvalidLine {
     number: 1,
     mistake: :unwrap_with_values,
@@ -154,4 +159,9 @@ test "an attribute's value can't be changed in two ways" {
   _ = parse(
     first + each(`change attribute x from "A" to "b"`, `change attribute y from "a" to "b"`)
   )
+}
+
+test "an attribute is set or given a default only once" {
+  first = "{each("set", "default")} attribute x to \"a\""
+  expect_last_line("[a]\n{first}\n{each("set", "default")} attribute X to \"a\"", :conflict)
 }
