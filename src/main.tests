@@ -585,3 +585,63 @@ test "unnamed values are named, and can then be changed" with scenarios {
     youtube          0      5          3          2
     """)
 }
+
+test "values are translated after renaming, and the others have to be allowed" with scenarios {
+  rules = """
+    [notice]
+    allow values tone "danger" "info"
+    change attribute tone from "red" to "danger"
+    change attribute TONE from "#f00" to "danger"
+    default attribute tone to "info"
+    rename attribute type to tone
+    rename to callout
+    """
+
+  page = """
+    [notice type="red"]a[/notice]
+    [notice Type = '#f00' id=2]b[/notice]
+    [notice type=info]c[/notice]
+    [notice]d[/notice]
+    [notice type="Red"]e[/notice]
+    [notice type=red type=pink]f[/notice]
+    [notice type=red tone=info]g[/notice]
+    """
+
+  expect_changes(rules, page, exit_code: 1, printed: """
+    a.html:1:1: [notice type="red"] -> [callout tone="danger"]
+    a.html:2:1: [notice Type = '#f00' id=2] -> [callout tone = 'danger' id=2]
+    a.html:3:1: [notice type=info] -> [callout tone=info]
+    a.html:4:1: [notice] -> [callout tone="info"]
+
+    a.html:5:1: left [notice] alone: its rule would lose type="Red"
+    a.html:6:1: left [notice] alone: its rule would lose type=pink
+    a.html:7:1: left [notice] alone: its rule would give two attributes the name tone, and lose one
+
+    tag     enclosing  alone  rewritten  remaining
+    notice          7      0          4          3
+    """)
+}
+
+test "a bad value in a rule exits with 2" with scenarios {
+  bracketed = """
+    [tip]
+    set attribute tone to "info"
+    default attribute title to "See [1]"
+    """
+
+  misspelled = """
+    [notice]
+    allow values tone "danger" "info"
+    change attribute tone from "red" to "dnager"
+    """
+
+  with_site(() => {
+    write_file("rules", bracketed)
+    expect run_command("site --rules rules --changes") == refusal(
+      "rules:3: a value goes in double quotes, and has no double quote or square bracket inside"
+    )
+    write_file("rules", misspelled)
+    expect run_command("site --rules rules --changes")
+      == refusal("rules:1: this rule writes a value that it doesn't allow")
+  })
+}

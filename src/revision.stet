@@ -83,7 +83,7 @@ fn with_changed_values(rule: Rule, take attributes: List<Attribute>) -> List<Att
 fn has_place(rule: Rule, attribute: Attribute) -> Bool {
   if rule.unwraps { return false }
   key = attribute.key() else return rule.allowed_attributes is none
-  if rule.allowed_attributes is some(allowed) and not allowed.has(key) { return false }
+  if not rule.allows_attribute(key) or not rule.allows_value(key, attribute.text()) { return false }
   addition = rule.additions.get(key) else return true
   addition.is_default or addition.value == attribute.text()
 }
@@ -210,6 +210,7 @@ spec fn gains_slash(before: Tag, after: Tag) -> Bool {
 pub spec fn would_lose(rule: Rule, attributes: [Attribute], content: [u8]) -> Bool {
   (rule.unwraps and not attributes.is_empty())
     or not are_allowed(rule, attributes)
+    or has_forbidden_value(rule, attributes)
     or would_overwrite(rule, attributes)
     or not stay_distinct(rule, attributes)
     or (not rule.allows_text and not only_whitespace(content))
@@ -219,6 +220,14 @@ spec fn are_allowed(rule: Rule, attributes: [Attribute]) -> Bool {
   allowed = rule.allowed_attributes else return true
   every i in 0..attributes.size {
     declared_key(rule, attributes, i) is some(key) and allowed.has(key)
+  }
+}
+
+spec fn has_forbidden_value(rule: Rule, attributes: [Attribute]) -> Bool {
+  any i, attribute in attributes {
+    declared_key(rule, attributes, i) is some(key)
+      and rule.allowed_values.get(key) is some(allowed)
+      and every value in allowed { value != declared_text(rule, key, attribute) }
   }
 }
 

@@ -110,3 +110,25 @@ test "a value is set after it's named and changed" {
   expect revised(instructions, "[a one]") == "[a x=1]"
   expect revised(instructions, "[a two]") == "its rule would lose two"
 }
+
+test "the new tag may allow only some values" {
+  instructions = `allow values X "1" ""`
+  expect revised(instructions, "[a x=1 X='' y=2 2]") == "[a x=1 X='' y=2 2]"
+  expect revised(instructions, "[a y=2]") == "[a y=2]"
+  expect revised(instructions, "[a x=1 x=2]") == "its rule would lose x=2"
+}
+
+test "the first lost attribute is reported, before a shared name, and that before lost text" {
+  instructions = """
+    allow no text
+    name values w
+    allow attributes w x y
+    allow values x "1"
+    set attribute y to "1"
+    """
+
+  lost = each("x=2 y=2 z=2", "y=2 z=2 x=2", "z=2 x=2 y=2")
+  expect revised(instructions, "[a 1 w=2 {lost}]b[/a]") == "its rule would lose {lost[..3]}"
+  expect revised(instructions, "[a 1 w=2]b[/a]")
+    == "its rule would give two attributes the name w, and lose one"
+}

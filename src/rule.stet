@@ -18,11 +18,23 @@ pub data Rule {
   value_changes: Map<Text, Map<List<u8>, Value>> = Map(),
   additions: Map<Text, Addition> = Map(),  // By name in lower case, in the rule's order.
   allowed_attributes: List<Text>? = none,  // These are new names, in lower case. None allows any.
+  allowed_values: Map<Text, List<Value>> = Map(),  // By new name in lower case.
   allows_text: Bool = true,
   grouping: Grouping? = none,
   may_stand_alone: Bool = false,
   may_have_unnamed_values: Bool = false,
   may_be_bare_word: Bool = false,
+}
+
+// A key is an attribute's new name, in lower case.
+pub fn Rule.allows_attribute(self, key: Str) -> Bool {
+  allowed = @allowed_attributes else return true
+  allowed.has(key)
+}
+
+pub fn Rule.allows_value(self, key: Str, value: [u8]) -> Bool {
+  allowed = @allowed_values.get(key) else return true
+  allowed.any(one => one == value)
 }
 
 // Each rule, by the name of the tag that it's for.

@@ -17,6 +17,8 @@ pub table Mistake     | message: Str {
   conflict            | "this repeats or contradicts an earlier line of the rule"
   unwrap_with_change  | "an unwrapped tag is removed, so its rule can't also rename, allow or group"
   unwrap_with_values  | "an unwrapped tag is removed, so its rule can't have an instruction about values"
+  forbidden_name      | "this rule writes an attribute that it doesn't allow"
+  forbidden_value     | "this rule writes a value that it doesn't allow"
   own_container       | "a tag can't be grouped in a container of its own name"
 }
 
@@ -100,6 +102,11 @@ fn add_instruction(edit current: Rule, words: [Str]) {
       set_once(edit current.allowed_attributes, names)
     }
     ["allow", "no", "attributes"] => set_once(edit current.allowed_attributes, List<Text>())
+    ["allow", "values", name, _, ..] => {
+      key = attribute_name(name).lower_ascii()
+      if current.allowed_values.has(key) { fail Mistake.conflict }
+      current.allowed_values[key] = words[3..].map(quoted_value)
+    }
     ["allow", "no", "text"] => current.allows_text = false
     ["group", "in", name] => set_once(edit current.grouping, Grouping { container: tag_name(name) })
     ["group", size, "or", "more", "in", name] => {
@@ -124,9 +131,27 @@ fn check_consistent(name: Str, current: Rule) {
   has_values = not current.value_names.is_empty()
     or not current.value_changes.is_empty()
     or not current.additions.is_empty()
+    or not current.allowed_values.is_empty()
   if current.unwraps and has_values { fail Mistake.unwrap_with_values }
   if current.grouping is some(grouping) and grouping.container == (current.new_name else name) {
     fail Mistake.own_container
+  }
+
+  check_writes_allowed(current)
+}
+
+fn check_writes_allowed(current: Rule) {
+  keys = current.value_names.map(name => name.lower_ascii()) + current.additions.keys()
+  if not keys.all(key => current.allows_attribute(key)) { fail Mistake.forbidden_name }
+
+  for key, addition in current.additions {
+    if not current.allows_value(key, addition.value) { fail Mistake.forbidden_value }
+  }
+
+  for key, changes in current.value_changes {
+    if not changes.all((_, value) => current.allows_value(key, value)) {
+      fail Mistake.forbidden_value
+    }
   }
 }
 

@@ -133,6 +133,7 @@ test "a rule that unwraps can't have an instruction about values" {
     `change attribute x from "1" to "2"`,
     `set attribute x to "1"`,
     `default attribute x to "1"`,
+    `allow values x "1"`,
   )
   expect parse(each("[a]\nunwrap\n{instruction}", "[a]\n{instruction}\nunwrap")) fails InvalidLine {
     number: 1,
@@ -164,4 +165,27 @@ test "an attribute's value can't be changed in two ways" {
 test "an attribute is set or given a default only once" {
   first = "{each("set", "default")} attribute x to \"a\""
   expect_last_line("[a]\n{first}\n{each("set", "default")} attribute X to \"a\"", :conflict)
+}
+
+test "an attribute has one list of allowed values, which isn't empty" {
+  expect_last_line("[a]\nallow values x \"a\"\nallow values X \"b\"", :conflict)
+  expect_last_line("[a]\nallow values x", :unknown_instruction)
+  expect_last_line("[a]\nallow values x \"a\", \"b\"", :bad_value)
+}
+
+test "a rule can't write what it doesn't allow" {
+  adds = "{each("set", "default")} attribute X to \"b\""
+  changes = `change attribute X from "a" to "b"`
+  (writes, allows, forbids, mistake) = each(
+    ("name values y X", "allow attributes x y", "allow attributes y", Mistake.forbidden_name),
+    (adds[..], "allow attributes x", "allow attributes y", Mistake.forbidden_name),
+    (adds[..], `allow values y "a"`, "allow no attributes", Mistake.forbidden_name),
+    (adds[..], `allow values x "a" "b"`, `allow values x "B"`, Mistake.forbidden_value),
+    (changes, `allow values x "b"`, `allow values x "a"`, Mistake.forbidden_value),
+  )
+
+  _ = parse("[a]\n{writes}\n{allows}")
+  text = each("[a]\n{writes}\n{forbids}", "[a]\n{forbids}\n{writes}")
+  expect parse(text) fails InvalidLine { number: 1, .. }
+  _ = parse(text) catch e { expect e.mistake == mistake }
 }
