@@ -645,3 +645,47 @@ test "a bad value in a rule exits with 2" with scenarios {
       == refusal("rules:1: this rule writes a value that it doesn't allow")
   })
 }
+
+test "changes show groups and unwrapping, and an HTML tag gets no new quotes" with scenarios {
+  rules = """
+    [staff]
+    rename to person
+    allow no text
+    set attribute style to "card"
+    group 2 or more in people
+    [center]
+    unwrap
+    [link]
+    change attribute id from "5" to "50"
+    default attribute lang to "en"
+    """
+
+  page = """
+    [center]
+    [staff id=1][/staff]
+    [staff id=2 /]
+    [staff id=3 style=row /]
+    [staff id=4 /]
+    [/center]
+    <a href="[link id=5]">Fees</a>
+    <a href="[link id='5' lang=cy]">Ffioedd</a>
+    [link id=5]
+    """
+
+  expect_changes(rules, page, exit_code: 1, printed: """
+    a.html:1:1: [center] -> (unwrapped)
+    a.html:2:1: [staff id=1] -> [person id=1 style="card" /] in [people]
+    a.html:3:1: [staff id=2 /] -> [person id=2 style="card" /] in [people]
+    a.html:5:1: [staff id=4 /] -> [person id=4 style="card" /]
+    a.html:8:10: [link id='5' lang=cy] -> [link id='50' lang=cy]
+    a.html:9:1: [link id=5] -> [link id=50 lang="en"]
+
+    a.html:4:1: left [staff] alone: its rule would lose style=row
+    a.html:7:10: left [link] alone: its rule would put quotes inside an HTML tag
+
+    tag     enclosing  alone  rewritten  remaining
+    center          1      0          1          0
+    link            0      3          2          1
+    staff           1      3          3          1
+    """)
+}

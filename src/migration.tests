@@ -240,3 +240,66 @@ test "a tag between brackets can be renamed or grouped, but not removed" {
   rules = "[a]\nrename to b\ngroup in c\n[u]\nunwrap"
   expect migrated(rules, "[map [a /] [u /] id=1]") == "[map [c][b /][/c] [u /] id=1]"
 }
+
+const link_rules = """
+  [link]
+  rename to url
+  name values id
+  change attribute id from "5" to "50"
+  change attribute id from "6" to "it's"
+  default attribute lang to "en"
+  allow values lang "en" "cy"
+  allow no text
+  """
+
+// `opens` says whether what follows is inside an HTML tag, if this piece decides that.
+table Piece  | text: Str                   | opens: Bool? | gains_quotes: Bool {
+  element    | ` <a href="`                | true         | false
+  capital    | " <P"                       | true         | false
+  tag_end    | `"> `                       | false        | false
+  closing    | " </a "                     | false        | false
+  less       | " 1 < 2 "                   | false        | false
+  touching   | " <"                        | false        | false
+  accented   | " <é "                      | false        | false
+  in_value   | "[b x='<i' /]"              | true         | false
+  words      | " a\n\nb "                  | none         | false
+  added      | "[link /]"                  | none         | true
+  requoted   | "[link id='6' lang=cy /]"   | none         | true
+  quoted     | "[link id=6 lang=cy x=> /]" | false        | true
+  unquoted   | "[link id=5 lang=cy /]"     | none         | false
+  had_quotes | `[link "6" lang=cy /]`      | none         | false
+}
+
+test "a tag is left alone just if it would gain double quotes in an HTML tag" (
+  pieces: List<Piece>,
+) {
+  done = migration_of(link_rules, pieces.map(piece => piece.text).join(""))
+  var is_inside = false, held = List<Bool>()
+  for piece in pieces {
+    if piece.text.starts_with("[link") { held.push(is_inside and piece.gains_quotes) }
+    is_inside = piece.opens else is_inside
+  }
+
+  links = done.findings.filter(found => found.shortcode.tag.name == "link")
+  expect links.map(found => found.verdict is :doubted(:quotes_in_html)) == held
+  expect links.map(found => found.verdict is not :accepted(_)) == held
+}
+
+test "a doubt or a loss is reported before new quotes are" {
+  (tag, reason) = each(
+    ("[link]", "it may be prose"),
+    ("[link lang=fr id=6]", "its rule would lose lang=fr"),
+    ("[link 1 id=2]", "its rule would give two attributes the name id, and lose one"),
+    ("[link]a[/link]", "its rule would lose the text that it encloses"),
+  )
+
+  page = "<a href=\"{tag}\">"
+  var listed = Inventory()
+  listed.add_page("p", page, migration_of(link_rules, page))
+  expect listed.warnings() == ["p:1:10: left [link] alone: {reason}"]
+}
+
+test "a tag that's left alone for its quotes doesn't take another's new closing tag" {
+  page = `[old]<a href="[link id=5]">[/old]`
+  expect migrated("{link_rules}\n[old]\nrename to link", page) == page
+}

@@ -3,7 +3,7 @@ import ./markup { Format }
 import ./spans { Span, are_apart, are_ascending }
 import ./tags { Tag, are_in_order, is_on_page }
 
-// Why it isn't safe to rewrite a shortcode, whatever its rule would do.
+// Why it isn't safe to rewrite a shortcode, apart from what its rule would lose.
 pub table Doubt         | message: Str {
   in_code               | "it's in an HTML comment or in code"
   unreadable            | "its attributes can't be read"
@@ -15,6 +15,7 @@ pub table Doubt         | message: Str {
   prose_or_never_closed | "it's either prose or never closed"
   name_clash            | "a closing tag that its rule writes could pair with another tag on the page"
   beside_bracket        | "its rule could make a bracket beside it part of a tag or an escape"
+  quotes_in_html        | "its rule would put quotes inside an HTML tag"
 }
 
 // `tag` is the opening tag, unless this is a closing tag that has none.

@@ -130,6 +130,10 @@ pub fn Tag.has_named_attribute(self) -> Bool {
   @attributes.any(attribute => attribute.name is not none)
 }
 
+pub fn Tag.double_quote_count(self) -> Int {
+  @attributes.sum(attribute => attribute.value.count(byte => byte == '"'))
+}
+
 // An unreadable tag has no attributes, but one like [map id=“2”] is still no phrase in prose.
 pub fn is_damaged_widget(page: [u8], tag: Tag) -> Bool {
   if tag.kind is not :unreadable { return false }

@@ -31,6 +31,8 @@ pub fn judge_page(page: [u8], format: Format, rules: Rules, survey: Survey) -> L
     verdict: judge(page, loose, shortcode, rules, survey),
   })
 
+  hold_back_new_quotes(edit findings, page)
+
   // A tag that's held back keeps its old name, which may clash with another's new one.
   while hold_back_clashes(edit findings, rules) {}
   add_slashes(edit findings, rules)
@@ -73,6 +75,8 @@ pub spec fn is_justified(page: [u8], rules: Rules, survey: Survey, finding: Find
   doubt = survey.doubt(page, shortcode, rule)
   match finding.verdict {
     :prose | :no_rule => false
+    :doubted(:quotes_in_html) if doubt is none =>
+      not is_lossy(page, shortcode, rule) and is_in_html_tag(page, shortcode.tag.span.start)
     :doubted(reason) =>
       doubt == reason or (doubt is none and reason is :name_clash | :beside_bracket)
     :refused(_) => doubt is none and is_lossy(page, shortcode, rule)
@@ -87,6 +91,15 @@ spec fn is_lossy(page: [u8], shortcode: Shortcode, rule: Rule) -> Bool {
   content = shortcode.content()
   content.end <= page.size
     and would_lose(rule, shortcode.tag.attributes, page[content.start..content.end])
+}
+
+// The nearest angle bracket before `position` is a < that's followed by a letter.
+spec fn is_in_html_tag(page: [u8], position: Int) -> Bool {
+  any start in 0..position {
+    page.get(start) == '<'
+      and page.get(start + 1) is some('a'..='z' | 'A'..='Z')
+      and every later in start + 1..position { page.get(later) is not some('<' | '>') }
+  }
 }
 
 fn judge(page: [u8], loose: [Size], shortcode: Shortcode, rules: Rules, survey: Survey) -> Verdict {
@@ -151,6 +164,29 @@ fn loose_brackets(page: [u8], found: [Shortcode]) -> List<Size> {
   }
 
   loose
+}
+
+// New double quotes would end the link's address in <a href="[link id=5]">.
+fn hold_back_new_quotes(edit findings: List<Finding>, page: [u8]) {
+  // Each search goes back only as far as the last one began, so no byte is read twice.
+  var searched = 0, is_inside = false
+  for edit finding in findings {
+    if not finding.gains_quotes() { continue }
+    start = finding.shortcode.tag.span.start
+    if page[searched..start].find_last_where(byte => byte is '<' | '>') is some(distance) {
+      nearest = searched + distance
+      is_inside = page[nearest] == '<' and page[nearest + 1].is_letter()
+    }
+
+    searched = start
+    if is_inside { finding.verdict = :doubted(:quotes_in_html) }
+  }
+}
+
+fn Finding.gains_quotes(self) -> Bool {
+  @verdict is :accepted(revised)
+    and revised.opener is some(opener)
+    and opener.double_quote_count() > @shortcode.tag.double_quote_count()
 }
 
 // Returns whether it held any back.
