@@ -36,3 +36,20 @@ code=0
 test "$code" = 1
 diff -qr expected new/pages
 test "$(grep -c 'left alone' new/inventory.csv)" = 700000
+
+# Each of these tags gains quotes, and is far from the nearest angle bracket.
+printf '[v]\nname values id\nchange attribute id from "1" to "a b"\nset attribute y to "2"\n' > rules
+mkdir values expected-values
+repeat '[v 1 /]' > values/flat.html
+repeat '[v id="a b" y="2" /]' > expected-values/flat.html
+{ printf '[v'; repeat ' id=1'; printf ' /]'; } > values/wide.html
+{ printf '[v'; repeat ' id="a b"'; printf ' y="2" /]'; } > expected-values/wide.html
+{ printf '<a '; repeat '[v 1 /]'; } > values/inside.html
+cp values/inside.html expected-values
+
+code=0
+"$PROGRAM" values --rules rules --changes --out new-values > printed || code=$?
+test "$code" = 1
+diff -qr expected-values new-values/pages
+test "$(grep -c ' -> ' printed)" = 100001
+test "$(grep -c 'quotes inside an HTML tag' printed)" = 100000
