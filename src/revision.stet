@@ -35,6 +35,17 @@ pub fn revise(rule: Rule, shortcode: Shortcode, content: [u8]) -> Revision {
 
   tag = shortcode.tag
   kept = with_changed_values(rule, renamed(rule, tag.attributes))
+  prove every i, attribute in kept {
+    attribute.name == declared_name(rule, before, i)
+      and attribute.space == before[i].space
+      and has_declared_value(rule, before[i], attribute)
+  }
+
+  prove every i, attribute in kept { attribute.key() == declared_key(rule, before, i) }
+  prove every i, attribute in kept {
+    if attribute.key() is some(key) { attribute.text() == declared_text(rule, key, before[i]) }
+  }
+
   if kept.find_where(attribute => not has_place(rule, attribute)) is some(at) {
     fail Loss.attribute(tag.attributes[at])
   }
@@ -43,17 +54,24 @@ pub fn revise(rule: Rule, shortcode: Shortcode, content: [u8]) -> Revision {
   if not rule.allows_text and not is_blank(content) { fail Loss.text }
   if rule.unwraps { return Revision { opener: none, closer: none } }
 
-  name = rule.new_name else tag.name
   added = missing_attributes(rule, kept)
-  opener = Tag { ..tag, name, attributes: kept + added }
+  opener = Tag { ..tag, name: rule.new_name else tag.name, attributes: kept + added }
   if not rule.allows_text { return Revision { opener, closer: none } }
-  Revision { opener, closer: shortcode.closer.map(closer => Tag { ..closer, name }) }
+  closer = shortcode.closer.map(last => Tag { ..last, name: rule.new_name else last.name })
+  Revision { opener, closer }
 }
 
 fn renamed(rule: Rule, attributes: [Attribute]) -> List<Attribute> {
+  claim result.size == attributes.size
+  claim every i, attribute in result { is_named_as_declared(rule, attributes, i, attribute) }
+
   var done = List<Attribute>(), unnamed_count = 0
   done.reserve(attributes.size)
-  for attribute in attributes {
+  for at, attribute in attributes {
+    invariant unnamed_count == attributes[..at].count(earlier => earlier.name is none)
+    invariant done.size == at
+    invariant every i, named in done { is_named_as_declared(rule, attributes, i, named) }
+
     key = attribute.key()
     new_name = if key is some(old_name) {
       rule.attribute_renames.get(old_name)
@@ -68,7 +86,26 @@ fn renamed(rule: Rule, attributes: [Attribute]) -> List<Attribute> {
   done
 }
 
+spec fn is_named_as_declared(rule: Rule, before: [Attribute], at: Int, after: Attribute) -> Bool {
+  original = before.get(at) else return false
+  after.name == declared_name(rule, before, at)
+    and after.space == original.space
+    and after.text() == original.text()
+    and keeps_value(original, after)
+}
+
 fn with_changed_values(rule: Rule, take attributes: List<Attribute>) -> List<Attribute> {
+  claim result.size == (old attributes).size
+  claim every i, before in old attributes {
+    result[i].name == before.name
+      and result[i].space == before.space
+      and if declared_change(rule, before.key(), before) is some(text) {
+        result[i].text() == text
+      } else {
+        result[i] == before
+      }
+  }
+
   if rule.value_changes.is_empty() { return attributes }
   for edit attribute in attributes {
     key = attribute.key() else continue
@@ -89,9 +126,11 @@ fn has_place(rule: Rule, attribute: Attribute) -> Bool {
 }
 
 fn missing_attributes(rule: Rule, kept: [Attribute]) -> List<Attribute> {
-  rule.additions.entry_list()
-    .filter(entry => not kept.any(attribute => attribute.key() == entry.key))
-    .map(entry => new_attribute(entry.value))
+  claim are_the_additions(rule, kept, result)
+
+  rule.additions.values()
+    .filter(addition => not kept.any(attribute => attribute.key() == addition.name.lower_ascii()))
+    .map(new_attribute)
 }
 
 fn new_attribute(addition: Addition) -> Attribute {
@@ -162,12 +201,12 @@ spec fn are_as_declared(rule: Rule, before: [Attribute], after: [Attribute]) -> 
 
 // Just the attributes that the tag lacks are added, in the rule's order.
 spec fn are_the_additions(rule: Rule, kept: [Attribute], added: [Attribute]) -> Bool {
-  lacking = rule.additions.entry_list()
-    .filter(entry => not kept.any(attribute => attribute.key() == entry.key))
-  added.size == lacking.size and every i, entry in lacking {
+  lacking = rule.additions.values()
+    .filter(addition => not kept.any(attribute => attribute.key() == addition.name.lower_ascii()))
+  added.size == lacking.size and every i, addition in lacking {
     added[i].space == " ".bytes
-      and added[i].name == entry.value.name
-      and added[i].value == "=\"".bytes + entry.value.value + "\"".bytes
+      and added[i].name == addition.name
+      and added[i].value == "=\"".bytes + addition.value + "\"".bytes
   }
 }
 
@@ -258,8 +297,8 @@ spec fn stay_distinct(rule: Rule, attributes: [Attribute]) -> Bool {
 // taken the same name.
 pub spec fn keeps_all(rule: Rule, before: [Attribute], after: [Attribute]) -> Bool {
   after.size >= before.size and every i in 0..before.size {
-    has_declared_value(rule, before[i], after[i]) and every j in 0..before.size {
-      if before[i].key() != before[j].key() { after[i].key() != after[j].key() }
+    has_declared_value(rule, before[i], after[i]) and every j in 0..after.size {
+      if j >= before.size or before[i].key() != before[j].key() { after[i].key() != after[j].key() }
     }
   }
 }

@@ -90,6 +90,8 @@ pub fn is_escaped(page: [u8], span: Span) -> Bool {
 pub fn Attribute.key(self) -> Text? { @name.map(name => name.lower_ascii()) }
 
 pub fn Attribute.with_name(self, name: Str) -> Attribute {
+  claim result.text() == @text()
+
   Attribute {
     ..self,
     name,
@@ -102,6 +104,8 @@ pub fn Attribute.text(self) -> [u8] { unquoted(@value[@value_start()..]) }
 
 // Keeps the spacing, and the kind of quotes if those can hold the new text.
 pub fn Attribute.with_text(take self, text: [u8]) -> Attribute {
+  claim result.text() == text
+
   start = @value_start()
   quote = quote_for(text, old_value: @value[start..])
   Attribute { ..self, value: concat([@value[..start], quote.bytes, text, quote.bytes]) }

@@ -168,9 +168,14 @@ fn loose_brackets(page: [u8], found: [Shortcode]) -> List<Size> {
 
 // New double quotes would end the link's address in <a href="[link id=5]">.
 fn hold_back_new_quotes(edit findings: List<Finding>, page: [u8]) {
+  claim findings.size == (old findings).size
+  claim every i, before in old findings { is_held_for_quotes(page, before, findings[i]) }
+
   // Each search goes back only as far as the last one began, so no byte is read twice.
   var searched = 0, is_inside = false
   for edit finding in findings {
+    invariant is_inside == is_in_html_tag(page, searched)
+
     if not finding.gains_quotes() { continue }
     start = finding.shortcode.tag.span.start
     if page[searched..start].find_last_where(byte => byte is '<' | '>') is some(distance) {
@@ -180,6 +185,14 @@ fn hold_back_new_quotes(edit findings: List<Finding>, page: [u8]) {
 
     searched = start
     if is_inside { finding.verdict = :doubted(:quotes_in_html) }
+  }
+}
+
+spec fn is_held_for_quotes(page: [u8], before: Finding, after: Finding) -> Bool {
+  if before.gains_quotes() and is_in_html_tag(page, before.shortcode.tag.span.start) {
+    after == Finding { ..before, verdict: :doubted(:quotes_in_html) }
+  } else {
+    after == before
   }
 }
 
