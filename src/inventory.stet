@@ -4,6 +4,7 @@ import printf
 import unicode
 import ./groups { Group }
 import ./migration { Migration }
+import ./tags { spelling }
 import ./verdicts { Finding }
 
 table Status | label: Str {
@@ -59,6 +60,20 @@ pub fn Inventory.add_page(edit self, page_name: Str, page: [u8], migration: Migr
 
   claim @covers(page_name, migration)
 
+  // If changes are listed, so does each tag that was rewritten.
+  claim @lists_changes == old @lists_changes
+  claim (old @changes).is_prefix_of(@changes)
+    and if @lists_changes {
+      lists_each_change(
+        @changes[(old @changes).size..],
+        page_name,
+        migration.findings,
+        migration.groups,
+      )
+    } else {
+      @changes == old @changes
+    }
+
   grouped = Set.of(migration.groups.flat_map(group => group.members.map(member => member.start)))
   var position = Position {}
   for at, finding in migration.findings {
@@ -91,13 +106,13 @@ pub fn Inventory.add_page(edit self, page_name: Str, page: [u8], migration: Migr
 }
 
 fn changes_on(page_name: Str, page: [u8], migration: Migration) -> List<Change> {
-  var containers = Map<Size, Text>()
-  for group in migration.groups {
-    for member in group.members { containers[member.start] = group.container }
-  }
+  claim lists_each_change(result, page_name, migration.findings, migration.groups)
 
+  containers = containers_by_member(migration.groups)
   var changes = List<Change>(), position = Position {}
-  for finding in migration.findings {
+  for at, finding in migration.findings {
+    invariant lists_each_change(changes, page_name, migration.findings[..at], migration.groups)
+
     :accepted(revision) = finding.verdict else continue
     tag = finding.shortcode.tag
     container = containers.get(tag.span.start)
@@ -109,6 +124,42 @@ fn changes_on(page_name: Str, page: [u8], migration: Migration) -> List<Change> 
   }
 
   changes
+}
+
+fn containers_by_member(new_groups: [Group]) -> Map<Size, Text> {
+  claim every start: Size { result.has(start) == is_member(new_groups, start) }
+
+  var containers = Map<Size, Text>()
+  for group in new_groups {
+    for member in group.members { containers[member.start] = group.container }
+  }
+
+  containers
+}
+
+spec fn lists_each_change(
+  changes: [Change],
+  page_name: Str,
+  findings: [Finding],
+  new_groups: [Group],
+) -> Bool {
+  rewritten = findings.filter(finding => is_rewritten(finding, new_groups))
+  changes.size == rewritten.size
+    and every i, finding in rewritten { shows(changes[i], page_name, finding) }
+}
+
+// The new tag has the same spelling that `migration.migrate` puts on the revised page.
+spec fn shows(change: Change, page_name: Str, finding: Finding) -> Bool {
+  :accepted(revision) = finding.verdict else return false
+  tag = finding.shortcode.tag
+  change.page == page_name
+    and change.position.offset == tag.span.start
+    and change.old_tag == spelling(tag)
+    and if revision.opener is some(opener) {
+      change.new_tag is some(written) and written == spelling(opener)
+    } else {
+      change.new_tag is none
+    }
 }
 
 pub spec fn Inventory.covers(self, page_name: Str, migration: Migration) -> Bool {

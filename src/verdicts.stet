@@ -18,6 +18,9 @@ pub fn judge_page(page: [u8], format: Format, rules: Rules, survey: Survey) -> L
   claim every finding in result { loses_nothing(page, rules, finding) }
   claim every finding in result { makes_no_guess(rules, finding) }
   claim every finding in result { is_justified(page, rules, survey, finding) }
+  claim every finding in result {
+    not (finding.gains_quotes() and is_in_html_tag(page, finding.shortcode.tag.span.start))
+  }
 
   found = shortcodes.find_all(page, format)
   loose = if rules.any((_, rule) => rule.unwraps) {
