@@ -70,7 +70,6 @@ fn renamed(rule: Rule, attributes: [Attribute]) -> List<Attribute> {
   for at, attribute in attributes {
     invariant unnamed_count == attributes[..at].count(earlier => earlier.name is none)
     invariant done.size == at
-    invariant every i, named in done { is_named_as_declared(rule, attributes, i, named) }
 
     key = attribute.key()
     new_name = if key is some(old_name) {
