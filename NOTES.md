@@ -2,6 +2,8 @@
 
 ## Open questions about the spec
 - **Should `change attribute` be refused if `allow attributes` leaves its attribute out?** It's accepted, since it writes no name. It can never apply, as each tag that has the attribute is left alone and reported.
+- **Should `[link url=/fees/]` be left alone if its rule adds an attribute?** Its slash closes the tag, as before and as in WordPress, so it becomes `[link url=/fees lang="en"/]`. If the slash was meant to end the address, that's no longer plain to see.
+- **Should a tag be left alone if changing it finishes a damaged tag around it?** In `[b x='see [a t="it's"] here']`, the apostrophe damages `[b`, so `[a …]` is seen as a tag. A rule that changes `it's` to `its` is applied. The new tag reads back by itself, as rule 13 asks, but on the revised page it's part of x's value.
 
 ## Rules that must always hold
 1. Nothing on my page changes outside the tags that were rewritten, not even one byte.

@@ -12,6 +12,10 @@ It prints a count of each tag, and a line for each one that it left alone:
 
     admissions.html:3:1: left [notice] alone: its rule would lose color="red"
 
+To approve the result, add `--changes`, with or without `--out`. It first prints each rewritten shortcode's place, its old opening tag, its new one or `(unwrapped)`, and any new group that it joins:
+
+    admissions.html:4:1: [tab title="Home"] -> [panel title="Home"] in [tabs]
+
 The `--out` folder has to be new or empty, and outside the pages. It gets:
 - `pages/`: every page, whether or not it changed. Pages end in .html, .htm, .md or .txt, or else in each `--extension` that you give. Other files aren't copied.
 - `inventory.csv`: each shortcode that wasn't rewritten, its place in the original page, and why.
@@ -23,7 +27,7 @@ The exit code is 0 if all went well, 1 if it finished but left a tag alone or sk
 
 ## Rules
 
-A rule is a heading with the old tag's name, and an instruction on each line below it. `#` begins a comment.
+A rule is a heading with the old tag's name, and an instruction on each line below it. `#` begins a comment, unless it's in a value.
 
     [tab]
     rename to panel
@@ -34,16 +38,25 @@ A rule is a heading with the old tag's name, and an instruction on each line bel
 |-|-|
 | `rename to NAME` | Renames the tag. |
 | `rename attribute OLD to NEW` | Renames an attribute. The others are kept. |
+| `name values A B` | Gives the unnamed values those names, in order, so `[youtube x7]` can become `[video id=x7]`. Further values stay unnamed. |
+| `change attribute NAME from "OLD" to "NEW"` | Replaces that value, and keeps any other. A value changes once at most, so two lines can swap values. |
+| `set attribute NAME to "VALUE"` | Adds `NAME="VALUE"` to a tag that lacks NAME. A tag with another value is left alone. |
+| `default attribute NAME to "VALUE"` | The same, but a tag with another value keeps it, and is still rewritten. |
 | `unwrap` | Removes the tags, and keeps what they enclose. |
 | `group in NAME` | Puts neighbors that only whitespace separates in `[NAME]…[/NAME]`, unless they're already directly in one. Several rules can share a container. |
 | `group 2 or more in NAME` | The same, for runs of at least that many. |
 | `allow attributes A B`, `allow no attributes` | Says which attributes the new tag understands, by their new names. |
+| `allow values NAME "A" "B"` | Says which values of NAME the new tag understands. A tag without NAME is fine. |
 | `allow no text` | Says that the new tag stands alone. An empty pair becomes `[NAME /]`. |
 | `may stand alone` | Says that the tag needn't be closed, even if the site usually closes it. |
 | `may have unnamed values` | Says that a tag like `[video intro.mp4]` isn't prose. |
 | `may be a bare word` | Says that a tag like `[toc]` isn't prose. |
 
-A tag is left alone and reported if its rule would lose an attribute (by unwrapping it, not allowing it or giving another its name) or enclosed text. So is one that's damaged, overlaps another, is in code or a comment, or may be prose, and one whose closing tag may have gone to a look-alike or depends on a slip such as `[/Staff]` or `[/ staff]`. A shortcode isn't unwrapped between brackets, as in `[map [u]new[/u] id=1]`. In a page that ends in .md or .markdown, code includes backtick spans and fenced blocks, but not indented ones. NOTES.md has the details.
+Wherever the lines stand, attributes are renamed first. Then values are named, changed, added and checked against `allow values`, in that order. So NAME is an attribute's new name, in any case. Additions go after the last attribute, in the rule's order.
+
+A value in a rule is always in double quotes, with no escapes, and can't hold `"`, `[` or `]`. It matches a page's value byte for byte, apart from its quotes. A rule is refused if it writes a name or a value that its own `allow` lines forbid, or has an instruction about values and unwraps. It can have one `name values`, with no name twice, and for each NAME one `set` or `default`, one `allow values`, and one `change` from each value.
+
+A tag is left alone and reported if its rule would lose an attribute (by unwrapping it, not allowing it or its value, setting another value or giving another attribute its name) or enclosed text. So is one that's damaged, overlaps another, is in code or a comment, or may be prose, and one whose closing tag may have gone to a look-alike or depends on a slip such as `[/Staff]` or `[/ staff]`. A shortcode isn't unwrapped between brackets, as in `[map [u]new[/u] id=1]`. A tag that would gain double quotes is left alone inside an HTML tag, as in `<a href="[link id=5]">`. In a page that ends in .md or .markdown, code includes backtick spans and fenced blocks, but not indented ones. NOTES.md has the details.
 
 A *bare word* is a tag with no attribute or value, no slash and no closing tag. It looks just like prose, so if its name has a rule, it's left alone and reported. For a real widget such as `[toc]`, add `may be a bare word`. That can go with any other instruction, and no other implies it. If the rule unwraps, or the site ever closes that tag, it needs `may stand alone` as well.
 
@@ -58,6 +71,8 @@ A *bare word* is a tag with no attribute or value, no slash and no closing tag. 
 - Files that end in .markdown are only pages with `--extension markdown`.
 - `--out` needs the folder's name, and refuses `.`.
 - Only the nearest brackets keep a shortcode from being unwrapped, so `[map x="[1]" [u]new[/u] id=1]` still becomes a tag.
+- A tag counts as inside an HTML tag just if the nearest angle bracket before it is a `<` followed by a letter. So the one in `<a title="a > b" href="[link id=5]">` can still gain double quotes, and one after `x<y` in prose can't. New apostrophes aren't looked for, and nothing in a rule's value is escaped for HTML or Markdown.
+- The slash in `[link url=/fees/]` closes the tag, and is no part of the value. An addition goes before it, as in `[link url=/fees lang="en"/]`.
 - Privacy goes by the permission bits of the pages' folder and what's in it. The folders above it aren't looked at, and groups and access lists aren't copied, so what a page's group may read, the copy's group may.
 
 ## What's proved, and what's tested
@@ -65,11 +80,12 @@ A *bare word* is a tag with no attribute or value, no slash and no closing tag. 
 Proved for every page and rule:
 - **The revised page.** It's the original with each rewritten shortcode's new tags in place of its old ones, and a container's tags at each group's two ends. Every other byte is kept, in order, and nothing else is added. These edits never overlap.
 - **Tags.** Reading a tag and writing it out gives back its exact bytes. A closing tag only goes with an earlier tag of its name, and pairing loses no tag and uses none twice.
-- **Rewriting.** A tag and its attributes get just the names that its rule declares, and keep their values, order and spacing. Attributes with different names still have different names. A tag is only unwrapped if its rule says so and it has no attributes. Otherwise one that enclosed text keeps its closing tag, and only one that ends up standing alone can gain a slash.
-- **What's left alone.** A tag is never rewritten or made a member of a group if it has no rule, can't be read, closes nothing, overlaps another, or is in the code or comments that were found. The check for losses refuses a tag exactly when its rule would lose something.
+- **Rewriting.** A tag and its attributes get just the names that its rule declares, and the attributes keep their order and the spaces between them. A value keeps its bytes unless its rule changes it, and then it has the declared text. Just the attributes that the rule sets or gives a default, and that the tag lacks, are added, in order. Attributes with different names still have different names, and a name that's added or given to a value is never that of an attribute which had one. A tag is only unwrapped if its rule says so and it has no attributes. Otherwise one that enclosed text keeps its closing tag, and only one that ends up standing alone can gain a slash.
+- **What's left alone.** A tag is never rewritten or made a member of a group if it has no rule, can't be read, closes nothing, overlaps another, or is in the code or comments that were found. The check for losses refuses a tag exactly when its rule would lose something, which includes a value that isn't allowed or that `set` would overwrite. No tag gains double quotes inside an HTML tag, within the limit above. Counting its quotes is only tested.
 - **Prose.** A bare word is never renamed, removed or made a member of a group unless its rule says `may be a bare word`. Nor is a phrase like `[map not to scale]` without `may have unnamed values`. A tag is only listed as prose if it has no rule, and no surveyed page closes it, self-closes it or gives it a named attribute outside code. Seeing that attribute in a damaged tag is only tested.
 - **Groups.** Nothing but whitespace separates the members. Each member's rule names that container, and the group is large enough for one of those rules.
 - **The inventory.** Each shortcode that was found and wasn't rewritten is added once, with its page and its status, and is still there at the end of the run. If it has a rule, and is in doubt or would lose something, it's marked as left alone, with a reason. That includes bare words.
+- **Changes.** When changes are listed, each rewritten shortcode is added once, in order, with its old opening tag and the new one as it's spelled on the revised page. Nothing else is added. Passing on the option, naming the container and printing the lines are only tested.
 - **Warnings.** A run that finishes prints a line for each tag that it left alone, with its entry's place, name and reason. It exits with 0 if it left none alone and skipped no file, and otherwise with 1.
 - **Files.** Without `--out`, no file is changed. With it, nothing is saved until that folder has been found to be outside the pages.
 
@@ -80,6 +96,7 @@ Checked on every run: nothing is written but the `--out` folder, which is built 
 Only tested:
 - Reading the rules, and finding, reading and surveying the pages.
 - Finding every tag, escape, comment, code element, backtick span and fenced block, deciding that a tag is damaged, splitting a tag into its attributes, and choosing which tag of its name a closing tag goes to.
+- That a rewritten tag reads back with the names and values that its rule gave it, taking the quotes off a page's value to match it, and the quotes and spacing that a changed value gets.
 - That a word in prose or a sample in code doesn't take a real tag's closing tag. A word that has one isn't a bare word, so the proof about prose doesn't cover it.
 - That a tag is left alone if a slip of case or spacing decides its closing tag.
 - The other doubts, such as a tag that's never closed, a subscript or a link. So it's only tested that the tags which should be rewritten are.
@@ -88,4 +105,4 @@ Only tested:
 - Line and column numbers, which reason is given, the inventory's other columns, and the table of counts.
 - Writing the revised pages and the CSV files, keeping them private, exit codes 2 and 3, and that the output is whole or absent after a crash.
 
-The tests include a model, generated tangled pages, real tags among look-alikes, Markdown pages beside their twins in HTML, generated permissions, simulated disk failures and pages of 100,000 shortcodes.
+The tests include models of pages and of rules about values, generated tangled pages, real tags among look-alikes, Markdown pages beside their twins in HTML, generated permissions, simulated disk failures and pages of 100,000 shortcodes.
