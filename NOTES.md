@@ -1,9 +1,8 @@
 # Notes
 
 ## Open questions about the spec
-- **Should `change attribute` be refused if `allow attributes` leaves its attribute out?** It's accepted, since it writes no name. It can never apply, as each tag that has the attribute is left alone and reported.
-- **Should `[link url=/fees/]` be left alone if its rule adds an attribute?** Its slash closes the tag, as before and as in WordPress, so it becomes `[link url=/fees lang="en"/]`. If the slash was meant to end the address, that's no longer plain to see.
-- **Should a tag be left alone if changing it finishes a damaged tag around it?** In `[b x='see [a t="it's"] here']`, the apostrophe damages `[b`, so `[a …]` is seen as a tag. A rule that changes `it's` to `its` is applied. The new tag reads back by itself, as rule 13 asks, but on the revised page it's part of x's value.
+- **Is it right to leave a tag alone if its text can't be a value?** The ticket moves any text. But a double quote or an unbalanced bracket wouldn't read back (rule 13), a shortcode would stop being one (rules 1 and 3), a fenced block would lose its fences (rule 9), and text would hide an attribute that already has NAME (rule 3). Those tags are left alone and reported.
+- **Should text with brackets in prose, such as `Form [PDF]` or `Fees [1]`, move?** It does, since this command reads `label="Form [PDF]"` back whole. WordPress itself ends a tag at its first `]`, so look for these in `--changes`.
 
 ## Rules that must always hold
 1. Nothing on my page changes outside the tags that were rewritten, not even one byte.
@@ -20,6 +19,8 @@
 12. No value is changed, added or overwritten except as my rule declares.
 13. A rewritten tag reads back with exactly the names and values that its rule gave it.
 14. `--changes` lists each rewritten shortcode once, with the opening tag that `--out` writes.
+15. Text moves only where my rule says so, and isn't also left on the page.
+16. A rules file without `move text to attribute` gives the same pages and lists as it did before there was one.
 
 ## Other rules
 - The syntax is WordPress's, within the limits in README.md.
@@ -52,7 +53,9 @@
 - A changed value keeps its spacing and its kind of quotes. It gets double quotes if single ones would hold an apostrophe, or if it had none and isn't now a run of ASCII letters, digits, `_` and `-`.
 - A tag that's left alone gets one reason: a doubt, or else the first lost attribute as the page has it, two attributes with one name, lost text, or quotes inside an HTML tag, in that order. A clash of closing tags is only looked for among the tags that have none of those.
 - The nearest angle bracket before a tag is looked for on the original page, even in code or in another tag's value. The letter after it has to be ASCII.
-- A rule that unwraps and has an instruction about values, or that writes what its `allow` lines forbid, is refused at its heading's line.
+- A rule is refused at its heading's line if it unwraps and moves text or has an instruction about values, if it writes what its `allow` lines forbid, or if it sets, changes or limits the values of the attribute that its text moves to.
+- Text that can't be a value is reported as lost text. A shortcode in it counts even if it has no rule or is in code, and is still rewritten by its own rule. A word that's taken for prose moves with the text, and is still in prose.csv.
+- A tag that has text to move, and has NAME once its attributes are renamed and its values named, is reported as having two attributes with one name, even if the two values are the same.
 - `--changes` also lists a shortcode whose only change is that it joins a new group.
 - Whitespace is space, tab, line feed, carriage return and form feed. `&nbsp;` and `<br>` aren't.
 - Neighbors are judged on the original page. A tag that's left alone splits a group, but the tags inside it are still rewritten.

@@ -54,7 +54,7 @@ A rule is a heading with the old tag's name, and an instruction on each line bel
 
 Wherever the lines stand, attributes are renamed first. Then values are named, changed, added and checked against `allow values`, in that order. So NAME is an attribute's new name, in any case. Additions go after the last attribute, in the rule's order.
 
-A value in a rule is always in double quotes, with no escapes, and can't hold `"`, `[` or `]`. It matches a page's value byte for byte, apart from its quotes. A rule is refused if it writes a name or a value that its own `allow` lines forbid, or has an instruction about values and unwraps. It can have one `name values`, with no name twice, and for each NAME one `set` or `default`, one `allow values`, and one `change` from each value.
+A value in a rule is always in double quotes, with no escapes, and can't hold `"`, `[` or `]`. It matches a page's value byte for byte, apart from its quotes. A rule is refused if `name values`, `set` or `default` writes a name that its own `allow` lines forbid, if it writes a value that they forbid, or if it has an instruction about values and unwraps. The new name in `rename attribute` isn't checked, so `rename attribute a to b` is accepted with `allow attributes a`, and each tag that has `a` is left alone. It can have one `name values`, with no name twice, and for each NAME one `set` or `default`, one `allow values`, and one `change` from each value.
 
 A tag is left alone and reported if its rule would lose an attribute (by unwrapping it, not allowing it or its value, setting another value or giving another attribute its name) or enclosed text. So is one that's damaged, overlaps another, is in code or a comment, or may be prose, and one whose closing tag may have gone to a look-alike or depends on a slip such as `[/Staff]` or `[/ staff]`. A shortcode isn't unwrapped between brackets, as in `[map [u]new[/u] id=1]`. A tag that would gain double quotes is left alone inside an HTML tag, as in `<a href="[link id=5]">`. In a page that ends in .md or .markdown, code includes backtick spans and fenced blocks, but not indented ones. NOTES.md has the details.
 
@@ -72,7 +72,9 @@ A *bare word* is a tag with no attribute or value, no slash and no closing tag. 
 - `--out` needs the folder's name, and refuses `.`.
 - Only the nearest brackets keep a shortcode from being unwrapped, so `[map x="[1]" [u]new[/u] id=1]` still becomes a tag.
 - A tag counts as inside an HTML tag just if the nearest angle bracket before it is a `<` followed by a letter. So the one in `<a title="a > b" href="[link id=5]">` can still gain double quotes, and one after `x<y` in prose can't. New apostrophes aren't looked for, and nothing in a rule's value is escaped for HTML or Markdown.
-- The slash in `[link url=/fees/]` closes the tag, and is no part of the value. An addition goes before it, as in `[link url=/fees lang="en"/]`.
+- The slash in `[link url=/fees/]` closes the tag, and is no part of the value. An addition goes before it, as in `[link url=/fees lang="en"/]`, and the tag isn't left alone for that.
+- `change attribute` is accepted even if `allow attributes` leaves its attribute out. It then never applies, as each tag that has the attribute is left alone and reported.
+- A change can finish a damaged tag around it. In `[b x='see [a t="it's"] here']`, the apostrophe damages `[b`, so `[a …]` is seen as a tag. A rule that changes `it's` to `its` is applied, and on the revised page the new tag is part of x's value.
 - Privacy goes by the permission bits of the pages' folder and what's in it. The folders above it aren't looked at, and groups and access lists aren't copied, so what a page's group may read, the copy's group may.
 
 ## What's proved, and what's tested
