@@ -689,3 +689,120 @@ test "changes show groups and unwrapping, and an HTML tag gets no new quotes" wi
     staff           1      3          3          1
     """)
 }
+
+test "text moves into an attribute, where a later run finds it" with scenarios {
+  rules = "[button]\nrename to cta\nrename attribute url to href\nmove text to attribute label\n"
+  later = """
+    [cta]
+    change attribute label from "Apply now" to "Apply"
+    change attribute label from "Give" to "Donate"
+    """
+
+  page = """
+    <p>[button url="/apply"]Apply now[/button]</p>
+    <p>[button url=/visit ]
+      Dean's café  &amp; shop
+    [/button] today</p>
+    [button]Give[/button]
+    """
+
+  files: List<(Str, [u8])> = [("rules", rules), ("later", later), ("site/a.html", page)]
+  scenarios.run(main, autostart: false, files: files, () => {
+    expect run_command("site --rules rules --changes --out new") == CommandResult {
+      stdout: """
+        a.html:1:4: [button url="/apply"] -> [cta href="/apply" label="Apply now" /]
+        a.html:2:4: [button url=/visit ] -> [cta href=/visit label="Dean's café  &amp; shop" /]
+        a.html:5:1: [button] -> [cta label="Give" /]
+
+        tag     enclosing  alone  rewritten  remaining
+        button          3      0          3          0
+
+        Read 1 page, and passed over 0 other files.
+
+        """,
+    }
+
+    expect read_file("new/pages/a.html") == """
+      <p>[cta href="/apply" label="Apply now" /]</p>
+      <p>[cta href=/visit label="Dean's café  &amp; shop" /] today</p>
+      [cta label="Give" /]
+      """
+
+    expect run_command("new/pages --rules later --changes") == CommandResult {
+      stdout: """
+        a.html:1:4: [cta href="/apply" label="Apply now" /] -> [cta href="/apply" label="Apply" /]
+        a.html:3:1: [cta label="Give" /] -> [cta label="Donate" /]
+
+        tag  enclosing  alone  rewritten  remaining
+        cta          0      3          2          1
+
+        Read 1 page, and passed over 0 other files.
+
+        """,
+    }
+  })
+}
+
+test "moved text comes before additions, and a default applies where none moved" with scenarios {
+  rules = """
+    [button]
+    set attribute style to "solid"
+    default attribute label to "More"
+    move text to attribute label
+    allow no text
+    allow attributes url label style
+    """
+
+  page = """
+    [button url=a]Apply[/button]
+    [button url=b][/button]
+    [button url=c] [/button]
+    [button url=d /]
+    [button url=e label=Visit /]
+    """
+
+  expect_changes(rules, page, exit_code: 0, printed: """
+    a.html:1:1: [button url=a] -> [button url=a label="Apply" style="solid" /]
+    a.html:2:1: [button url=b] -> [button url=b style="solid" label="More" /]
+    a.html:3:1: [button url=c] -> [button url=c style="solid" label="More" /]
+    a.html:4:1: [button url=d /] -> [button url=d style="solid" label="More" /]
+    a.html:5:1: [button url=e label=Visit /] -> [button url=e label=Visit style="solid" /]
+
+    tag     enclosing  alone  rewritten  remaining
+    button          3      2          5          0
+    """)
+}
+
+test "tags whose text moves are renamed and grouped like any others" with scenarios {
+  rules = """
+    [staff]
+    rename to person
+    name values id
+    move text to attribute fullName
+    group 2 or more in people
+    [center]
+    unwrap
+    """
+
+  page = """
+    [center]
+    [staff 12]Ann Lee[/staff]
+    [staff 13]Bo Wu[/staff]
+    [/center]
+    and [staff id=14][/staff]
+    <code>[staff id=1]Name[/staff]</code>
+    """
+
+  expect_changes(rules, page, exit_code: 1, printed: """
+    a.html:1:1: [center] -> (unwrapped)
+    a.html:2:1: [staff 12] -> [person id=12 fullName="Ann Lee" /] in [people]
+    a.html:3:1: [staff 13] -> [person id=13 fullName="Bo Wu" /] in [people]
+    a.html:5:5: [staff id=14] -> [person id=14 /]
+
+    a.html:6:7: left [staff] alone: it's in an HTML comment or in code
+
+    tag     enclosing  alone  rewritten  remaining
+    center          1      0          1          0
+    staff           4      0          3          1
+    """)
+}

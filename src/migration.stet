@@ -103,15 +103,20 @@ fn tag_edits(findings: [Finding]) -> List<Edit> {
     invariant every change in changes { is_tag_edit(findings[..at], change) }
 
     :accepted(revision) = finding.verdict else continue
-    changes.push(replacing(finding.shortcode.tag, revision.opener))
-    if finding.shortcode.closer is some(closer) { changes.push(replacing(closer, revision.closer)) }
+    tag = finding.shortcode.tag
+    changes.push(replacing(tag.span, revision.opener))
+    closer = finding.shortcode.closer else continue
+
+    // Text that has moved goes with the closing tag.
+    start = if revision.moves_text { tag.span.end } else { closer.span.start }
+    changes.push(replacing(Span { start, end: closer.span.end }, revision.closer))
   }
 
   changes
 }
 
-fn replacing(tag: Tag, replacement: Tag?) -> Edit {
-  Edit { span: tag.span, bytes: replacement?.written() else [] }
+fn replacing(span: Span, replacement: Tag?) -> Edit {
+  Edit { span, bytes: replacement?.written() else [] }
 }
 
 // The shortcode isn't damaged, stray or in code, and doesn't overlap another.

@@ -303,3 +303,21 @@ test "a tag that's left alone for its quotes doesn't take another's new closing 
   page = `[old]<a href="[link id=5]">[/old]`
   expect migrated("{link_rules}\n[old]\nrename to link", page) == page
 }
+
+const button_rules = "[button]\nmove text to attribute label\n[u]\nunwrap\n[i]\nrename to em"
+
+test "moved text leaves the page, and whitespace with no text stays" {
+  expect migrated(button_rules, "a [button]\n b \n[/button] c") == `a [button label="b" /] c`
+  expect migrated(button_rules, "a[button] [/button]c") == "a[button /] c"
+}
+
+test "text doesn't move into quotes inside an HTML tag, or from a tag that's in doubt" {
+  page = each(
+    `<a title="[button]b[/button]">`,
+    "[button url=/fees/]b[/button]",
+    "[button]b<!-- [/button] -->",
+    "Press the [button] or [button now]",
+  )
+
+  expect migrated(button_rules, page) == page
+}

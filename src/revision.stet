@@ -1,11 +1,15 @@
 // Applies a rule to one shortcode, unless that would lose something.
-import ./rule { Addition, Rule, Value }
+import ./rule { Rule, Value }
 import ./shortcodes { Shortcode }
-import ./spans { is_blank, only_whitespace }
+import ./spans { is_blank, only_whitespace, whitespace }
 import ./tags { Attribute, Tag, closes_itself }
 
 // What a shortcode's two tags become. None means that the page no longer has that tag.
-pub data Revision { opener: Tag?, closer: Tag? }
+pub data Revision {
+  opener: Tag?,
+  closer: Tag?,
+  moves_text: Bool = false,  // What the tags enclosed is in `opener`, and leaves the page.
+}
 
 pub type Loss =
   | attribute(Attribute)
@@ -51,12 +55,13 @@ pub fn revise(rule: Rule, shortcode: Shortcode, content: [u8]) -> Revision {
   }
 
   if collision(tag.attributes, kept) is some(name) { fail Loss.collision(name) }
-  if not rule.allows_text and not is_blank(content) { fail Loss.text }
+  moves_text = not rule.allows_text and not is_blank(content)
+  given = if moves_text { kept + [text_as_attribute(rule, kept, content)] } else { kept }
   if rule.unwraps { return Revision { opener: none, closer: none } }
 
-  added = missing_attributes(rule, kept)
-  opener = Tag { ..tag, name: rule.new_name else tag.name, attributes: kept + added }
-  if not rule.allows_text { return Revision { opener, closer: none } }
+  added = missing_attributes(rule, given)
+  opener = Tag { ..tag, name: rule.new_name else tag.name, attributes: given + added }
+  if not rule.allows_text { return Revision { opener, closer: none, moves_text } }
   closer = shortcode.closer.map(last => Tag { ..last, name: rule.new_name else last.name })
   Revision { opener, closer }
 }
@@ -124,17 +129,25 @@ fn has_place(rule: Rule, attribute: Attribute) -> Bool {
   addition.is_default or addition.value == attribute.text()
 }
 
+// Fails unless the rule has a place for the text, from which it would read back.
+fn text_as_attribute(rule: Rule, kept: [Attribute], content: [u8]) -> Attribute {
+  name = rule.text_attribute else fail Loss.text
+  key = name.lower_ascii()
+  if kept.any(attribute => attribute.key() == key) { fail Loss.collision(key) }
+  if content.any(byte => byte is '"' | '[' | ']') { fail Loss.text }
+  new_attribute(name, content.trim_chars(whitespace))
+}
+
 fn missing_attributes(rule: Rule, kept: [Attribute]) -> List<Attribute> {
   claim are_the_additions(rule, kept, result)
 
   rule.additions.values()
     .filter(addition => not kept.any(attribute => attribute.key() == addition.name.lower_ascii()))
-    .map(new_attribute)
+    .map(addition => new_attribute(addition.name, addition.value))
 }
 
-fn new_attribute(addition: Addition) -> Attribute {
-  value = concat(["=\"".bytes, addition.value, "\"".bytes])
-  Attribute { space: " ".bytes, name: addition.name, value }
+fn new_attribute(name: Str, text: [u8]) -> Attribute {
+  Attribute { space: " ".bytes, name, value: concat(["=\"".bytes, text, "\"".bytes]) }
 }
 
 fn collision(before: [Attribute], after: [Attribute]) -> Text? {

@@ -9,7 +9,7 @@ fn revised(instructions: Str, page: Str) -> Text {
   revision = revise(rule, shortcode, content) catch loss { return loss.message() }
   opener = revision.opener?.written() else []
   closer = revision.closer?.written() else []
-  concat([opener, content, closer]).utf8_lossy()
+  concat([opener, if revision.moves_text { content[..0] } else { content }, closer]).utf8_lossy()
 }
 
 test "renaming changes only names" {
@@ -131,4 +131,31 @@ test "the first lost attribute is reported, before a shared name, and that befor
   expect revised(instructions, "[a 1 w=2 {lost}]b[/a]") == "its rule would lose {lost[..3]}"
   expect revised(instructions, "[a 1 w=2]b[/a]")
     == "its rule would give two attributes the name w, and lose one"
+}
+
+test "text moves byte for byte, without the whitespace at its ends" {
+  text = each("b", "it's  “é”\r\n&quot; <i>\\", "\u{a0}b&nbsp;", "\u{b}", "/")
+  space = each("", " \t\r\n\u{c}")
+  expect revised("move text to attribute Y", "[a x=1\n]{space}{text}{space}[/a]")
+    == "[a x=1 Y=\"{text}\"\n]"
+}
+
+test "moved text takes the place of its default, in any case" {
+  instructions = "default attribute Y to \"c\"\nmove text to attribute y"
+  expect revised(instructions, "[a]b[/a]") == `[a y="b"]`
+  expect revised(instructions, "[a] [/a]") == `[a Y="c"] `
+}
+
+test "moved text can't hide an attribute" {
+  instructions = "move text to attribute Y\nrename attribute x to y\nname values y"
+  expect revised(instructions, "[a {each("y=1", "Y=b", "y=''", "x=1", "1")}]b[/a]")
+    == "its rule would give two attributes the name y, and lose one"
+  expect revised("move text to attribute y\nrename attribute y to x", "[a y=1]b[/a]")
+    == `[a x=1 y="b"]`
+}
+
+test "text doesn't move if it wouldn't read back" {
+  text = each(`Say "yes"`, `b" x="1`, `<img src="b">`, "1]", "[ 1", "] [")
+  expect revised("move text to attribute y", "[a]{text}[/a]")
+    == "its rule would lose the text that it encloses"
 }

@@ -20,6 +20,7 @@ pub data Rule {
   allowed_attributes: List<Text>? = none,  // These are new names, in lower case. None allows any.
   allowed_values: Map<Text, List<Value>> = Map(),  // By new name in lower case.
   allows_text: Bool = true,
+  text_attribute: Text? = none,  // Where text goes if it isn't allowed.
   grouping: Grouping? = none,
   may_stand_alone: Bool = false,
   may_have_unnamed_values: Bool = false,

@@ -7,7 +7,7 @@ pub data InvalidLine { number: Int, mistake: Mistake }
 
 pub table Mistake     | message: Str {
   no_heading          | "expected a heading such as [notice] before this"
-  unknown_instruction | "expected rename, name, change, set, default, allow, unwrap, group or may, as in the README"
+  unknown_instruction | "expected rename, name, change, set, default, move, allow, unwrap, group or may, as in the README"
   bad_tag_name        | "a tag's name has only letters, digits, _ or -, needs a letter, and can't begin with -"
   bad_attribute_name  | "an attribute's name has only letters, digits, _ or -"
   bad_value           | "a value goes in double quotes, and has no double quote or square bracket inside"
@@ -96,6 +96,10 @@ fn add_instruction(edit current: Rule, words: [Str]) {
       if current.additions.has(key) { fail Mistake.conflict }
       is_default = words[0] == "default"
       current.additions[key] = Addition { name, value: quoted_value(value), is_default }
+    }
+    ["move", "text", "to", "attribute", name] => {
+      set_once(edit current.text_attribute, attribute_name(name))
+      current.allows_text = false
     }
     ["allow", "attributes", _, ..] => {
       names = words[2..].map(word => attribute_name(word).lower_ascii())
