@@ -806,3 +806,21 @@ test "tags whose text moves are renamed and grouped like any others" with scenar
     staff           4      0          3          1
     """)
 }
+
+test "a rule that can't move text exits with 2" with scenarios {
+  (other, message) = each(
+    ("move text to attribute title", "3: this repeats or contradicts an earlier line of the rule"),
+    ("unwrap", "1: an unwrapped tag is removed, so its text can't move to an attribute"),
+    ("allow attributes url", "1: this rule writes an attribute that it doesn't allow"),
+    (
+      `set attribute LABEL to "More"`,
+      "1: the attribute that text moves to can't have a set, a change or allow values",
+    ),
+  )
+
+  with_site(() => {
+    write_file("rules", "[button]\nmove text to attribute label\n{other}\n")
+    write_file("site/a.html", "[button]Apply[/button]\n")
+    expect run_command("site --rules rules --changes") == refusal("rules:{message}")
+  })
+}

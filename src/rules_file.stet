@@ -17,6 +17,8 @@ pub table Mistake     | message: Str {
   conflict            | "this repeats or contradicts an earlier line of the rule"
   unwrap_with_change  | "an unwrapped tag is removed, so its rule can't also rename, allow or group"
   unwrap_with_values  | "an unwrapped tag is removed, so its rule can't have an instruction about values"
+  unwrap_with_move    | "an unwrapped tag is removed, so its text can't move to an attribute"
+  move_with_values    | "the attribute that text moves to can't have a set, a change or allow values"
   forbidden_name      | "this rule writes an attribute that it doesn't allow"
   forbidden_value     | "this rule writes a value that it doesn't allow"
   own_container       | "a tag can't be grouped in a container of its own name"
@@ -125,6 +127,8 @@ fn add_instruction(edit current: Rule, words: [Str]) {
 }
 
 fn check_consistent(name: Str, current: Rule) {
+  if current.text_attribute is some(target) { check_move(current, target.lower_ascii()) }
+
   keeps_tag = current.new_name is not none
     or not current.attribute_renames.is_empty()
     or current.allowed_attributes is not none
@@ -142,6 +146,17 @@ fn check_consistent(name: Str, current: Rule) {
   }
 
   check_writes_allowed(current)
+}
+
+// `key` is the attribute that the rule moves text to.
+fn check_move(current: Rule, key: Str) {
+  if current.unwraps { fail Mistake.unwrap_with_move }
+  if not current.allows_attribute(key) { fail Mistake.forbidden_name }
+
+  is_set = current.additions.get(key) is some(addition) and not addition.is_default
+  if is_set or current.value_changes.has(key) or current.allowed_values.has(key) {
+    fail Mistake.move_with_values
+  }
 }
 
 fn check_writes_allowed(current: Rule) {

@@ -189,3 +189,45 @@ test "a rule can't write what it doesn't allow" {
   expect parse(text) fails InvalidLine { number: 1, .. }
   _ = parse(text) catch e { expect e.mistake == mistake }
 }
+
+test "text is moved once, which implies only that none is allowed" {
+  move = "move text to attribute fullName"
+  text = each(move, "allow no text\n{move}", "{move}\nallow no text")
+  expect parse("[a]\n{text}").get("a") == Rule { allows_text: false, text_attribute: "fullName" }
+  expect_last_line("[a]\n{move}\nmove text to attribute {each("fullName", "b")}", :conflict)
+  expect_last_line("[a]\nmove text to attribute \"b\"", :bad_attribute_name)
+  expect_last_line("[a]\nmove text to {each("b", "attribute b c")}", :unknown_instruction)
+}
+
+test "a rule can't move text to an attribute that it forbids, or whose values it decides" {
+  (other, mistake) = each(
+    ("unwrap", Mistake.unwrap_with_move),
+    ("allow attributes y", Mistake.forbidden_name),
+    ("allow no attributes", Mistake.forbidden_name),
+    (`set attribute xY to "1"`, Mistake.move_with_values),
+    (`change attribute xY from "1" to "2"`, Mistake.move_with_values),
+    (`allow values xY "1"`, Mistake.move_with_values),
+  )
+
+  move = "move text to attribute Xy"
+  text = each("[a]\n{move}\n{other}", "[a]\n{other}\n{move}")
+  expect parse(text) fails InvalidLine { number: 1, .. }
+  _ = parse(text) catch e { expect e.mistake == mistake }
+}
+
+test "a rule that moves text can have a default for it, and decide other attributes' values" {
+  other = each(
+    "allow attributes xY",
+    `default attribute xY to "1"`,
+    `set attribute y to "1"`,
+    `change attribute y from "1" to "2"`,
+    `allow values y "1"`,
+  )
+
+  _ = parse("[a]\nmove text to attribute Xy\n{other}")
+}
+
+test "a renamed or changed attribute needn't be allowed" {
+  _ = parse("[a]\nrename attribute a to b\nallow attributes a")
+  _ = parse("[a]\nchange attribute b from \"1\" to \"2\"\nallow attributes a")
+}
