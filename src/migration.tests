@@ -321,3 +321,25 @@ test "text doesn't move into quotes inside an HTML tag, or from a tag that's in 
 
   expect migrated(button_rules, page) == page
 }
+
+test "brackets in prose move with the text" {
+  text = each("Fees [1]", "[PDF]", "Form [it's new]", "[[u]]", "[[u]b[/u]]", "[ [] ]")
+  expect migrated(button_rules, "[button]{text}[/button][u]c[/u]") == "[button label=\"{text}\" /]c"
+}
+
+test "text that holds a shortcode stays, and that shortcode follows its own rule" {
+  (inside, revised) = each(
+    ("[u]b[/u]", "b"),
+    ("[i]b[/i]", "[em]b[/em]"),
+    ("[button]b[/button]", `[button label="b" /]`),
+    ("[sic] [icon id=1] b", "[sic] [icon id=1] b"),
+    ("[icon id=“1”]", "[icon id=“1”]"),
+    ("b [i]", "b [i]"),
+    ("b[/i]", "b[/i]"),
+    ("<code>[i /]</code>", "<code>[i /]</code>"),
+  )
+
+  done = migration_of(button_rules, "[button id=1]{inside}[/button]")
+  expect done.revised.utf8_lossy() == "[button id=1]{revised}[/button]"
+  expect done.findings[0].verdict is :refused(:text)
+}

@@ -24,8 +24,8 @@ pub fn Loss.message(self) -> Text {
   }
 }
 
-// `content` is what the shortcode encloses.
-pub fn revise(rule: Rule, shortcode: Shortcode, content: [u8]) -> Revision {
+// `content` is what the shortcode encloses. It's anchored if some of it has to stay on the page.
+pub fn revise(rule: Rule, shortcode: Shortcode, content: [u8], is_anchored: Bool) -> Revision {
   spec before = shortcode.tag.attributes
   claim fails == would_lose(rule, before, content)
   claim if succeeds { follows_rule(rule, shortcode, result) }
@@ -56,7 +56,12 @@ pub fn revise(rule: Rule, shortcode: Shortcode, content: [u8]) -> Revision {
 
   if collision(tag.attributes, kept) is some(name) { fail Loss.collision(name) }
   moves_text = not rule.allows_text and not is_blank(content)
-  given = if moves_text { kept + [text_as_attribute(rule, kept, content)] } else { kept }
+  given = if moves_text {
+    kept + [text_as_attribute(rule, kept, content, is_anchored)]
+  } else {
+    kept
+  }
+
   if rule.unwraps { return Revision { opener: none, closer: none } }
 
   added = missing_attributes(rule, given)
@@ -130,11 +135,11 @@ fn has_place(rule: Rule, attribute: Attribute) -> Bool {
 }
 
 // Fails unless the rule has a place for the text, from which it would read back.
-fn text_as_attribute(rule: Rule, kept: [Attribute], content: [u8]) -> Attribute {
+fn text_as_attribute(rule: Rule, kept: [Attribute], content: [u8], is_anchored: Bool) -> Attribute {
   name = rule.text_attribute else fail Loss.text
   key = name.lower_ascii()
   if kept.any(attribute => attribute.key() == key) { fail Loss.collision(key) }
-  if content.any(byte => byte is '"' | '[' | ']') { fail Loss.text }
+  if is_anchored or not tags.fits_in_quotes(content) { fail Loss.text }
   new_attribute(name, content.trim_chars(whitespace))
 }
 

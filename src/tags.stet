@@ -298,6 +298,9 @@ fn value_end(page: [u8], start: Size) -> Size? {
   if end > start { end } else { none }
 }
 
+// Says whether `text` is read back whole if it's written in double quotes.
+pub fn fits_in_quotes(text: [u8]) -> Bool { not text.has('"') and has_balanced_brackets(text) }
+
 // A quote that was never finished takes in its own tag's closing bracket, up to some later quote.
 fn has_balanced_brackets(value: [u8]) -> Bool {
   var depth = 0

@@ -1,4 +1,5 @@
 // Decides what happens to each shortcode on a page.
+import ./anchors
 import ./markup { Format }
 import ./revision { Loss, Revision, follows_rule, keeps_all, would_lose }
 import ./rule { Rule, Rules }
@@ -29,9 +30,10 @@ pub fn judge_page(page: [u8], format: Format, rules: Rules, survey: Survey) -> L
     List<Size>()
   }
 
+  anchored = anchors.find_all(found, rules, survey)
   var findings = found.map(shortcode => Finding {
     shortcode,
-    verdict: judge(page, loose, shortcode, rules, survey),
+    verdict: judge(page, loose, anchored, shortcode, rules, survey),
   })
 
   hold_back_new_quotes(edit findings, page)
@@ -105,7 +107,14 @@ spec fn is_in_html_tag(page: [u8], position: Int) -> Bool {
   }
 }
 
-fn judge(page: [u8], loose: [Size], shortcode: Shortcode, rules: Rules, survey: Survey) -> Verdict {
+fn judge(
+  page: [u8],
+  loose: [Size],
+  anchored: [Size],
+  shortcode: Shortcode,
+  rules: Rules,
+  survey: Survey,
+) -> Verdict {
   claim loses_nothing(page, rules, Finding { shortcode, verdict: result })
   claim makes_no_guess(rules, Finding { shortcode, verdict: result })
   claim is_justified(page, rules, survey, Finding { shortcode, verdict: result })
@@ -116,7 +125,13 @@ fn judge(page: [u8], loose: [Size], shortcode: Shortcode, rules: Rules, survey: 
   if disturbs_brackets(page, loose, shortcode, rule) { return :doubted(:beside_bracket) }
 
   content = shortcode.content()
-  revised = revision.revise(rule, shortcode, page[content.start..content.end]) catch loss {
+  enclosed = page[content.start..content.end]
+  revised = revision.revise(
+    rule,
+    shortcode,
+    enclosed,
+    anchors.any_in(anchored, content),
+  ) catch loss {
     return :refused(loss)
   }
 
