@@ -1,5 +1,6 @@
 import ./helpers { migrated, migration_of }
 import ./inventory { Inventory }
+import ./rules_file
 
 const site_rules = """
   [notice]
@@ -342,4 +343,17 @@ test "text that holds a shortcode stays, and that shortcode follows its own rule
   done = migration_of(button_rules, "[button id=1]{inside}[/button]")
   expect done.revised.utf8_lossy() == "[button id=1]{revised}[/button]"
   expect done.findings[0].verdict is :refused(:text)
+}
+
+test "in Markdown, a backtick span moves with the text, and a fenced block doesn't" {
+  fence = each("```", " ~~~")
+  block = "{fence}\nls\n{fence}"
+  sample = "[button]\n{each("", "Run\n")}{block}{each("", "\nnow")}\n[/button]"
+  page = "{sample}\n[button]Run `ls`[/button]\n{block}"
+  done = migrate(page, :markdown, rules_file.parse(button_rules), survey.Survey())
+  expect done.revised.utf8_lossy() == "{sample}\n[button label=\"Run `ls`\" /]\n{block}"
+  expect done.findings[0].verdict is :refused(:text)
+
+  // In HTML, a fence is only text.
+  expect migration_of(button_rules, sample).findings[0].verdict is :accepted(_)
 }

@@ -30,7 +30,7 @@ pub fn judge_page(page: [u8], format: Format, rules: Rules, survey: Survey) -> L
     List<Size>()
   }
 
-  anchored = anchors.find_all(found, rules, survey)
+  anchored = anchors.find_all(page, format, found, rules, survey)
   var findings = found.map(shortcode => Finding {
     shortcode,
     verdict: judge(page, loose, anchored, shortcode, rules, survey),
