@@ -357,3 +357,30 @@ test "in Markdown, a backtick span moves with the text, and a fenced block doesn
   // In HTML, a fence is only text.
   expect migration_of(button_rules, sample).findings[0].verdict is :accepted(_)
 }
+
+const moving_rules =
+  "[a]\nrename to d\nmove text to attribute t\ngroup in e\n[b]\nrename to c\n[u]\nunwrap"
+
+test "on a tangled page, moving text loses no text and no tag, and repeats none" (picks: List<u8>) {
+  pieces = fragments + ["\"", "'", " y=", "[1]", "[a]é[/a]", "[a] "]
+  page = picks.map(pick => pieces[pick % pieces.size]).join("")
+  done = migration_of(moving_rules, page)
+  for kept in ["é", " x=1", "[1]"] {
+    expect done.revised.find_all_bytes(kept).size == page.count(kept)
+  }
+
+  // Each new tag reads back as it was written.
+  reread = shortcodes.find_all(done.revised, :html)
+  expect reread.filter(found => found.tag.name == "d").map(found => found.tag.written())
+    == done.findings.filter_map(found => {
+      :accepted(revised) = found.verdict else return none
+      if revised.opener?.name == "d" { revised.opener?.written() } else { none }
+    })
+
+  // No shortcode has vanished into a value.
+  for name in ["a", "b"] {
+    expect reread.count(found => found.tag.name == name) >= done.findings.count(found => {
+      found.shortcode.tag.name == name and found.verdict is not :accepted(_)
+    })
+  }
+}

@@ -1,4 +1,5 @@
 // Compares the instructions about values with a model that works on plain names and values.
+import printf
 import ./helpers { migration_of }
 import ./inventory { Inventory }
 import ./tags { Tag }
@@ -21,6 +22,7 @@ type Instruction =
   | change(Name, Value, Value)
   | add(Name, Value, is_default: Bool)
   | allow(Name, Value)
+  | move(Name)
 
 // A rule, as the model keeps it. Its names are in lower case.
 type Model {
@@ -29,6 +31,7 @@ type Model {
   changes: Map<(Text, Text), Text> = Map(),
   additions: Map<Text, (Text, Bool)> = Map(),
   allowed: Map<Text, List<Text>> = Map(),
+  text_name: Text? = none,
 }
 
 fn model_of(instructions: [Instruction]) -> Model {
@@ -40,6 +43,7 @@ fn model_of(instructions: [Instruction]) -> Model {
       :change(name, from, to) => model.changes[(name.name, from.text)] = to.text
       :add(name, value, is_default) => model.additions[name.name] = (value.text, is_default)
       :allow(name, value) => model.allowed.get_or_insert(name.name, []).push(value.text)
+      :move(name) => model.text_name = name.name
     }
 
     if instruction is :change(name, _, value) | :add(name, value, _) {
@@ -50,6 +54,13 @@ fn model_of(instructions: [Instruction]) -> Model {
   // A rule has to allow what it writes.
   for (name, text) in written {
     if edit model.allowed.get(name) is some(texts) { texts.push(text) }
+  }
+
+  // The attribute that text moves to can only have a default.
+  if model.text_name is some(target) {
+    model.changes.retain((key, _) => key.0 != target)
+    model.additions.retain((name, addition) => name != target or addition.1)
+    model.allowed.retain((name, _) => name != target)
   }
 
   model
@@ -66,6 +77,7 @@ fn Model.rules(self) -> Text {
     text += "change attribute {name} from \"{from}\" to \"{to}\"\n"
   }
 
+  if @text_name is some(name) { text += "move text to attribute {name}\n" }
   if not @value_names.is_empty() { text += "name values {@value_names.join(" ")}\n" }
   for from, to in @renames { text += "rename attribute {from} to {to}\n" }
   text
@@ -73,8 +85,8 @@ fn Model.rules(self) -> Text {
 
 type Pair { name: Text?, text: Text }
 
-// Returns none if the tag should be left alone.
-fn Model.apply(self, before: [Pair]) -> List<Pair>? {
+// Returns none if the tag should be left alone. `moved` is the attribute that its text becomes.
+fn Model.apply(self, before: [Pair], moved: Pair? = none) -> List<Pair>? {
   var after = List<Pair>()
   for at, pair in before {
     name: Text? = if pair.name is some(old_name) {
@@ -93,6 +105,11 @@ fn Model.apply(self, before: [Pair]) -> List<Pair>? {
     for other in 0..at {
       if after[other].name == name and before[other].name != before[at].name { return none }
     }
+  }
+
+  if moved is some(new_pair) {
+    if after.any(pair => pair.name == new_pair.name) { return none }
+    after.push(new_pair)
   }
 
   for name, (text, _) in @additions {
@@ -173,4 +190,63 @@ test "however oddly a tag is written, it reads back with what its rule gave it" 
       expect revised == page.bytes
     }
   }
+}
+
+table Piece | text: Str         | is_blank: Bool | can_move: Bool {
+  space     | " "               | true           | true
+  lines     | "\r\n\t"          | true           | true
+  word      | "Dean's"          | false          | true
+  odd_space | "\u{a0}"          | false          | true
+  markup    | "<b>&quot;</b>"   | false          | true
+  slash     | "x=/"             | false          | true
+  prose     | "[1] [sic] [[c]]" | false          | true
+  quote     | `"`               | false          | false
+  bracket   | "(0, 1]"          | false          | false
+  widget    | "[c id=1 /]"      | false          | false
+}
+
+type Pieces = List<Piece> where it.size <= 4
+
+fn text_of(pieces: [Piece]) -> Text { pieces.map(piece => piece.text).join("") }
+
+test "text moves as the model says, reads back, and isn't left on the page" (
+  instructions: List<Instruction>,
+  target: Name,
+  generated: List<(Attributes, Pieces)>,
+) {
+  model = model_of(instructions + [Instruction.move(target)])
+  openers = generated.map(((attributes, _)) => {
+    "[a{attributes.map(written => written.source()).join("")}]"
+  })
+
+  parts = List.filled_by(generated.size, at => "{openers[at]}{text_of(generated[at].1)}[/a]")
+  page = parts.join("|")
+  done = migration_of(model.rules(), page)
+  revised = done.revised.utf8_lossy()
+  var changes = List<Text>()
+  for index, (attributes, pieces) in generated {
+    part = revised.split('|').get(index) else panic("each part is still there")
+    before = attributes.map(written => Pair { name: written.name?.name, text: written.value.text })
+    moved: Pair? = if pieces.find_where(piece => not piece.is_blank) is some(first) {
+      last = pieces.find_last_where(piece => not piece.is_blank) else first
+      Pair { name: target.name, text: text_of(pieces[first..last + 1]) }
+    } else {
+      none
+    }
+
+    if pieces.all(piece => piece.can_move) and model.apply(before, moved) is some(after) {
+      found = tags.find_all(part)
+      expect found.map(tag => (tag.kind, pairs_of(tag))) == [(tags.Kind.self_closing, after)]
+      written = found[0].written().utf8_lossy()
+      expect part == if moved is none { written + text_of(pieces) } else { written }
+      changes.push(printf.replace_control_chars("{openers[index]} -> {written}"))
+    } else {
+      expect part == parts[index]
+    }
+  }
+
+  var listed = Inventory(lists_changes: true)
+  listed.add_page("p", page, done)
+  expect listed.change_lines().map(line => "{line.cut(' ').1 else ""}") == changes
+  expect listed.warnings().size == parts.size - changes.size
 }

@@ -53,3 +53,20 @@ test "$code" = 1
 diff -qr expected-values new-values/pages
 test "$(grep -c ' -> ' printed)" = 100001
 test "$(grep -c 'quotes inside an HTML tag' printed)" = 100000
+
+# Only the innermost text can move here, and the others mustn't each be read to its end.
+printf '[m]\nmove text to attribute t\n' > rules
+mkdir texts expected-texts
+repeat '[m] a [/m]' > texts/flat.html
+repeat '[m t="a" /]' > expected-texts/flat.html
+{ repeat '[m]'; printf '[m]a[/m]'; repeat '[/m]'; } > texts/deep.html
+{ repeat '[m]'; printf '[m t="a" /]'; repeat '[/m]'; } > expected-texts/deep.html
+{ printf '[m]'; repeat '[sic]'; printf '[/m]'; } > texts/long.md
+{ printf '[m t="'; repeat '[sic]'; printf '" /]'; } > expected-texts/long.md
+
+code=0
+"$PROGRAM" texts --rules rules --changes --out new-texts > printed || code=$?
+test "$code" = 1
+diff -qr expected-texts new-texts/pages
+test "$(grep -c ' -> ' printed)" = 100002
+test "$(grep -c 'lose the text' printed)" = 100000
