@@ -1,13 +1,15 @@
 // Migrates one page.
+import ./anchors
 import ./edits { Edit, adds_nothing_else, keeps_the_rest, writes_each }
 import ./groups { Group, are_neighbors, is_accepted, is_asked_for }
 import ./markup { Format }
+import ./revision { Revision }
 import ./rule { Rules }
 import ./shortcodes { Shortcode, has_no_empty_tag, is_in_code, overlaps, share_no_bytes }
 import ./spans { Span, are_apart }
 import ./survey { Survey }
 import ./tags { Tag, spelling }
-import ./verdicts { Finding, is_justified, loses_nothing, makes_no_guess }
+import ./verdicts { Finding, is_justified, loses_nothing, makes_no_guess, moves_only_prose }
 
 pub data Migration {
   revised: List<u8>,
@@ -17,6 +19,8 @@ pub data Migration {
 }
 
 pub fn migrate(page: [u8], format: Format, rules: Rules, survey: Survey) -> Migration {
+  spec anchored = anchors.find_all(page, format, shortcodes.find_all(page, format), rules, survey)
+
   // The edits write the accepted tags' revisions and the groups' containers, and nothing else.
   claim every change in result.edits {
     is_container_edit(result.groups, change) or is_tag_edit(result.findings, change)
@@ -35,12 +39,13 @@ pub fn migrate(page: [u8], format: Format, rules: Rules, survey: Survey) -> Migr
   claim every group in result.groups { are_neighbors(page, group.members) }
   claim every group in result.groups { is_asked_for(result.findings, rules, group) }
   claim every finding in result.findings { loses_nothing(page, rules, finding) }
+  claim moves_only_prose(result.findings)
 
   // Every tag is judged, none is accepted in doubt or on a guess, and only accepted tags are
   // grouped.
   claim result.findings.map(finding => finding.shortcode) == shortcodes.find_all(page, format)
   claim every finding in result.findings { makes_no_guess(rules, finding) }
-  claim every finding in result.findings { is_justified(page, rules, survey, finding) }
+  claim every finding in result.findings { is_justified(page, anchored, rules, survey, finding) }
   claim every group in result.groups {
     every member in group.members { is_accepted(result.findings, member) }
   }
@@ -93,6 +98,7 @@ fn inserting(at: Size, text: Str) -> Edit {
 fn tag_edits(findings: [Finding]) -> List<Edit> {
   proved require every finding in findings { has_no_empty_tag(finding.shortcode) }
   proved require share_no_bytes(findings.map(finding => finding.shortcode))
+  proved require moves_only_prose(findings)
   claim never_overlap(result)
   claim every change in result { is_tag_edit(findings, change) }
   claim every finding in findings { has_tag_edits(result, finding) }
@@ -131,28 +137,37 @@ spec fn is_sound(page: [u8], format: Format, findings: [Finding], shortcode: Sho
 spec fn is_tag_edit(findings: [Finding], change: Edit) -> Bool {
   any finding in findings {
     finding.verdict is :accepted(revision)
-      and (rewrites(change, finding.shortcode.tag, revision.opener)
-        or (finding.shortcode.closer is some(closer) and rewrites(change, closer, revision.closer)))
+      and (rewrites_opener(change, finding.shortcode, revision)
+        or rewrites_closer(change, finding.shortcode, revision))
   }
 }
 
 spec fn has_tag_edits(changes: [Edit], finding: Finding) -> Bool {
   :accepted(revision) = finding.verdict else return true
-  if not any change in changes { rewrites(change, finding.shortcode.tag, revision.opener) } {
+  if not any change in changes { rewrites_opener(change, finding.shortcode, revision) } {
     return false
   }
 
-  closer = finding.shortcode.closer else return true
-  any change in changes { rewrites(change, closer, revision.closer) }
+  finding.shortcode.closer is none
+    or any change in changes { rewrites_closer(change, finding.shortcode, revision) }
 }
 
-spec fn rewrites(change: Edit, tag: Tag, replacement: Tag?) -> Bool {
-  change.span == tag.span
-    and if replacement is some(new_tag) {
-      change.bytes == spelling(new_tag)
-    } else {
-      change.bytes.is_empty()
-    }
+spec fn rewrites_opener(change: Edit, shortcode: Shortcode, revision: Revision) -> Bool {
+  change.span == shortcode.tag.span and spells(change, revision.opener)
+}
+
+// The edit takes the enclosed text off the page just if that has moved.
+spec fn rewrites_closer(change: Edit, shortcode: Shortcode, revision: Revision) -> Bool {
+  closer = shortcode.closer else return false
+  change.span.start
+      == (if revision.moves_text { shortcode.tag.span.end } else { closer.span.start })
+    and change.span.end == closer.span.end
+    and spells(change, revision.closer)
+}
+
+spec fn spells(change: Edit, replacement: Tag?) -> Bool {
+  new_tag = replacement else return change.bytes.is_empty()
+  change.bytes == spelling(new_tag)
 }
 
 spec fn is_container_edit(new_groups: [Group], change: Edit) -> Bool {
@@ -192,6 +207,8 @@ proof fn containers_split_no_tag(
   insertions: [Edit],
 ) {
   require share_no_bytes(findings.map(finding => finding.shortcode))
+  require every finding in findings { has_no_empty_tag(finding.shortcode) }
+  require moves_only_prose(findings)
   require every group in new_groups {
     every member in group.members { is_accepted(findings, member) }
   }

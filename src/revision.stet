@@ -2,7 +2,7 @@
 import ./rule { Rule, Value }
 import ./shortcodes { Shortcode }
 import ./spans { is_blank, only_whitespace, whitespace }
-import ./tags { Attribute, Tag, closes_itself }
+import ./tags { Attribute, Tag, closes_itself, is_quotable }
 
 // What a shortcode's two tags become. None means that the page no longer has that tag.
 pub data Revision {
@@ -27,14 +27,22 @@ pub fn Loss.message(self) -> Text {
 // `content` is what the shortcode encloses. It's anchored if some of it has to stay on the page.
 pub fn revise(rule: Rule, shortcode: Shortcode, content: [u8], is_anchored: Bool) -> Revision {
   spec before = shortcode.tag.attributes
-  claim fails == would_lose(rule, before, content)
-  claim if succeeds { follows_rule(rule, shortcode, result) }
+  claim fails == would_lose(rule, before, content, is_anchored)
+  claim if succeeds { follows_rule(rule, shortcode, content, result) }
 
-  // Every attribute is still there, and text that was enclosed still is, unless it's unwrapped.
+  // Every attribute is still there, and text that was enclosed still is, unless it's unwrapped
+  // or moved.
   claim if succeeds and result.opener is none { before.is_empty() and result.closer is none }
   claim if succeeds and result.opener is some(opener) { keeps_all(rule, before, opener.attributes) }
   claim if succeeds and shortcode.closer is not none and result.closer is none {
-    rule.unwraps or only_whitespace(content)
+    rule.unwraps or only_whitespace(content) or result.moves_text
+  }
+
+  claim if succeeds and result.moves_text {
+    not is_anchored
+      and rule.text_attribute is not none
+      and result.opener is some(opener)
+      and keeps_text(content, opener.attributes, before.size)
   }
 
   tag = shortcode.tag
@@ -136,6 +144,8 @@ fn has_place(rule: Rule, attribute: Attribute) -> Bool {
 
 // Fails unless the rule has a place for the text, from which it would read back.
 fn text_as_attribute(rule: Rule, kept: [Attribute], content: [u8], is_anchored: Bool) -> Attribute {
+  claim if succeeds { is_moved_text(rule, content, result) }
+
   name = rule.text_attribute else fail Loss.text
   key = name.lower_ascii()
   if kept.any(attribute => attribute.key() == key) { fail Loss.collision(key) }
@@ -185,11 +195,20 @@ fn collision(before: [Attribute], after: [Attribute]) -> Text? {
 
 // The shortcode changes as its rule says, and in no other way, except that a tag which ends up
 // standing alone may gain a slash.
-pub spec fn follows_rule(rule: Rule, shortcode: Shortcode, revised: Revision) -> Bool {
-  if rule.unwraps { return revised.opener is none and revised.closer is none }
+pub spec fn follows_rule(
+  rule: Rule,
+  shortcode: Shortcode,
+  content: [u8],
+  revised: Revision,
+) -> Bool {
+  if rule.unwraps { return revised == Revision { opener: none, closer: none } }
+  if revised.moves_text != has_unwanted_text(rule, content) { return false }
   opener = revised.opener else return false
   if not is_renamed(rule, shortcode.tag, opener) { return false }
-  if not are_as_declared(rule, shortcode.tag.attributes, opener.attributes) { return false }
+  if not are_as_declared(rule, shortcode.tag.attributes, content, opener.attributes) {
+    return false
+  }
+
   if rule.allows_text and shortcode.closer is some(old_closer) {
     closer = revised.closer else return false
     ends_alike(shortcode.tag, opener)
@@ -206,14 +225,34 @@ spec fn is_renamed(rule: Rule, before: Tag, after: Tag) -> Bool {
   after.name == (rule.new_name else before.name) and after.span == before.span
 }
 
-spec fn are_as_declared(rule: Rule, before: [Attribute], after: [Attribute]) -> Bool {
-  after.size >= before.size
-    and are_the_additions(rule, after[..before.size], after[before.size..])
+spec fn has_unwanted_text(rule: Rule, content: [u8]) -> Bool {
+  not rule.allows_text and not only_whitespace(content)
+}
+
+// The old attributes come first, then any moved text, and then the additions.
+spec fn are_as_declared(
+  rule: Rule,
+  before: [Attribute],
+  content: [u8],
+  after: [Attribute],
+) -> Bool {
+  moves = has_unwanted_text(rule, content)
+  given = before.size + if moves { 1 } else { 0 }
+  after.size >= given
+    and (not moves or is_moved_text(rule, content, after[before.size]))
+    and are_the_additions(rule, after[..given], after[given..])
     and every i in 0..before.size {
       after[i].name == declared_name(rule, before, i)
         and after[i].space == before[i].space
         and has_declared_value(rule, before[i], after[i])
     }
+}
+
+spec fn is_moved_text(rule: Rule, content: [u8], attribute: Attribute) -> Bool {
+  rule.text_attribute is some(name)
+    and attribute.name == name
+    and attribute.space == " ".bytes
+    and attribute.value == "=\"".bytes + content.trim_chars(whitespace) + "\"".bytes
 }
 
 // Just the attributes that the tag lacks are added, in the rule's order.
@@ -263,13 +302,25 @@ spec fn gains_slash(before: Tag, after: Tag) -> Bool {
   before.kind is :opening and closes_itself(after)
 }
 
-pub spec fn would_lose(rule: Rule, attributes: [Attribute], content: [u8]) -> Bool {
+pub spec fn would_lose(
+  rule: Rule,
+  attributes: [Attribute],
+  content: [u8],
+  is_anchored: Bool,
+) -> Bool {
   (rule.unwraps and not attributes.is_empty())
     or not are_allowed(rule, attributes)
     or has_forbidden_value(rule, attributes)
     or would_overwrite(rule, attributes)
     or not stay_distinct(rule, attributes)
-    or (not rule.allows_text and not only_whitespace(content))
+    or (has_unwanted_text(rule, content)
+      and (is_anchored or not can_move(rule, attributes, content)))
+}
+
+spec fn can_move(rule: Rule, attributes: [Attribute], content: [u8]) -> Bool {
+  name = rule.text_attribute else return false
+  is_quotable(content)
+    and every i in 0..attributes.size { declared_key(rule, attributes, i) != name.lower_ascii() }
 }
 
 spec fn are_allowed(rule: Rule, attributes: [Attribute]) -> Bool {
@@ -318,4 +369,14 @@ pub spec fn keeps_all(rule: Rule, before: [Attribute], after: [Attribute]) -> Bo
       if j >= before.size or before[i].key() != before[j].key() { after[i].key() != after[j].key() }
     }
   }
+}
+
+// The attribute at `at` holds all of the text but its outer whitespace, in quotes that nothing in
+// the text could end. No other attribute has its name.
+pub spec fn keeps_text(content: [u8], attributes: [Attribute], at: Int) -> Bool {
+  moved = attributes.get(at) else return false
+  moved.value == "=\"".bytes + content.trim_chars(whitespace) + "\"".bytes
+    and is_quotable(content)
+    and moved.name is not none
+    and every i, other in attributes { i == at or other.key() != moved.key() }
 }

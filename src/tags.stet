@@ -299,13 +299,33 @@ fn value_end(page: [u8], start: Size) -> Size? {
 }
 
 // Says whether `text` is read back whole if it's written in double quotes.
-pub fn fits_in_quotes(text: [u8]) -> Bool { not text.has('"') and has_balanced_brackets(text) }
+pub fn fits_in_quotes(text: [u8]) -> Bool {
+  claim result == is_quotable(text)
+
+  not text.has('"') and has_balanced_brackets(text)
+}
+
+pub spec fn is_quotable(text: [u8]) -> Bool { not text.has('"') and is_balanced(text) }
+
+spec fn is_balanced(text: [u8]) -> Bool {
+  open_brackets(text) == 0 and every end in 0..=text.size { open_brackets(text[..end]) >= 0 }
+}
+
+spec fn open_brackets(text: [u8]) -> Int {
+  text.count(byte => byte == '[') - text.count(byte => byte == ']')
+}
 
 // A quote that was never finished takes in its own tag's closing bracket, up to some later quote.
 fn has_balanced_brackets(value: [u8]) -> Bool {
+  claim result == is_balanced(value)
+
   var depth = 0
-  for byte in value {
+  for at, byte in value {
+    invariant depth == open_brackets(value[..at])
+    invariant every end in 0..=at { open_brackets(value[..end]) >= 0 }
+
     if byte == '[' { depth += 1 } else if byte == ']' { depth -= 1 }
+    prove depth == open_brackets(value[..at + 1])
     if depth < 0 { return false }
   }
 

@@ -1,7 +1,7 @@
 // Decides what happens to each shortcode on a page.
-import ./anchors
+import ./anchors { is_anchored }
 import ./markup { Format }
-import ./revision { Loss, Revision, follows_rule, keeps_all, would_lose }
+import ./revision { Loss, Revision, follows_rule, keeps_all, keeps_text, would_lose }
 import ./rule { Rule, Rules }
 import ./shortcodes { Doubt, Shortcode }
 import ./spans { only_whitespace }
@@ -15,10 +15,13 @@ pub type Verdict = prose | no_rule | doubted(Doubt) | refused(Loss) | accepted(R
 pub data Finding { shortcode: Shortcode, verdict: Verdict }
 
 pub fn judge_page(page: [u8], format: Format, rules: Rules, survey: Survey) -> List<Finding> {
+  spec page_anchors =
+    anchors.find_all(page, format, shortcodes.find_all(page, format), rules, survey)
   claim result.map(finding => finding.shortcode) == shortcodes.find_all(page, format)
   claim every finding in result { loses_nothing(page, rules, finding) }
   claim every finding in result { makes_no_guess(rules, finding) }
-  claim every finding in result { is_justified(page, rules, survey, finding) }
+  claim every finding in result { is_justified(page, page_anchors, rules, survey, finding) }
+  claim moves_only_prose(result)
   claim every finding in result {
     not (finding.gains_quotes() and is_in_html_tag(page, finding.shortcode.tag.span.start))
   }
@@ -40,22 +43,47 @@ pub fn judge_page(page: [u8], format: Format, rules: Rules, survey: Survey) -> L
 
   // A tag that's held back keeps its old name, which may clash with another's new one.
   while hold_back_clashes(edit findings, rules) {}
+  prove every finding in findings { loses_nothing(page, rules, finding) }
   add_slashes(edit findings, rules)
   findings
 }
 
-// An accepted shortcode keeps its attributes. Unless it's unwrapped, it still encloses any text.
+// An accepted shortcode keeps its attributes. Unless it's unwrapped, it still encloses any text,
+// or has it in an attribute.
 pub spec fn loses_nothing(page: [u8], rules: Rules, finding: Finding) -> Bool {
   :accepted(revised) = finding.verdict else return true
   tag = finding.shortcode.tag
-  opener = revised.opener else return tag.attributes.is_empty()
+  opener = revised.opener else return tag.attributes.is_empty() and not revised.moves_text
   rule = rules.get(tag.name) else return false
-  keeps_all(rule, tag.attributes, opener.attributes)
-    and if finding.shortcode.closer is some(closer) and revised.closer is none {
-      closer.span.start <= page.size and only_whitespace(page[tag.span.end..closer.span.start])
-    } else {
-      true
+  if not keeps_all(rule, tag.attributes, opener.attributes) { return false }
+  closer = finding.shortcode.closer else return not revised.moves_text
+  if revised.closer is not none { return not revised.moves_text }
+  if closer.span.start > page.size { return false }
+  content = page[tag.span.end..closer.span.start]
+  if revised.moves_text {
+    keeps_text(content, opener.attributes, tag.attributes.size)
+  } else {
+    only_whitespace(content)
+  }
+}
+
+// No shortcode vanishes into an attribute's value.
+pub spec fn moves_only_prose(findings: [Finding]) -> Bool {
+  every outer in findings {
+    every inner in findings {
+      if outer.verdict is :accepted(revised)
+          and revised.moves_text
+          and inner.verdict is not :prose {
+        not encloses_tag_of(outer.shortcode, inner.shortcode)
+      }
     }
+  }
+}
+
+spec fn encloses_tag_of(outer: Shortcode, inner: Shortcode) -> Bool {
+  content = outer.content()
+  content.start <= inner.tag.span.start < content.end
+    or (inner.closer is some(closer) and content.start <= closer.span.start < content.end)
 }
 
 // A bare word looks just like prose. If it has a rule, it's in doubt unless the rule says
@@ -70,7 +98,13 @@ pub spec fn makes_no_guess(rules: Rules, finding: Finding) -> Bool {
 
 // Says when each verdict may be given. A tag that has a rule, is in no doubt and would lose nothing
 // is accepted, unless it's held back to protect the brackets around it.
-pub spec fn is_justified(page: [u8], rules: Rules, survey: Survey, finding: Finding) -> Bool {
+pub spec fn is_justified(
+  page: [u8],
+  anchored: [Size],
+  rules: Rules,
+  survey: Survey,
+  finding: Finding,
+) -> Bool {
   shortcode = finding.shortcode
   name = shortcode.tag.name
   rule = rules.get(name) else {
@@ -78,24 +112,31 @@ pub spec fn is_justified(page: [u8], rules: Rules, survey: Survey, finding: Find
   }
 
   doubt = survey.doubt(page, shortcode, rule)
+  content = shortcode.content()
   match finding.verdict {
     :prose | :no_rule => false
-    :doubted(:quotes_in_html) if doubt is none =>
-      not is_lossy(page, shortcode, rule) and is_in_html_tag(page, shortcode.tag.span.start)
+    :doubted(:quotes_in_html) if doubt is none => not is_lossy(page, anchored, shortcode, rule)
+      and is_in_html_tag(page, shortcode.tag.span.start)
     :doubted(reason) =>
       doubt == reason or (doubt is none and reason is :name_clash | :beside_bracket)
-    :refused(_) => doubt is none and is_lossy(page, shortcode, rule)
+    :refused(_) => doubt is none and is_lossy(page, anchored, shortcode, rule)
     :accepted(revised) => shortcode.doubt is none
       and doubt is none
-      and not is_lossy(page, shortcode, rule)
-      and follows_rule(rule, shortcode, revised)
+      and not is_lossy(page, anchored, shortcode, rule)
+      and content.end <= page.size
+      and follows_rule(rule, shortcode, page[content.start..content.end], revised)
   }
 }
 
-spec fn is_lossy(page: [u8], shortcode: Shortcode, rule: Rule) -> Bool {
+spec fn is_lossy(page: [u8], anchored: [Size], shortcode: Shortcode, rule: Rule) -> Bool {
   content = shortcode.content()
   content.end <= page.size
-    and would_lose(rule, shortcode.tag.attributes, page[content.start..content.end])
+    and would_lose(
+      rule,
+      shortcode.tag.attributes,
+      page[content.start..content.end],
+      is_anchored(anchored, content),
+    )
 }
 
 // The nearest angle bracket before `position` is a < that's followed by a letter.
@@ -115,9 +156,10 @@ fn judge(
   rules: Rules,
   survey: Survey,
 ) -> Verdict {
+  proved require anchored.is_sorted()
   claim loses_nothing(page, rules, Finding { shortcode, verdict: result })
   claim makes_no_guess(rules, Finding { shortcode, verdict: result })
-  claim is_justified(page, rules, survey, Finding { shortcode, verdict: result })
+  claim is_justified(page, anchored, rules, survey, Finding { shortcode, verdict: result })
 
   name = shortcode.tag.name
   rule = rules.get(name) else return if survey.is_shortcode(name) { :no_rule } else { :prose }
