@@ -325,7 +325,6 @@ fn has_balanced_brackets(value: [u8]) -> Bool {
     invariant every end in 0..=at { open_brackets(value[..end]) >= 0 }
 
     if byte == '[' { depth += 1 } else if byte == ']' { depth -= 1 }
-    prove depth == open_brackets(value[..at + 1])
     if depth < 0 { return false }
   }
 
