@@ -42,6 +42,7 @@ A rule is a heading with the old tag's name, and an instruction on each line bel
 | `change attribute NAME from "OLD" to "NEW"` | Replaces that value, and keeps any other. A value changes once at most, so two lines can swap values. |
 | `set attribute NAME to "VALUE"` | Adds `NAME="VALUE"` to a tag that lacks NAME. A tag with another value is left alone. |
 | `default attribute NAME to "VALUE"` | The same, but a tag with another value keeps it, and is still rewritten. |
+| `move text to attribute NAME` | Makes the enclosed text an attribute, so `[button]Apply[/button]` becomes `[button label="Apply" /]`. It implies `allow no text`. |
 | `unwrap` | Removes the tags, and keeps what they enclose. |
 | `group in NAME` | Puts neighbors that only whitespace separates in `[NAME]…[/NAME]`, unless they're already directly in one. Several rules can share a container. |
 | `group 2 or more in NAME` | The same, for runs of at least that many. |
@@ -52,7 +53,9 @@ A rule is a heading with the old tag's name, and an instruction on each line bel
 | `may have unnamed values` | Says that a tag like `[video intro.mp4]` isn't prose. |
 | `may be a bare word` | Says that a tag like `[toc]` isn't prose. |
 
-Wherever the lines stand, attributes are renamed first. Then values are named, changed, added and checked against `allow values`, in that order. So NAME is an attribute's new name, in any case. Additions go after the last attribute, in the rule's order.
+Wherever the lines stand, attributes are renamed first. Then values are named and changed, text is moved, and values are added and checked against `allow values`, in that order. So NAME is an attribute's new name, in any case. Moved text goes after the last attribute, and then the additions, in the rule's order.
+
+Moved text keeps its bytes, without the whitespace at its two ends, and is written in double quotes. A tag that stands alone or encloses only whitespace has none to move, and only then does a `default` for NAME apply. A tag with text is left alone and reported if it already has NAME, or if the text holds a double quote, brackets that don't balance, a shortcode or a fenced block in Markdown. A rule is refused if it moves text twice or unwraps too, if its `allow` lines forbid NAME, or if it has a `set`, `change` or `allow values` for NAME.
 
 A value in a rule is always in double quotes, with no escapes, and can't hold `"`, `[` or `]`. It matches a page's value byte for byte, apart from its quotes. A rule is refused if `name values`, `set` or `default` writes a name that its own `allow` lines forbid, if it writes a value that they forbid, or if it has an instruction about values and unwraps. The new name in `rename attribute` isn't checked, so `rename attribute a to b` is accepted with `allow attributes a`, and each tag that has `a` is left alone. It can have one `name values`, with no name twice, and for each NAME one `set` or `default`, one `allow values`, and one `change` from each value.
 
@@ -75,15 +78,18 @@ A *bare word* is a tag with no attribute or value, no slash and no closing tag. 
 - The slash in `[link url=/fees/]` closes the tag, and is no part of the value. An addition goes before it, as in `[link url=/fees lang="en"/]`, and the tag isn't left alone for that.
 - `change attribute` is accepted even if `allow attributes` leaves its attribute out. It then never applies, as each tag that has the attribute is left alone and reported.
 - A change can finish a damaged tag around it. In `[b x='see [a t="it's"] here']`, the apostrophe damages `[b`, so `[a …]` is seen as a tag. A rule that changes `it's` to `its` is applied, and on the revised page the new tag is part of x's value.
+- Text moves with any HTML, line breaks and brackets in prose that it has, as in `label="Form [PDF]"`. WordPress, unlike this command, ends a tag at its first `]`.
+- In Markdown, a blank line at either end of moved text leaves the page too. That joins two paragraphs, so a stray backtick in one can then pair with a backtick in the other.
 - Privacy goes by the permission bits of the pages' folder and what's in it. The folders above it aren't looked at, and groups and access lists aren't copied, so what a page's group may read, the copy's group may.
 
 ## What's proved, and what's tested
 
 Proved for every page and rule:
-- **The revised page.** It's the original with each rewritten shortcode's new tags in place of its old ones, and a container's tags at each group's two ends. Every other byte is kept, in order, and nothing else is added. These edits never overlap.
+- **The revised page.** It's the original with each rewritten shortcode's new tags in place of its old ones, and a container's tags at each group's two ends. Text that moved is gone, with the whitespace at its ends. Every other byte is kept, in order, and nothing else is added. These edits never overlap.
 - **Tags.** Reading a tag and writing it out gives back its exact bytes. A closing tag only goes with an earlier tag of its name, and pairing loses no tag and uses none twice.
-- **Rewriting.** A tag and its attributes get just the names that its rule declares, and the attributes keep their order and the spaces between them. A value keeps its bytes unless its rule changes it, and then it has the declared text. Just the attributes that the rule sets or gives a default, and that the tag lacks, are added, in order. Attributes with different names still have different names, and a name that's added or given to a value is never that of an attribute which had one. A tag is only unwrapped if its rule says so and it has no attributes. Otherwise one that enclosed text keeps its closing tag, and only one that ends up standing alone can gain a slash.
-- **What's left alone.** A tag is never rewritten or made a member of a group if it has no rule, can't be read, closes nothing, overlaps another, or is in the code or comments that were found. The check for losses refuses a tag exactly when its rule would lose something, which includes a value that isn't allowed or that `set` would overwrite. No tag gains double quotes inside an HTML tag, within the limit above. Counting its quotes is only tested.
+- **Rewriting.** A tag and its attributes get just the names that its rule declares, and the attributes keep their order and the spaces between them. A value keeps its bytes unless its rule changes it, and then it has the declared text. Apart from moved text, just the attributes that the rule sets or gives a default, and that the tag lacks, are added, in order. Attributes with different names still have different names, and a name that's added or given to a value is never that of an attribute which had one. A tag is only unwrapped if its rule says so and it has no attributes. Otherwise one that enclosed text keeps its closing tag unless the text moves, and only one that ends up standing alone can gain a slash.
+- **Moved text.** Text moves only if its tag's rule says so. It's then the value of the attribute that the rule names, in double quotes, byte for byte but for the whitespace at its ends. That attribute comes after the old ones and before any additions, and no other has its name. The text has no double quote, its brackets balance, and it holds no tag that was found, unless that was taken for prose. Keeping a fenced block from moving is only tested.
+- **What's left alone.** A tag is never rewritten or made a member of a group if it has no rule, can't be read, closes nothing, overlaps another, or is in the code or comments that were found. The check for losses refuses a tag exactly when its rule would lose something, which includes a value that isn't allowed or that `set` would overwrite, and text that can't move. No tag gains double quotes inside an HTML tag, within the limit above. Counting its quotes is only tested.
 - **Prose.** A bare word is never renamed, removed or made a member of a group unless its rule says `may be a bare word`. Nor is a phrase like `[map not to scale]` without `may have unnamed values`. A tag is only listed as prose if it has no rule, and no surveyed page closes it, self-closes it or gives it a named attribute outside code. Seeing that attribute in a damaged tag is only tested.
 - **Groups.** Nothing but whitespace separates the members. Each member's rule names that container, and the group is large enough for one of those rules.
 - **The inventory.** Each shortcode that was found and wasn't rewritten is added once, with its page and its status, and is still there at the end of the run. If it has a rule, and is in doubt or would lose something, it's marked as left alone, with a reason. That includes bare words.
@@ -107,4 +113,4 @@ Only tested:
 - Line and column numbers, which reason is given, the inventory's other columns, and the table of counts.
 - Writing the revised pages and the CSV files, keeping them private, exit codes 2 and 3, and that the output is whole or absent after a crash.
 
-The tests include models of pages and of rules about values, generated tangled pages, real tags among look-alikes, Markdown pages beside their twins in HTML, generated permissions, simulated disk failures and pages of 100,000 shortcodes.
+The tests include models of pages and of rules about values and moved text, generated tangled pages, real tags among look-alikes, Markdown pages beside their twins in HTML, generated permissions, simulated disk failures and pages of 100,000 shortcodes.
