@@ -84,20 +84,23 @@ A *bare word* is a tag with no attribute or value, no slash and no closing tag. 
 
 ## What's proved, and what's tested
 
-Proved for every page and rule:
-- **The revised page.** It's the original with each rewritten shortcode's new tags in place of its old ones, and a container's tags at each group's two ends. Text that moved is gone, with the whitespace at its ends. Every other byte is kept, in order, and nothing else is added. These edits never overlap.
-- **Tags.** Reading a tag and writing it out gives back its exact bytes. A closing tag only goes with an earlier tag of its name, and pairing loses no tag and uses none twice.
-- **Rewriting.** A tag and its attributes get just the names that its rule declares, and the attributes keep their order and the spaces between them. A value keeps its bytes unless its rule changes it, and then it has the declared text. Apart from moved text, just the attributes that the rule sets or gives a default, and that the tag lacks, are added, in order. Attributes with different names still have different names, and a name that's added or given to a value is never that of an attribute which had one. A tag is only unwrapped if its rule says so and it has no attributes. Otherwise one that enclosed text keeps its closing tag unless the text moves, and only one that ends up standing alone can gain a slash.
-- **Moved text.** Text moves only if its tag's rule says so. It's then the value of the attribute that the rule names, in double quotes, byte for byte but for the whitespace at its ends. That attribute comes after the old ones and before any additions, and no other has its name. The text has no double quote, its brackets balance, and it holds no tag that was found, unless that was taken for prose. Keeping a fenced block from moving is only tested.
-- **What's left alone.** A tag is never rewritten or made a member of a group if it has no rule, can't be read, closes nothing, overlaps another, or is in the code or comments that were found. The check for losses refuses a tag exactly when its rule would lose something, which includes a value that isn't allowed or that `set` would overwrite, and text that can't move. No tag gains double quotes inside an HTML tag, within the limit above. Counting its quotes is only tested.
-- **Prose.** A bare word is never renamed, removed or made a member of a group unless its rule says `may be a bare word`. Nor is a phrase like `[map not to scale]` without `may have unnamed values`. A tag is only listed as prose if it has no rule, and no surveyed page closes it, self-closes it or gives it a named attribute outside code. Seeing that attribute in a damaged tag is only tested.
-- **Groups.** Nothing but whitespace separates the members. Each member's rule names that container, and the group is large enough for one of those rules.
-- **The inventory.** Each shortcode that was found and wasn't rewritten is added once, with its page and its status, and is still there at the end of the run. If it has a rule, and is in doubt or would lose something, it's marked as left alone, with a reason. That includes bare words.
-- **Changes.** When changes are listed, each rewritten shortcode is added once, in order, with its old opening tag and the new one as it's spelled on the revised page. Nothing else is added. Passing on the option, naming the container and printing the lines are only tested.
-- **Warnings.** A run that finishes prints a line for each tag that it left alone, with its entry's place, name and reason. It exits with 0 if it left none alone and skipped no file, and otherwise with 1.
-- **Files.** Without `--out`, no file is changed. With it, nothing is saved until that folder has been found to be outside the pages.
+The proofs begin with the rules as they were read and the tags that were found, and end before the files are written. They limit what may happen to a tag, but don't show that every tag which should be rewritten is. Nor do they rule out a crash or a run that never ends.
 
-The proofs don't rule out a crash or a run that never ends. They begin with the tags that were found, and end before the files are written.
+Within those bounds, this is proved for every page and rule:
+- **The revised page.** It differs from the original in just three ways: rewritten shortcodes have their tags replaced or removed, each group has its container's tags at its two ends, and text that moved has left its old place, with the whitespace at its ends. Every other byte is kept, in order.
+- **Tags.** Reading a tag and writing it out gives back its exact bytes. A closing tag only goes with an earlier tag of its name. Pairing loses no tag, and uses none twice.
+- **Rewriting.** A tag and its attributes are renamed just as the rule says. A tag is only unwrapped if its rule says so and it has no attributes. Any other tag that encloses text keeps its closing tag, unless the text moves. Only a tag that ends up standing alone can gain a slash.
+- **Attributes.** They keep their order and the spaces between them. A value keeps its bytes, unless the rule changes it to another. `set` and `default` add just the attributes that the tag lacks, in the rule's order. Two attributes never come to share a name, unless the rule repeats one in `name values`, or among its `set` and `default` lines. Refusing such a rule is only tested.
+- **Moved text.** Text moves only if its tag's rule says so. It becomes the value of the attribute that the rule names, in double quotes, byte for byte but for the whitespace at its ends. That attribute comes after the old ones and before any additions, and no other has its name. Text never moves if it has a double quote, brackets that don't balance, or a tag that was taken for a shortcode. A widget that was taken for prose, such as `[year]` with no rule, does move with the text. Keeping a fenced block from moving is only tested.
+- **What's left alone.** A tag is never rewritten or grouped if it has no rule, is damaged, closes nothing, overlaps another, or is in the code or comments that were found. But a shortcode inside a damaged tag's quotes can still be rewritten. A tag that's inside an HTML tag, as Limits defines that, never gains double quotes. Counting its quotes is only tested.
+- **Losses.** A tag is never rewritten if its rule would lose an attribute or enclosed text, and a loss is never reported where there would be none. Losses include a value that isn't allowed, a value that `set` would overwrite, and text that can't move.
+- **Prose.** A bare word is never rewritten or grouped unless its rule says `may be a bare word`. Nor is a phrase like `[map not to scale]` without `may have unnamed values`. Neither holds for a word or phrase that gets paired with a later closing tag.
+- **What's taken for prose.** A name is never taken for prose if it has a rule, or if the site uses it in a pair of tags, with a closing slash or with a named attribute. A use doesn't count if either of its tags is in code or a comment, and nor does a closing tag on its own. Seeing a named attribute in a damaged tag is only tested.
+- **Groups.** Nothing but whitespace separates the members. Each member's rule names that container, and the group is large enough for one of those rules.
+- **The inventory.** Each tag that wasn't rewritten or taken for prose is added once, with its page and its status, and is still there at the end of the run. If it has a rule, but is in doubt or would lose something, it's marked as left alone, with a reason. That includes bare words.
+- **Changes.** A page's list of changes has each rewritten shortcode once, in order, and nothing else. Each entry has the old opening tag, and the new one as it's spelled on the revised page. It's only tested that `--changes` prints these lists, and names the right container.
+- **Warnings.** A run that finishes prints a line for each tag that it left alone, with the place, name and reason that the inventory has. It exits with 0 if it left none alone and skipped no file, and otherwise with 1.
+- **Files.** Without `--out`, no file is changed. With it, nothing is saved until that folder has been found to be outside the pages.
 
 Checked on every run: nothing is written but the `--out` folder, which is built in a temporary folder beside it.
 
@@ -105,9 +108,10 @@ Only tested:
 - Reading the rules, and finding, reading and surveying the pages.
 - Finding every tag, escape, comment, code element, backtick span and fenced block, deciding that a tag is damaged, splitting a tag into its attributes, and choosing which tag of its name a closing tag goes to.
 - That a rewritten tag reads back with the names and values that its rule gave it, taking the quotes off a page's value to match it, and the quotes and spacing that a changed value gets.
-- That a word in prose or a sample in code doesn't take a real tag's closing tag. A word that has one isn't a bare word, so the proof about prose doesn't cover it.
+- That a word in prose or a sample in code doesn't take a real tag's closing tag.
 - That a tag is left alone if a slip of case or spacing decides its closing tag.
-- The other doubts, such as a tag that's never closed, a subscript or a link. So it's only tested that the tags which should be rewritten are.
+- The other doubts, such as a tag that's never closed, a subscript or a link.
+- That the tags which should be rewritten are.
 - That the revised page's brackets pair up as they should, which takes in adding slashes, holding back a tag that could clash or is between brackets, and the order of two containers that touch.
 - Finding every group, and each just once.
 - Line and column numbers, which reason is given, the inventory's other columns, and the table of counts.
