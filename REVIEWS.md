@@ -46,3 +46,44 @@ Each follows README.md, NOTES.md or a ticket, but could hurt a user. They use th
 7. **An addition splits an address from its last slash.** Under `set attribute lang to "en"`, `[link url=/fees/]` becomes `[link url=/fees lang="en"/]`.
 8. **Pages that are private only by a folder above PAGES** are copied for anyone to read.
 9. **`--changes` shows `�` for a line break or a Windows-1252 letter in moved text,** so such a label can't be approved exactly. The page gets the right bytes.
+
+## 2027-01-08, second review, at 4fe32e7
+
+The code is the same as above, so those findings stand, and aren't repeated. Tried on the built program:
+- About 80 pages by hand: prose that has addresses or equals signs, links, subscripts, existing containers, escapes, text that resembles code, damaged closing tags and invisible characters.
+- 60,000 tangled pages with rules that rename, unwrap and group. After 61,903 rewrites, each revised page's inventory had the expected names and forms, and new containers were all closed.
+- 21 pairs of folder and page permissions, a private `--out`, folders 300 deep, rules from a pipe, odd options, and a full disk under the report. Nothing leaked or was lost.
+- Sites of 20,000 pages, with up to 1,000 rules, took 3.1 s at most. A 100 MB page took 0.7 s.
+
+Below, the rule is `[video]` with `rename to media`, unless another is named. Each run exits with 0 and gives no warning, unless it says otherwise.
+
+### Bugs, worst first
+
+1. **Prose that ends in an address's slash is rewritten.** The page is `Tides [video available at https://uni.example/talks/].`
+   - Right: it's left alone as "it may be prose", as it is without that last slash. SPEC.md says that brackets in prose never change, and README.md that a phrase is never rewritten without `may have unnamed values`.
+   - Got: `Tides [media available at https://uni.example/talks/].` Likewise, one `[see https://uni.example/fees/]` puts `[see above]` in inventory.csv as a shortcode.
+2. **A Markdown link is rewritten if its words include an equals sign.** a.md holds `See the [video of the n=30 trial](/t.mp4).`
+   - Right: it's left alone and reported, as it is without `n=30`. It's prose (rule 2), and NOTES.md says that links and their labels are left alone.
+   - Got: `See the [media of the n=30 trial](/t.mp4).` In `See [video on E=mc2].`, with the line `[Video on E=mc2]: /t.mp4` below, only the first is renamed, so the link is lost. In HTML, `[video of the <a href=/talk>talk</a>]` is renamed too.
+3. **A tag that's already in its container gets a second one.** The page is `[tabs][tab]a[/tab]<!-- [/tabs] -->[tab]b[/tab][/tabs]`. The rule is `[tab]` with `rename to panel` and `group in tabs`.
+   - Right: no new container, since README.md adds none for tags that are "already directly in one". If it's unclear where `[tabs]` ends, the tab should be left alone and reported.
+   - Got: `[tabs][panel]a[/panel]<!-- [/tabs] -->[tabs][panel]b[/panel][/tabs][/tabs]`. `[tabs url=/fees/][tab]a[/tab][/tabs]` and `[Tabs][tab]a[/tab][/tabs]` also get a second container.
+4. **Text that only resembles a code element hides the page's later widgets from the inventory.** The only page is `<img alt="The <style> tag"> [gallery id=1]`.
+   - Right: the gallery is in inventory.csv (rule 5). It has a named attribute, and the page has no style element.
+   - Got: "No shortcodes were found.", and it's in prose.csv. The same follows `<svg><style type="text/css"/></svg>`, and `\<pre>` in Markdown. A widget that has a rule is wrongly reported as being in code, with exit code 1.
+5. **`name values` writes into an HTML line break.** The page is `[video id=1<br />`, a line feed, and `size=big]`. The rule also has `name values q`.
+   - Right: it's left alone as damaged, as it is when the values are quoted. The tag has no unnamed value (rule 12).
+   - Got: `[media id=1<br q=/>` and `size=big]`. And `change attribute id from "1" to "2"` misses this id, though the tag is renamed.
+
+### For the owner to decide, worst first
+
+1. **A damaged closing tag is left behind with its text.** Under `[staff]` with `rename to person` and `allow no text`, `[staff id=1]Dean[\staff]` becomes `[person id=1]Dean[\staff]`, and neither CSV file mentions it. So it goes with `[ /staff]`, `[/staff id=1]` and `[/<span>staff</span>]`. The ticket on slips named only case and spaces around the name.
+2. **Two rules can nest a tag in one of its own name.** With `warning` and `tip` both renamed to `callout`, `[warning]a [tip]b[/tip] c[/warning]` becomes `[callout]a [callout]b[/callout] c[/callout]`. By README.md's account, WordPress pairs that differently.
+3. **Rules are UTF-8, whatever the page is.** On a Windows-1252 page, `set attribute c to "Vidéo"` leaves two encodings, and a `change` from `"café"` misses. In Shift-JIS, an addition to `[tab title=ゾーン]a[/tab]` lands in the middle of a letter. UTF-16 without a byte-order mark is copied with its tags unseen.
+4. **Any equals sign makes a phrase a widget,** as in `[video of the proof that E = mc2]`, which is renamed without `may have unnamed values`.
+5. **Samples in `[code]`, `[sourcecode]`, `<tt>` and `<xmp>` are rewritten.**
+6. **Under `may be a bare word`, some subscripts and links are rewritten:** `<input name="items[0][video]">`, and Markdown's `[video][1]`. `items[video]` is left alone.
+7. **Two separate samples can make one escape.** In `Open with <code>[[tab]</code>. [video id=1] Close with <code>[/tab]]</code>.`, the video is neither rewritten nor listed.
+8. **An invisible character can hide a tag from both lists,** such as U+FEFF or U+200E straight after its name. U+200B there is reported.
+9. **A rules file whose lines end in a lone carriage return has no rules,** if it begins with a comment.
+10. **inventory.csv adds apostrophes to guard against formulas,** and README.md doesn't say so. `[map center="51.5,-0.12"]` is listed with `51.5,'-0.12`, and the page -old.html as `'-old.html`.
