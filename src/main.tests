@@ -824,3 +824,47 @@ test "a rule that can't move text exits with 2" with scenarios {
     expect run_command("site --rules rules --changes") == refusal("rules:{message}")
   })
 }
+
+// Each page has its name and its text. Some tag is left alone, so the run exits with 1.
+fn expect_report(rules: Str, pages: [(Str, Str)], printed: Str) {
+  count = pages.size.with_noun("page", "pages")
+  stdout = "{printed}\n\nRead {count}, and passed over 0 other files.\n"
+  scenarios.run(main, autostart: false, () => {
+    write_file("rules", rules)
+    for (name, text) in pages { write_file("site/{name}", text) }
+    expect run_command("site --rules rules --changes") == CommandResult { exit_code: 1, stdout }
+  })
+}
+
+const video_rule = "[video]\nrename to media\n"
+
+test "a phrase or a link is left alone, though it has an equals sign or an address" with scenarios {
+  html = """
+    Tides [video available at https://uni.example/talks/].
+    [video of the proof that E = mc2]
+    [video id=1 autoplay] [video intro.mp4 /] [video url=/talks/]
+    [video id=2](new)
+    """
+
+  markdown = """
+    See the [video of the n=30 trial](/t.mp4).
+    See [video n=30](/t.mp4).
+    [video id=3] (new)
+    """
+
+  expect_report(video_rule, [("a.html", html), ("b.md", markdown)], """
+    a.html:3:1: [video id=1 autoplay] -> [media id=1 autoplay]
+    a.html:3:23: [video intro.mp4 /] -> [media intro.mp4 /]
+    a.html:3:43: [video url=/talks/] -> [media url=/talks/]
+    a.html:4:1: [video id=2] -> [media id=2]
+    b.md:3:1: [video id=3] -> [media id=3]
+
+    a.html:1:7: left [video] alone: it may be prose
+    a.html:2:1: left [video] alone: it may be prose
+    b.md:1:9: left [video] alone: it may be prose
+    b.md:2:5: left [video] alone: it may be prose
+
+    tag    enclosing  alone  rewritten  remaining
+    video          0      9          5          4
+    """)
+}
