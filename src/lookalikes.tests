@@ -1,5 +1,6 @@
 // Builds pages whose true shortcodes are known, among things that only look like their tags.
 import ./helpers { migration_of }
+import ./markup { Format }
 import ./spans { Span }
 
 table Opener | text: Str {
@@ -54,5 +55,33 @@ test "whatever is rewritten is a true shortcode, with its own closing tag" (node
   sample.add(nodes)
   for finding in migration_of("[a]\nrename to b\nmay stand alone", sample.page).findings {
     if finding.verdict is :accepted(_) { expect sample.true_spans.has(finding.shortcode.span()) }
+  }
+}
+
+table Words | text: Str {
+  plain     | " the trial"
+  equals    | " n=30"
+  spaced    | " E = mc2"
+  quoted    | ` x="1"`
+  markup    | " <a href=/talk>talk</a>"
+  address   | " https://uni.example/?page=2"
+}
+
+// Says why each tag is left alone, if it is.
+fn reasons(rules: Str, page: Str, format: Format) -> List<Text> {
+  migration_of(rules, page, format).findings
+    .map(found => if found.verdict is :doubted(doubt) { "{doubt.name}" } else { "" })
+}
+
+test "a phrase is judged the same, whatever follows its first value" (words: List<Words>) {
+  ending = each("", " uni.example/", " url=/talks/")
+  phrase = "[a of{words.map(word => word.text).join("")}{ending}]"
+  rules = "[a]\nrename to b\n{each("", "may have unnamed values")}"
+  format = each(Format.all)
+
+  // Each star stands for the phrase.
+  for page in ["*", "x*", "*(/c)", "See *.\n\n*: /c", "[a]x[/a] *", "* [a]x[/a]"] {
+    expect reasons(rules, page.replace("*", phrase), format)
+      == reasons(rules, page.replace("*", "[a of]"), format)
   }
 }

@@ -44,7 +44,7 @@ pub fn migrate(page: [u8], format: Format, rules: Rules, survey: Survey) -> Migr
   // Every tag is judged, none is accepted in doubt or on a guess, and only accepted tags are
   // grouped.
   claim result.findings.map(finding => finding.shortcode) == shortcodes.find_all(page, format)
-  claim every finding in result.findings { makes_no_guess(rules, finding) }
+  claim every finding in result.findings { makes_no_guess(page, format, rules, finding) }
   claim every finding in result.findings { is_justified(page, anchored, rules, survey, finding) }
   claim every group in result.groups {
     every member in group.members { is_accepted(result.findings, member) }

@@ -328,13 +328,8 @@ fn mark_paired_otherwise(edit found: List<Shortcode>, other: [Shortcode]) {
   }
 }
 
-// The slash in [link url=/fees/] may be the end of the address, and not meant to close the tag.
 fn with_slash_in_address(tag: Tag) -> Tag {
-  ends_address = tag.ending == "/]".bytes
-    and tag.attributes.last() is some(last)
-    and last.value.last() is not some('"' | '\'')
-    and (last.value.has('/') or last.value.has('.'))
-  Tag { ..tag, kind: if ends_address { :opening } else { tag.kind } }
+  Tag { ..tag, kind: if tag.slash_ends_address() { :opening } else { tag.kind } }
 }
 
 // Returns where each name first has a tag that one of the pairings never closes.

@@ -134,6 +134,14 @@ pub fn Tag.has_named_attribute(self) -> Bool {
   @attributes.any(attribute => attribute.name is not none)
 }
 
+// The slash in [link url=/fees/] may be the end of the address, and not meant to close the tag.
+pub fn Tag.slash_ends_address(self) -> Bool {
+  @ending == "/]".bytes
+    and @attributes.last() is some(last)
+    and last.value.last() is not some('"' | '\'')
+    and (last.value.has('/') or last.value.has('.'))
+}
+
 pub fn Tag.double_quote_count(self) -> Int {
   @attributes.sum(attribute => attribute.value.count(byte => byte == '"'))
 }

@@ -19,7 +19,7 @@ pub fn judge_page(page: [u8], format: Format, rules: Rules, survey: Survey) -> L
     anchors.find_all(page, format, shortcodes.find_all(page, format), rules, survey)
   claim result.map(finding => finding.shortcode) == shortcodes.find_all(page, format)
   claim every finding in result { loses_nothing(page, rules, finding) }
-  claim every finding in result { makes_no_guess(rules, finding) }
+  claim every finding in result { makes_no_guess(page, format, rules, finding) }
   claim every finding in result { is_justified(page, page_anchors, rules, survey, finding) }
   claim moves_only_prose(result)
   claim every finding in result {
@@ -36,7 +36,7 @@ pub fn judge_page(page: [u8], format: Format, rules: Rules, survey: Survey) -> L
   anchored = anchors.find_all(page, format, found, rules, survey)
   var findings = found.map(shortcode => Finding {
     shortcode,
-    verdict: judge(page, loose, anchored, shortcode, rules, survey),
+    verdict: judge(page, format, loose, anchored, shortcode, rules, survey),
   })
 
   hold_back_new_quotes(edit findings, page)
@@ -86,14 +86,16 @@ spec fn encloses_tag_of(outer: Shortcode, inner: Shortcode) -> Bool {
     or (inner.closer is some(closer) and content.start <= closer.span.start < content.end)
 }
 
-// A bare word looks just like prose. If it has a rule, it's in doubt unless the rule says
-// otherwise.
-pub spec fn makes_no_guess(rules: Rules, finding: Finding) -> Bool {
+// A bare word, a phrase and a Markdown link look just like prose. If one has a rule, it's in doubt,
+// unless the rule says that the tag may be a bare word or a phrase.
+pub spec fn makes_no_guess(page: [u8], format: Format, rules: Rules, finding: Finding) -> Bool {
   tag = finding.shortcode.tag
-  is_bare = tag.attributes.is_empty() and tag.kind is :opening and finding.shortcode.closer is none
-  if not is_bare { return true }
   rule = rules.get(tag.name) else return finding.verdict is :prose | :no_rule
-  rule.may_be_bare_word or finding.verdict is :doubted(_)
+  if finding.shortcode.closer is not none or finding.verdict is :doubted(_) { return true }
+  if format is :markdown and tag.kind is :opening and page.get(tag.span.end) == '(' { return false }
+  if tag.kind is not :opening and not tag.slash_ends_address() { return true }
+  first = tag.attributes.first() else return rule.may_be_bare_word
+  first.name is not none or rule.may_have_unnamed_values
 }
 
 // Says when each verdict may be given. A tag that has a rule, is in no doubt and would lose nothing
@@ -150,6 +152,7 @@ spec fn is_in_html_tag(page: [u8], position: Int) -> Bool {
 
 fn judge(
   page: [u8],
+  format: Format,
   loose: [Size],
   anchored: [Size],
   shortcode: Shortcode,
@@ -158,7 +161,7 @@ fn judge(
 ) -> Verdict {
   proved require anchored.is_sorted()
   claim loses_nothing(page, rules, Finding { shortcode, verdict: result })
-  claim makes_no_guess(rules, Finding { shortcode, verdict: result })
+  claim makes_no_guess(page, format, rules, Finding { shortcode, verdict: result })
   claim is_justified(page, anchored, rules, survey, Finding { shortcode, verdict: result })
 
   name = shortcode.tag.name
