@@ -3,6 +3,7 @@
 ## Open questions about the spec
 - **Is it right to leave a tag alone if its text can't be a value?** The ticket moves any text. But a double quote or an unbalanced bracket wouldn't read back (rule 13), a shortcode would stop being one (rules 1 and 3), a fenced block would lose its fences (rule 9), and text would hide an attribute that already has NAME (rule 3). Those tags are left alone and reported.
 - **Should text with brackets in prose, such as `Form [PDF]` or `Fees [1]`, move?** It does, since this command reads `label="Form [PDF]"` back whole. WordPress itself ends a tag at its first `]`, so look for these in `--changes`.
+- **Should a phrase with an equals sign count towards whether other tags stand alone?** It still does, since the ticket only changes how the phrase itself is judged. So `[tab of the n=30 trial]` can tip the count, and an unclosed `[tab title=a]` is then rewritten.
 
 ## Rules that must always hold
 1. Nothing on my page changes outside the tags that were rewritten, not even one byte.
@@ -11,8 +12,8 @@
 4. Neighbors are grouped only when nothing but whitespace separates them.
 5. Every shortcode that wasn't rewritten is in the inventory.
 6. My original pages are never written to, and I get the whole output or none of it.
-7. A bare word is never renamed, removed or made a member of a group unless its rule says `may be a bare word`.
-8. Every bare word that has a rule and is left alone is reported.
+7. A bare word is never renamed, removed or made a member of a group unless its rule says `may be a bare word`. Nor is a phrase, unless it says `may have unnamed values`.
+8. Every bare word or phrase that has a rule and is left alone is reported.
 9. A sample in a Markdown page's backticks or fences is never rewritten, and is reported if it has a rule.
 10. A tag isn't rewritten if a slip of case or spacing decides which closing tag it gets.
 11. What was private in my pages is private in the output.
@@ -29,8 +30,8 @@
 - The inventory lists only the shortcodes that weren't rewritten, and not the new ones.
 - A tag's name is any run of letters, digits, `_` and `-` that has a letter and doesn't begin with `-`. So `[2nd ed.]` is listed as prose, and `[1]` and `[2026-27]` aren't listed. Its case matters. An attribute's case doesn't.
 - A name is a shortcode if it has a rule, or the site ever closes it, self-closes it or gives it a named attribute, outside code and comments. In a damaged tag, only the first attribute counts. A heading with no instructions is a rule too.
-- An unclosed tag with named attributes stands alone if the site has more of those than pairs of its name. One with no named attributes does only if the site has no such pairs and its rule doesn't unwrap.
-- `items[map]`, `[map](/campus)`, `[map]:` and a Markdown link's label may be prose, so they're left alone, even under `may be a bare word`.
+- An unclosed tag with named attributes stands alone if the site has more of those than pairs of its name. A bare word or a phrase does only if the site has no such pairs and its rule doesn't unwrap.
+- `items[map]`, `[map](/campus)`, `[map]:` and a Markdown link's label may be prose, so they're left alone, even under `may be a bare word`. The same goes for a phrase, even under `may have unnamed values`.
 - Without `may be a bare word`, a bare word is reported even if its rule would change nothing. The reason is "it may be prose", unless it's in code or is "either prose or never closed".
 - `[[tab]]` and all of `[[tab]…[/tab]]` are escaped text, and aren't listed anywhere.
 - A tag is left alone if it has an odd space, such as a no-break one, outside its quotes, or markup such as `<br>` straight after its name. Odd spaces and curly quotes count in UTF-8, in Windows-1252 and as entities.
@@ -48,7 +49,7 @@
 - Each tag gets one rule, once. The rule for its new name isn't applied in the same run.
 - Unwrapping a tag that stands alone removes it.
 - A value that `name values` doesn't name counts as lost if the rule lists the attributes that it allows.
-- A name in `name values` only clashes with another attribute if a value is given it. So under `name values id size`, `[video x7 size=big]` is rewritten.
+- A name in `name values` only clashes with another attribute if a value is given it. So under `name values id size`, `[video x7 size=big /]` is rewritten.
 - A name that a rule gives or adds is written as the rule spells it. An attribute that's already there keeps its own spelling unless it's renamed.
 - A changed value keeps its spacing and its kind of quotes. It gets double quotes if single ones would hold an apostrophe, or if it had none and isn't now a run of ASCII letters, digits, `_` and `-`.
 - A tag that's left alone gets one reason: a doubt, or else the first lost attribute as the page has it, two attributes with one name, lost text, or quotes inside an HTML tag, in that order. A clash of closing tags is only looked for among the tags that have none of those.

@@ -65,6 +65,8 @@ A *bare word* is a tag with no attribute or value, no slash and no closing tag. 
 
 **Under `may be a bare word`, the same word in a sentence is rewritten too,** with no warning, as in `See the [toc] above`.
 
+A *phrase* is a tag with no closing tag whose first value is unnamed, such as `[video of the n=30 trial]`. It's left alone and reported in the same way, unless its rule says `may have unnamed values`. A tag with a closing slash is no phrase, unless that slash ends an address, as in `[video at https://uni.example/talks/]`. In Markdown, any tag with no closing tag or closing slash is left alone if `(` comes straight after it, as in `[video n=30](/t.mp4)`.
+
 ## Limits
 
 - A tag inside an attribute's value, as in `[tab title="[icon name=x] Fees"]`, is part of the value. It's neither rewritten nor listed.

@@ -45,7 +45,10 @@ pub fn migrate(page: [u8], format: Format, rules: Rules, survey: Survey) -> Migr
   // grouped.
   claim result.findings.map(finding => finding.shortcode) == shortcodes.find_all(page, format)
   claim every finding in result.findings { makes_no_guess(page, format, rules, finding) }
-  claim every finding in result.findings { is_justified(page, anchored, rules, survey, finding) }
+  claim every finding in result.findings {
+    is_justified(page, format, anchored, rules, survey, finding)
+  }
+
   claim every group in result.groups {
     every member in group.members { is_accepted(result.findings, member) }
   }

@@ -289,8 +289,9 @@ test "a tag is left alone just if it would gain double quotes in an HTML tag" (
 test "a doubt or a loss is reported before new quotes are" {
   (tag, reason) = each(
     ("[link]", "it may be prose"),
+    ("[link 1 id=2]", "it may be prose"),
     ("[link lang=fr id=6]", "its rule would lose lang=fr"),
-    ("[link 1 id=2]", "its rule would give two attributes the name id, and lose one"),
+    ("[link id=2 1]", "its rule would give two attributes the name id, and lose one"),
     ("[link]a[/link]", "its rule would lose the text that it encloses"),
   )
 

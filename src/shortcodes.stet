@@ -247,13 +247,15 @@ fn mark_link_references(edit found: List<Shortcode>, page: [u8]) {
   for shortcode in found {
     span = shortcode.tag.span
     if page[span.end..].starts_with(":") and begins_line(page[..span.start]) {
-      if shortcode.link_label() is some(label) { labels.add(label) }
+      if shortcode.link_label(page) is some(label) { labels.add(label) }
     }
   }
 
   if labels.is_empty() { return }
   for edit shortcode in found {
-    if shortcode.link_label() is some(label) and labels.has(label) { shortcode.mark(:may_be_prose) }
+    if shortcode.link_label(page) is some(label) and labels.has(label) {
+      shortcode.mark(:may_be_prose)
+    }
   }
 }
 
@@ -264,15 +266,21 @@ fn begins_line(before: [u8]) -> Bool {
 }
 
 // Markdown compares labels by their words, in any case.
-fn Shortcode.link_label(self) -> List<u8>? {
-  if @closer is not none or @tag.kind is not :opening or @tag.has_named_attribute() { return none }
-  var label = concat([@tag.name])
-  for attribute in @tag.attributes { label += concat([" ".bytes, attribute.value]) }
-  label.lower_ascii()
+fn Shortcode.link_label(self, page: [u8]) -> List<u8>? {
+  if not @is_bare_word() and not @is_phrase() { return none }
+  page[@tag.span.start + 1..@tag.span.end - 1].words().list().join(" ").lower_ascii()
 }
 
 pub fn Shortcode.is_bare_word(self) -> Bool {
   @closer is none and @tag.kind is :opening and @tag.attributes.is_empty()
+}
+
+// Prose such as [video of the n=30 trial] may have an equals sign, or end in an address's slash.
+pub fn Shortcode.is_phrase(self) -> Bool {
+  @closer is none
+    and @tag.attributes.first() is some(first)
+    and first.name is none
+    and (@tag.kind is :opening or @tag.slash_ends_address())
 }
 
 // Pairs the tags that aren't in code in each other way that their author may have meant. A
@@ -281,6 +289,10 @@ fn mark_ambiguous(edit found: List<Shortcode>, outside_code: [Tag]) {
   proved require are_in_order(outside_code)
   claim only_adds_doubts(old found, found)
 
+  phrases = Set.of(found.filter_map(shortcode => {
+    if shortcode.is_phrase() { some(shortcode.tag.span.start) } else { none }
+  }))
+
   for reading in [copy outside_code, outside_code.map(with_slash_in_address)] {
     paired = pair(well_spaced(reading))
     mark_paired_otherwise(edit found, paired)
@@ -288,7 +300,7 @@ fn mark_ambiguous(edit found: List<Shortcode>, outside_code: [Tag]) {
 
     // In "[tab id=1]Press [tab] now[/tab]", the nearest tag is prose, and took the other's closer.
     left_open = first_left_open([found, paired])
-    without_prose = reading.filter(tag => not may_be_prose(tag, left_open))
+    without_prose = reading.filter(tag => not may_be_prose(tag, phrases, left_open))
     mark_misspelled(edit found, without_prose)
     mark_paired_otherwise(edit found, pair(well_spaced(without_prose)))
   }
@@ -348,9 +360,9 @@ fn first_left_open(pairings: [[Shortcode]]) -> Map<Text, Size> {
 }
 
 // A tag that has a closing tag is only suspected if an earlier one could use that.
-fn may_be_prose(tag: Tag, left_open: Map<Text, Size>) -> Bool {
+fn may_be_prose(tag: Tag, phrases: Set<Size>, left_open: Map<Text, Size>) -> Bool {
   tag.kind is :opening | :unreadable
-    and not tag.has_named_attribute()
+    and (not tag.has_named_attribute() or phrases.has(tag.span.start))
     and left_open.get(tag.name) is some(start)
     and start <= tag.span.start
 }

@@ -74,7 +74,7 @@ fn Survey.usage(self, name: Str) -> Usage { @by_name.get(name) else Usage {} }
 pub fn Survey.is_shortcode(self, name: Str) -> Bool { @usage(name) != Usage {} }
 
 // Returns why `rule` shouldn't be tried on this shortcode, if there's a reason.
-pub fn Survey.doubt(self, page: [u8], shortcode: Shortcode, rule: Rule) -> Doubt? {
+pub fn Survey.doubt(self, page: [u8], format: Format, shortcode: Shortcode, rule: Rule) -> Doubt? {
   claim if shortcode.doubt is not none { result is not none }
 
   // A word or a phrase in brackets is in doubt, unless its rule says that it may look like that.
@@ -87,16 +87,15 @@ pub fn Survey.doubt(self, page: [u8], shortcode: Shortcode, rule: Rule) -> Doubt
   }
 
   // The survey adds no doubt about a tag that's closed.
-  claim if shortcode.closer is not none or shortcode.tag.kind is :self_closing {
-    result == shortcode.doubt
-  }
+  claim if is_closed(shortcode) { result == shortcode.doubt }
 
   tag = shortcode.tag
   if shortcode.doubt is not none { return shortcode.doubt }
-  if shortcode.closer is not none or tag.kind is :self_closing { return none }
+  if is_closed(shortcode) { return none }
+  if format is :markdown and page.get(tag.span.end) == '(' { return :may_be_prose }
 
   usage = @usage(tag.name)
-  if tag.has_named_attribute() {
+  if tag.has_named_attribute() and not shortcode.is_phrase() {
     usually_alone = usage.alone_with_attributes > usage.enclosing
     return if usually_alone or rule.may_stand_alone { none } else { :never_closed }
   }
@@ -106,6 +105,11 @@ pub fn Survey.doubt(self, page: [u8], shortcode: Shortcode, rule: Rule) -> Doubt
   is_meant_to_enclose = usage.enclosing > 0 or rule.unwraps
   if is_meant_to_enclose and not rule.may_stand_alone { return :prose_or_never_closed }
   if shortcode.is_bare_word() and not rule.may_be_bare_word { :may_be_prose } else { none }
+}
+
+fn is_closed(shortcode: Shortcode) -> Bool {
+  shortcode.closer is not none
+    or (shortcode.tag.kind is :self_closing and not shortcode.is_phrase())
 }
 
 // Recognizes a subscript, as in items[map], and Markdown's [map](/campus) and [map]: /campus.

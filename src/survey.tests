@@ -6,7 +6,7 @@ fn survey_of(pages: [Str]) -> Survey {
 
 // Judges the first tag on a page, in a site that has one other page.
 fn doubt_about(page: Str, elsewhere: Str = "", rule: Rule = Rule {}) -> Doubt? {
-  survey_of([page, elsewhere]).doubt(page, shortcodes.find_all(page, :html)[0], rule)
+  survey_of([page, elsewhere]).doubt(page, :html, shortcodes.find_all(page, :html)[0], rule)
 }
 
 test "a name is a shortcode if it's ever closed or given a named attribute" {

@@ -20,7 +20,10 @@ pub fn judge_page(page: [u8], format: Format, rules: Rules, survey: Survey) -> L
   claim result.map(finding => finding.shortcode) == shortcodes.find_all(page, format)
   claim every finding in result { loses_nothing(page, rules, finding) }
   claim every finding in result { makes_no_guess(page, format, rules, finding) }
-  claim every finding in result { is_justified(page, page_anchors, rules, survey, finding) }
+  claim every finding in result {
+    is_justified(page, format, page_anchors, rules, survey, finding)
+  }
+
   claim moves_only_prose(result)
   claim every finding in result {
     not (finding.gains_quotes() and is_in_html_tag(page, finding.shortcode.tag.span.start))
@@ -102,6 +105,7 @@ pub spec fn makes_no_guess(page: [u8], format: Format, rules: Rules, finding: Fi
 // is accepted, unless it's held back to protect the brackets around it.
 pub spec fn is_justified(
   page: [u8],
+  format: Format,
   anchored: [Size],
   rules: Rules,
   survey: Survey,
@@ -113,7 +117,7 @@ pub spec fn is_justified(
     return finding.verdict == if survey.is_shortcode(name) { Verdict.no_rule } else { :prose }
   }
 
-  doubt = survey.doubt(page, shortcode, rule)
+  doubt = survey.doubt(page, format, shortcode, rule)
   content = shortcode.content()
   match finding.verdict {
     :prose | :no_rule => false
@@ -162,11 +166,11 @@ fn judge(
   proved require anchored.is_sorted()
   claim loses_nothing(page, rules, Finding { shortcode, verdict: result })
   claim makes_no_guess(page, format, rules, Finding { shortcode, verdict: result })
-  claim is_justified(page, anchored, rules, survey, Finding { shortcode, verdict: result })
+  claim is_justified(page, format, anchored, rules, survey, Finding { shortcode, verdict: result })
 
   name = shortcode.tag.name
   rule = rules.get(name) else return if survey.is_shortcode(name) { :no_rule } else { :prose }
-  if survey.doubt(page, shortcode, rule) is some(doubt) { return :doubted(doubt) }
+  if survey.doubt(page, format, shortcode, rule) is some(doubt) { return :doubted(doubt) }
   if disturbs_brackets(page, loose, shortcode, rule) { return :doubted(:beside_bracket) }
 
   content = shortcode.content()
