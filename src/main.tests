@@ -868,3 +868,35 @@ test "a phrase or a link is left alone, though it has an equals sign or an addre
     video          0      9          5          4
     """)
 }
+
+test "a second subscript or a link's label may be prose, whatever the rule allows" with scenarios {
+  html = """
+    [video x7 size=big] [video https://uni.example/talks/]
+    <input name="items[0][video]"> x[a][b][video]
+    [u]new[/u][video] [1][video]
+    """
+
+  markdown = """
+    See the [video of the n=30 trial](/t.mp4) and [video on E=mc2].
+
+    [video on E=mc2]: /e.mp4
+    """
+
+  rules = "{video_rule}may have unnamed values\nmay be a bare word\n"
+  expect_report(rules, [("a.html", html), ("b.md", markdown)], """
+    a.html:1:1: [video x7 size=big] -> [media x7 size=big]
+    a.html:1:21: [video https://uni.example/talks/] -> [media https://uni.example/talks/]
+    a.html:3:11: [video] -> [media]
+    a.html:3:22: [video] -> [media]
+
+    a.html:2:22: left [video] alone: it may be prose
+    a.html:2:39: left [video] alone: it may be prose
+    b.md:1:9: left [video] alone: it may be prose
+    b.md:1:47: left [video] alone: it may be prose
+    b.md:3:1: left [video] alone: it may be prose
+
+    tag    enclosing  alone  rewritten  remaining
+    u              1      0          0          1
+    video          0      9          4          5
+    """)
+}
