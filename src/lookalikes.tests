@@ -85,3 +85,21 @@ test "a phrase is judged the same, whatever follows its first value" (words: Lis
       == reasons(rules, page.replace("*", "[a of]"), format)
   }
 }
+
+table Index | text: Str | is_plain: Bool {
+  number    | "[0]"     | true
+  word      | "[Row_2]" | true
+  empty     | "[]"      | true
+  dashed    | "[b-c]"   | false
+  spaced    | "[b c]"   | false
+  closing   | "[/b]"    | false
+  gap       | " "       | false
+}
+
+test "a word is a subscript just if plain ones lead back to a name" (indexes: List<Index>) {
+  (start, is_name) = each(("x", true), ("7", true), ("_", true), ("", false), ("x.", false))
+  page = "{start}{indexes.map(index => index.text).join("")}[a]"
+  is_subscript = is_name and indexes.all(index => index.is_plain)
+  expect reasons("[a]\nrename to b\nmay be a bare word", page, :html).last()
+    == if is_subscript { "may_be_prose" } else { "" }
+}
