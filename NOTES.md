@@ -32,6 +32,7 @@
 - A name is a shortcode if it has a rule, or the site ever closes it, self-closes it or gives it a named attribute, outside code and comments. In a damaged tag, only the first attribute counts. A heading with no instructions is a rule too.
 - An unclosed tag with named attributes stands alone if the site has more of those than pairs of its name. A bare word or a phrase does only if the site has no such pairs and its rule doesn't unwrap.
 - `items[map]`, `[map](/campus)`, `[map]:` and a Markdown link's label may be prose, so they're left alone, even under `may be a bare word`. The same goes for a phrase, even under `may have unnamed values`.
+- A subscript comes straight after an ASCII letter, a digit or `_`, or straight after a subscript that holds nothing else, as in `x[1][map]` and `x[][map]`.
 - Without `may be a bare word`, a bare word is reported even if its rule would change nothing. The reason is "it may be prose", unless it's in code or is "either prose or never closed".
 - `[[tab]]` and all of `[[tab]…[/tab]]` are escaped text, and aren't listed anywhere.
 - A tag is left alone if it has an odd space, such as a no-break one, outside its quotes, or markup such as `<br>` straight after its name. Odd spaces and curly quotes count in UTF-8, in Windows-1252 and as entities.

@@ -3,8 +3,7 @@
 import ./markup { Format }
 import ./rule { Rule }
 import ./shortcodes { Doubt, Shortcode, is_in_code }
-import ./spans { Span }
-import ./tags
+import ./tags { Tag }
 
 // Counts only the uses that prose wouldn't have.
 type Usage {
@@ -100,7 +99,7 @@ pub fn Survey.doubt(self, page: [u8], format: Format, shortcode: Shortcode, rule
     return if usually_alone or rule.may_stand_alone { none } else { :never_closed }
   }
 
-  if reads_as_code_or_link(page, tag.span) { return :may_be_prose }
+  if reads_as_code_or_link(page, tag) { return :may_be_prose }
   if not tag.attributes.is_empty() and not rule.may_have_unnamed_values { return :may_be_prose }
   is_meant_to_enclose = usage.enclosing > 0 or rule.unwraps
   if is_meant_to_enclose and not rule.may_stand_alone { return :prose_or_never_closed }
@@ -113,7 +112,6 @@ fn is_closed(shortcode: Shortcode) -> Bool {
 }
 
 // Recognizes a subscript, as in items[map], and Markdown's [map](/campus) and [map]: /campus.
-fn reads_as_code_or_link(page: [u8], span: Span) -> Bool {
-  page.get(span.start - 1) is some('a'..='z' | 'A'..='Z' | '0'..='9' | '_')
-    or page.get(span.end) is some('(' | ':')
+fn reads_as_code_or_link(page: [u8], tag: Tag) -> Bool {
+  tag.is_subscript or page.get(tag.span.end) is some('(' | ':')
 }

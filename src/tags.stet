@@ -22,9 +22,11 @@ pub data Tag {
   attributes: List<Attribute> = [],
   ending: List<u8> = [],       // All that follows the attributes, such as " /]".
   is_misspaced: Bool = false,  // [/ tab] is only text, but may have been meant as a closing tag.
+  is_subscript: Bool = false,  // As in items[map] and items[0][map].
 }
 
 const name_bytes = ascii_set_where(c => c is 'a'..='z' | 'A'..='Z' | '0'..='9' | '_' | '-')
+const word_bytes = ascii_set_where(c => c is 'a'..='z' | 'A'..='Z' | '0'..='9' | '_')
 
 const line_breaks: List<Text> = ["<br>", "<br/>", "<br />"]
 
@@ -44,14 +46,19 @@ pub fn find_all(page: [u8]) -> List<Tag> {
   claim every tag in result { tag.is_misspaced or is_on_page(page, tag) }
   claim are_in_order(result)
 
-  var found = List<Tag>(), at = 0
+  var found = List<Tag>(), at = 0, subscript_end: Size? = none
   while page[at..].find('[') is some(distance) {
     invariant are_in_order(found) and every tag in found { tag.span.end <= at }
 
     at += distance
+    is_subscript = at == subscript_end or (page.get(at - 1) is some(byte) and word_bytes.has(byte))
+    if is_subscript {
+      subscript_end = end_of(page, page.skip(at + 1, word_bytes), "]")
+    }
+
     if (read_tag(page, at) else read_misspaced_closer(page, at)) is some(tag) {
       at = tag.span.end
-      if not is_escaped(page, tag.span) { found.push(tag) }
+      if not is_escaped(page, tag.span) { found.push(Tag { ..tag, is_subscript }) }
     } else {
       at += 1
     }

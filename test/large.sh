@@ -6,7 +6,7 @@ repeat() {
   awk -v text="$1" 'BEGIN { for (i = 0; i < 100000; i++) printf "%s", text }'
 }
 
-printf '[a]\nrename to b\ngroup in c\n[u]\nunwrap\n' > rules
+printf '[a]\nrename to b\ngroup in c\n[u]\nunwrap\n[w]\nrename to z\nmay be a bare word\n' > rules
 mkdir site expected
 
 repeat '[a x=1]t[/a]' > site/flat.html
@@ -17,6 +17,7 @@ repeat '[a x=1]t[/a]' > site/flat.html
 { repeat '[a x=1]'; repeat '[u]'; repeat '[/a]'; repeat '[/u]'; } > site/overlapping.html
 repeat '[[a x="' > site/unfinished.html
 repeat 'the [a] ' > site/words.html
+{ printf x; repeat '[w]'; } > site/subscripts.html
 repeat '[a x=1]t[/ A]' > site/misspelled.html
 { printf '[ '; repeat '[u]t[/u] '; printf ']'; } > site/bracketed.html
 
@@ -24,7 +25,7 @@ repeat '[a x=1]t[/ A]' > site/misspelled.html
 awk 'BEGIN { run = "`"; for (i = 0; i < 4000; i++) { run = run "`"; print "a" run } }' > site/runs.md
 repeat '`[a /]` ' >> site/runs.md
 cp site/overlapping.html site/unfinished.html site/words.html site/runs.md expected
-cp site/misspelled.html site/bracketed.html expected
+cp site/misspelled.html site/bracketed.html site/subscripts.html expected
 
 for number in $(seq 2000); do
   echo "[u]Page $number[/u]" > "site/$number.html"
@@ -35,7 +36,7 @@ code=0
 "$PROGRAM" site --rules rules --out new > printed || code=$?
 test "$code" = 1
 diff -qr expected new/pages
-test "$(grep -c 'left alone' new/inventory.csv)" = 700000
+test "$(grep -c 'left alone' new/inventory.csv)" = 800000
 
 # Each of these tags gains quotes, and is far from the nearest angle bracket.
 printf '[v]\nname values id\nchange attribute id from "1" to "a b"\nset attribute y to "2"\n' > rules
