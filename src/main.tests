@@ -900,3 +900,27 @@ test "a second subscript or a link's label may be prose, whatever the rule allow
     video          0      9          4          5
     """)
 }
+
+test "a tag whose bracket Markdown escapes is a sample" with scenarios {
+  markdown = """
+    To add one, type \\[video id=7\\].
+    Or \\[video id=8], or [video id=9\\].
+    [video id=10]
+    [note]End it with \\[/note].
+    """
+
+  rules = "{video_rule}set attribute size to \"big\"\n[note]\nrename to callout\n"
+  expect_report(rules, [("a.md", markdown), ("b.html", `C:\[video id=11]`)], """
+    a.md:3:1: [video id=10] -> [media id=10 size="big"]
+    b.html:1:4: [video id=11] -> [media id=11 size="big"]
+
+    a.md:1:19: left [video] alone: it's in an HTML comment or in code
+    a.md:2:5: left [video] alone: it's in an HTML comment or in code
+    a.md:2:22: left [video] alone: it's in an HTML comment or in code
+    a.md:4:1: left [note] alone: it's in an HTML comment or in code
+
+    tag    enclosing  alone  rewritten  remaining
+    note           1      0          0          1
+    video          0      5          2          3
+    """)
+}
