@@ -11,6 +11,7 @@ table Written | text: Str {
   parent      | "[tabs]"
   parent_end  | "[/tabs]"
   unknown     | "[new id=1]"
+  quoted      | `[map id="1"]`
   word        | "[new]"
 }
 
@@ -40,12 +41,21 @@ table Plain    | text: Str {
   no_fence     | "\n``` a`\n~~~ a``\n\n"
 }
 
-type Piece = live(Written) | sample(Wrapper, Written) | plain(Plain)
+type Brackets = left | right | both
+
+type Piece = live(Written) | sample(Wrapper, Written) | escaped(Brackets, Written) | plain(Plain)
+
+// Only a value can come before an escaped right bracket, since \[new\] is no tag.
+fn with_backslashes(brackets: Brackets, tag: Str) -> Text {
+  if brackets is :left or not tag.has('=') { return `\` + tag }
+  (if brackets is :both { `\` } else { "" }) + tag.replace("]", `\]`)
+}
 
 fn markdown(piece: Piece) -> Text {
   match piece {
     :live(tag) => tag.text
     :sample(wrapper, tag) => "." + wrapper.start + tag.text + wrapper.end
+    :escaped(brackets, tag) => with_backslashes(brackets, tag.text)
     :plain(plain) => "." + plain.text
   }
 }
@@ -53,7 +63,7 @@ fn markdown(piece: Piece) -> Text {
 fn html(piece: Piece) -> Text {
   match piece {
     :live(tag) => tag.text
-    :sample(_, tag) => "<code>{tag.text}</code>"
+    :sample(_, tag) | :escaped(_, tag) => "<code>{tag.text}</code>"
     :plain(_) => "."
   }
 }
@@ -79,7 +89,8 @@ with Fs, Disk, FileInfo, FileControl = FakeDisk.new()
 
 test "Markdown's code is treated just as HTML's is" (pieces: List<Piece>) {
   page = pieces.map(markdown).join("").replace("\n", each("\n", "\r\n", "\r"))
-  expect outcome("a.md", page) == outcome("a.html", pieces.map(html).join(""))
+  expect outcome("a.md", page).map(line => line.replace(`\`, ""))
+    == outcome("a.html", pieces.map(html).join(""))
 }
 
 test "backticks and fences are code just in a page that's named as Markdown" {

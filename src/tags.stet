@@ -1,5 +1,6 @@
 // Reads and writes single tags. Whether one is a shortcode or just prose is decided elsewhere.
 import ./characters
+import ./markup { Format }
 import ./spans { Span, only_whitespace, whitespace }
 
 pub type Kind =
@@ -91,6 +92,11 @@ spec fn attribute_spelling(attribute: Attribute) -> [u8] {
 // A second pair of brackets makes a page show a shortcode, and not run it.
 pub fn is_escaped(page: [u8], span: Span) -> Bool {
   page[..span.start].ends_with("[") and page[span.end..].starts_with("]")
+}
+
+// Markdown shows a bracket that has a backslash before it as text.
+pub fn has_escaped_bracket(page: [u8], format: Format, span: Span) -> Bool {
+  format is :markdown and (page.get(span.start - 1) == '\\' or page.get(span.end - 2) == '\\')
 }
 
 // An attribute's name is the same in any case, unlike a tag's.
