@@ -14,7 +14,7 @@
 6. My original pages are never written to, and I get the whole output or none of it.
 7. A bare word is never renamed, removed or made a member of a group unless its rule says `may be a bare word`. Nor is a phrase, unless it says `may have unnamed values`.
 8. Every bare word or phrase that has a rule and is left alone is reported.
-9. A sample in a Markdown page's backticks or fences is never rewritten, and is reported if it has a rule.
+9. A sample in a Markdown page's backticks or fences, or with a bracket that Markdown escapes, is never rewritten, and is reported if it has a rule.
 10. A tag isn't rewritten if a slip of case or spacing decides which closing tag it gets.
 11. What was private in my pages is private in the output.
 12. No value is changed, added or overwritten except as my rule declares.
@@ -39,7 +39,8 @@
 - A tag in an HTML comment, or in a code, kbd, pre, samp, script, style or textarea element, is left alone.
 - In a page that ends in .md or .markdown, in any case, fenced blocks and backtick spans are code too. Whichever begins first, of these and HTML's code and comments, holds until its own end. Indenting protects nothing.
 - A fenced block begins at a line that starts, after any spaces or tabs, with three or more backticks or tildes, and has no further backtick. It ends with the next line that has only whitespace around a run of at least as many, or at the page's end.
-- A span goes from a run of backticks to the next run of the same length, with no blank line or fence between. A run with no partner is text, and a backslash escapes nothing.
+- A span goes from a run of backticks to the next run of the same length, with no blank line or fence between. A run with no partner is text, and a backslash escapes no backtick.
+- `\[video id="7"\]` is a whole tag in Markdown, and a damaged one elsewhere. As in code, an escaped tag that's otherwise damaged, or closes nothing, gets that reason instead.
 - A tag with an unfinished quote or curly quotes around a value is left alone. A quote counts as unfinished if the brackets in it don't balance, as in `title="a]"`.
 - A pair with no named attributes is left alone if an earlier tag of its name on the page is never closed, since its opening tag may be prose.
 - A tag is left alone if it would gain, lose or change its closing tag, were such a tag prose, the tags in code not there, or the slash in `[link url=/fees/]` part of the address. An address is an unquoted value that has a dot or another slash.

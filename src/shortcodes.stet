@@ -1,7 +1,7 @@
 // Pairs a page's opening and closing tags, to find which enclose text and which stand alone.
 import ./markup { Format }
 import ./spans { Span, are_apart, are_ascending }
-import ./tags { Tag, are_in_order, is_on_page }
+import ./tags { Tag, are_in_order, is_on_page, notes_backslash }
 
 // Why it isn't safe to rewrite a shortcode, apart from what its rule would lose.
 pub table Doubt         | message: Str {
@@ -40,17 +40,18 @@ pub fn Shortcode.content(self) -> Span {
 // [sic].
 pub fn find_all(page: [u8], format: Format) -> List<Shortcode> {
   claim every shortcode in result { was_read_from(page, shortcode) }
+  claim every shortcode in result { notes_backslashes(page, format, shortcode) }
   claim every shortcode in result { is_well_paired(shortcode) }
   claim share_no_bytes(result)
   claim doubts_code(result, markup.code_spans(page, format))
   claim doubts_overlaps(result)
 
-  all_tags = unescaped_tags(page)
+  all_tags = unescaped_tags(page, format)
   code = markup.code_spans(page, format)
   var found = pair(well_spaced(all_tags))
   mark_in_code(edit found, code)
   mark_link_references(edit found, page)
-  mark_ambiguous(edit found, all_tags.filter(tag => not begins_in(tag, code)))
+  mark_ambiguous(edit found, all_tags.filter(tag => not is_sample(tag, code)))
   mark_misspelled(edit found, all_tags)
   mark_overlapping(edit found)
   found
@@ -59,6 +60,11 @@ pub fn find_all(page: [u8], format: Format) -> List<Shortcode> {
 pub spec fn was_read_from(page: [u8], shortcode: Shortcode) -> Bool {
   is_on_page(page, shortcode.tag)
     and if shortcode.closer is some(closer) { is_on_page(page, closer) } else { true }
+}
+
+spec fn notes_backslashes(page: [u8], format: Format, shortcode: Shortcode) -> Bool {
+  notes_backslash(page, format, shortcode.tag)
+    and notes_backslash(page, format, shortcode.closer else shortcode.tag)
 }
 
 // A closing tag goes with an opening tag of its name, and a damaged or stray tag is in doubt.
@@ -90,6 +96,7 @@ pub spec fn doubts_code(found: [Shortcode], code: [Span]) -> Bool {
 }
 
 pub spec fn is_in_code(shortcode: Shortcode, code: [Span]) -> Bool {
+  if shortcode.tag.has_backslash or shortcode.closer?.has_backslash == true { return true }
   any span in code {
     span.start <= shortcode.tag.span.start < span.end
       or (shortcode.closer is some(closer) and span.start <= closer.span.start < span.end)
@@ -120,11 +127,12 @@ fn Shortcode.mark(edit self, doubt: Doubt) {
 }
 
 // All of [[a]…[/a]] is text, so the tags outside it are paired again without the ones in it.
-fn unescaped_tags(page: [u8]) -> List<Tag> {
+fn unescaped_tags(page: [u8], format: Format) -> List<Tag> {
   claim every tag in result { tag.is_misspaced or is_on_page(page, tag) }
+  claim every tag in result { notes_backslash(page, format, tag) }
   claim are_in_order(result)
 
-  var live = tags.find_all(page)
+  var live = tags.find_all(page, format)
   loop {
     escaped = escaped_spans(page, pair(well_spaced(copy live)))
     if escaped.is_empty() { return live }
@@ -223,12 +231,14 @@ fn mark_in_code(edit found: List<Shortcode>, code: [Span]) {
 pub fn Shortcode.has_tag_in(self, code: [Span]) -> Bool {
   claim if are_ascending(code) { result == is_in_code(self, code) }
 
-  begins_in(@tag, code) or (@closer is some(closer) and begins_in(closer, code))
+  is_sample(@tag, code) or (@closer is some(closer) and is_sample(closer, code))
 }
 
 pub fn Shortcode.has_only_tags_in(self, code: [Span]) -> Bool {
-  begins_in(@tag, code) and begins_in(@closer else @tag, code)
+  is_sample(@tag, code) and is_sample(@closer else @tag, code)
 }
+
+fn is_sample(tag: Tag, code: [Span]) -> Bool { tag.has_backslash or begins_in(tag, code) }
 
 fn begins_in(tag: Tag, sorted: [Span]) -> Bool {
   claim if are_ascending(sorted) {

@@ -21,9 +21,10 @@ pub data Tag {
   kind: Kind,
   name: Text,
   attributes: List<Attribute> = [],
-  ending: List<u8> = [],       // All that follows the attributes, such as " /]".
-  is_misspaced: Bool = false,  // [/ tab] is only text, but may have been meant as a closing tag.
-  is_subscript: Bool = false,  // As in items[map] and items[0][map].
+  ending: List<u8> = [],        // All that follows the attributes, such as " /]".
+  is_misspaced: Bool = false,   // [/ tab] is only text, but may have been meant as a closing tag.
+  is_subscript: Bool = false,   // As in items[map] and items[0][map].
+  has_backslash: Bool = false,  // Markdown escapes one of its brackets, so it counts as code.
 }
 
 const name_bytes = ascii_set_where(c => c is 'a'..='z' | 'A'..='Z' | '0'..='9' | '_' | '-')
@@ -43,8 +44,9 @@ pub fn ends_in_unfinished_name(bytes: [u8]) -> Bool {
 }
 
 // Returns everything that's written like a tag, in order, apart from escaped ones such as [[tab]].
-pub fn find_all(page: [u8]) -> List<Tag> {
+pub fn find_all(page: [u8], format: Format = :html) -> List<Tag> {
   claim every tag in result { tag.is_misspaced or is_on_page(page, tag) }
+  claim every tag in result { notes_backslash(page, format, tag) }
   claim are_in_order(result)
 
   var found = List<Tag>(), at = 0, subscript_end: Size? = none
@@ -57,9 +59,10 @@ pub fn find_all(page: [u8]) -> List<Tag> {
       subscript_end = end_of(page, page.skip(at + 1, word_bytes), "]")
     }
 
-    if (read_tag(page, at) else read_misspaced_closer(page, at)) is some(tag) {
+    if (read_tag(page, format, at) else read_misspaced_closer(page, at)) is some(tag) {
       at = tag.span.end
-      if not is_escaped(page, tag.span) { found.push(Tag { ..tag, is_subscript }) }
+      has_backslash = has_escaped_bracket(page, format, tag.span)
+      if not is_escaped(page, tag.span) { found.push(Tag { ..tag, is_subscript, has_backslash }) }
     } else {
       at += 1
     }
@@ -71,6 +74,10 @@ pub fn find_all(page: [u8]) -> List<Tag> {
 // The tag's parts hold every byte of its span, so nothing was lost in reading it.
 pub spec fn is_on_page(page: [u8], tag: Tag) -> Bool {
   tag.span.start < tag.span.end <= page.size and page[tag.span.start..tag.span.end] == spelling(tag)
+}
+
+pub spec fn notes_backslash(page: [u8], format: Format, tag: Tag) -> Bool {
+  tag.has_backslash == has_escaped_bracket(page, format, tag.span)
 }
 
 pub spec fn are_in_order(all_tags: [Tag]) -> Bool {
@@ -212,7 +219,7 @@ pub fn Tag.written(self) -> List<u8> {
   out + @ending
 }
 
-fn read_tag(page: [u8], start: Size) -> Tag? {
+fn read_tag(page: [u8], format: Format, start: Size) -> Tag? {
   proved require page.get(start) == '['
   claim if result is some(tag) { tag.span.start == start and is_on_page(page, tag) }
 
@@ -227,7 +234,7 @@ fn read_tag(page: [u8], start: Size) -> Tag? {
     return Tag { span: Span { start, end }, kind: :closing, name, ending: page[name_end..end] }
   }
 
-  if read_opening(page, start, name) is some(tag) { return tag }
+  if read_opening(page, format, start, name) is some(tag) { return tag }
   if not may_begin_attributes(page[name_end..]) { return none }
   Tag { span: Span { start, end: name_end }, kind: :unreadable, name }
 }
@@ -252,7 +259,7 @@ fn may_begin_attributes(rest: [u8]) -> Bool {
   characters.is_space(first) or first is '=' | '<'
 }
 
-fn read_opening(page: [u8], start: Size, name: Str) -> Tag? {
+fn read_opening(page: [u8], format: Format, start: Size, name: Str) -> Tag? {
   spec name_end = start + 1 + name.size
   proved require name_end <= page.size and page[start..name_end] == "[".bytes + name.bytes
   claim if result is some(tag) { tag.span.start == start and is_on_page(page, tag) }
@@ -267,7 +274,19 @@ fn read_opening(page: [u8], start: Size, name: Str) -> Tag? {
       return Tag { span: Span { start, end }, kind, name, attributes, ending: page[at..end] }
     }
 
-    if next == at { return none }
+    if next == at {
+      // The backslash in \[video id="7"\] escapes the bracket, and doesn't damage the tag.
+      if format is not :markdown or attributes.is_empty() { return none }
+      end = try end_of(page, at, `\]`)
+      return Tag {
+        span: Span { start, end },
+        kind: :opening,
+        name,
+        attributes,
+        ending: page[at..end],
+      }
+    }
+
     (attribute, attribute_end) = try read_attribute(page, next, space: page[at..next])
     attributes.push(attribute)
     at = attribute_end

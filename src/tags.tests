@@ -147,3 +147,8 @@ test "a tag with an unfinished quote is damaged, and hides no tag" (after: List<
   expect found.filter(tag => tag.span.start > damaged.size).map(tag => tag.name[..])
     == after.map(neighbor => neighbor.name).filter(name => not name.is_empty())
 }
+
+test "an escaped right bracket makes no tag of a word, and only HTML's tags are damaged by one" {
+  expect find_all(each(`\[toc\]`, `\[/note\]`), :markdown).is_empty()
+  expect kinds(`\[a b="c"\]`) == "unreadable a"
+}
