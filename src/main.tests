@@ -924,3 +924,22 @@ test "a tag whose bracket Markdown escapes is a sample" with scenarios {
     video          0      5          2          3
     """)
 }
+
+test "a fenced sample in a list or a quote is kept and reported" with scenarios {
+  listed = "1. ```\n   [video id=1]\n   ```\n\n[video id=2]\n\n"
+    + "```\n> ```\n- ```\n[video id=3]\n```\n\n[video id=4]\n"
+  quoted = "> - ~~~text\n>   [video id=5]\n>   ~~~\n\n[video id=6]\n\n-~~~\n[video id=7]\n"
+  expect_report(video_rule, [("a.md", listed), ("b.md", quoted)], """
+    a.md:5:1: [video id=2] -> [media id=2]
+    a.md:13:1: [video id=4] -> [media id=4]
+    b.md:5:1: [video id=6] -> [media id=6]
+    b.md:8:1: [video id=7] -> [media id=7]
+
+    a.md:2:4: left [video] alone: it's in an HTML comment or in code
+    a.md:10:1: left [video] alone: it's in an HTML comment or in code
+    b.md:2:5: left [video] alone: it's in an HTML comment or in code
+
+    tag    enclosing  alone  rewritten  remaining
+    video          0      7          4          3
+    """)
+}
