@@ -1,6 +1,6 @@
-fn is_code(page: Str) -> Bool {
-  at = page.find('*') else panic("a star marks the place to look at")
-  code_spans(page, :html).any(span => span.start <= at < span.end)
+fn is_code(page: Str, format: Format = :html) -> Bool {
+  at = page.find_last('*') else panic("the last star marks the place to look at")
+  code_spans(page, format).any(span => span.start <= at < span.end)
 }
 
 test "comments and code elements" {
@@ -55,4 +55,36 @@ test "however elements nest, code is just what's inside a code element" (nodes: 
       expect code.any(span => span.start <= at < span.end) == (byte == '*')
     }
   }
+}
+
+table Prefix | text: Str | is_marker: Bool {
+  space      | " "       | false
+  tab        | "\t"      | false
+  quote      | ">"       | false
+  dash       | "- "      | true
+  plus       | "+\t"     | true
+  star       | "* "      | true
+  dot        | "1. "     | true
+  bracket    | "2027)\t" | true
+}
+
+fn text_of(prefixes: [Prefix]) -> Text { prefixes.map(prefix => prefix.text).join("") }
+
+test "a fence opens after any prefix, and closes after one that fits" (
+  opening: List<Prefix>,
+  drawn: List<Prefix>,
+) {
+  fence = each("```", "~~~")
+  block = "a\n{text_of(opening)}{fence}\n"
+  expect is_code("{block}*", :markdown)
+
+  closing = each(copy drawn, drawn.filter(prefix => not prefix.is_marker))
+  fits =
+    closing.all(prefix => not prefix.is_marker and (prefix is not :quote or opening.has(:quote)))
+  expect is_code("{block}{text_of(closing)}{fence}\n*", :markdown) == not fits
+}
+
+test "no fence opens after what only resembles a marker" (before: List<Prefix>) {
+  other = each("-", "1.", "1 ", ". ", "a. ", "-- ", "1.2. ", "->", "-\u{a0}")
+  expect not is_code("{text_of(before)}{other}~~~\n*", :markdown)
 }
