@@ -38,7 +38,8 @@
 - A tag is left alone if it has an odd space, such as a no-break one, outside its quotes, or markup such as `<br>` straight after its name. Odd spaces and curly quotes count in UTF-8, in Windows-1252 and as entities.
 - A tag in an HTML comment, or in a code, kbd, pre, samp, script, style or textarea element, is left alone.
 - In a page that ends in .md or .markdown, in any case, fenced blocks and backtick spans are code too. Whichever begins first, of these and HTML's code and comments, holds until its own end. Indenting protects nothing.
-- A fenced block begins at a line that starts, after any spaces or tabs, with three or more backticks or tildes, and has no further backtick. It ends with the next line that has only whitespace around a run of at least as many, or at the page's end.
+- A fenced block begins at a line that starts, after any spaces, tabs, `>` marks and list markers, with three or more backticks or tildes, and has no further backtick. It ends with the next line that has only whitespace around a run of at least as many, or at the page's end. That line may begin with `>` marks just if the first had one.
+- A list marker is `-`, `+`, `*`, or digits and then `.` or `)`, with a space or tab after it.
 - A span goes from a run of backticks to the next run of the same length, with no blank line or fence between. A run with no partner is text, and a backslash escapes no backtick.
 - `\[video id="7"\]` is a whole tag in Markdown, and a damaged one elsewhere. As in code, an escaped tag that's otherwise damaged, or closes nothing, gets that reason instead.
 - A tag with an unfinished quote or curly quotes around a value is left alone. A quote counts as unfinished if the brackets in it don't balance, as in `title="a]"`.

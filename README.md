@@ -59,7 +59,7 @@ Moved text keeps its bytes, without the whitespace at its two ends, and is writt
 
 A value in a rule is always in double quotes, with no escapes, and can't hold `"`, `[` or `]`. It matches a page's value byte for byte, apart from its quotes. A rule is refused if `name values`, `set` or `default` writes a name that its own `allow` lines forbid, if it writes a value that they forbid, or if it has an instruction about values and unwraps. The new name in `rename attribute` isn't checked, so `rename attribute a to b` is accepted with `allow attributes a`, and each tag that has `a` is left alone. It can have one `name values`, with no name twice, and for each NAME one `set` or `default`, one `allow values`, and one `change` from each value.
 
-A tag is left alone and reported if its rule would lose an attribute (by unwrapping it, not allowing it or its value, setting another value or giving another attribute its name) or enclosed text. So is one that's damaged, overlaps another, is in code or a comment, or may be prose, and one whose closing tag may have gone to a look-alike or depends on a slip such as `[/Staff]` or `[/ staff]`. A shortcode isn't unwrapped between brackets, as in `[map [u]new[/u] id=1]`. A tag that would gain double quotes is left alone inside an HTML tag, as in `<a href="[link id=5]">`. In a page that ends in .md or .markdown, code includes backtick spans and fenced blocks, but not indented ones. There, a tag with a backslash straight before either bracket, as in `\[video id=7\]`, counts as code too. NOTES.md has the details.
+A tag is left alone and reported if its rule would lose an attribute (by unwrapping it, not allowing it or its value, setting another value or giving another attribute its name) or enclosed text. So is one that's damaged, overlaps another, is in code or a comment, or may be prose, and one whose closing tag may have gone to a look-alike or depends on a slip such as `[/Staff]` or `[/ staff]`. A shortcode isn't unwrapped between brackets, as in `[map [u]new[/u] id=1]`. A tag that would gain double quotes is left alone inside an HTML tag, as in `<a href="[link id=5]">`. In a page that ends in .md or .markdown, code includes backtick spans and fenced blocks, even in lists and quotes, but not blocks that are only indented. There, a tag with a backslash straight before either bracket, as in `\[video id=7\]`, counts as code too. NOTES.md has the details.
 
 A *bare word* is a tag with no attribute or value, no slash and no closing tag. It looks just like prose, so if its name has a rule, it's left alone and reported. For a real widget such as `[toc]`, add `may be a bare word`. That can go with any other instruction, and no other implies it. If the rule unwraps, or the site ever closes that tag, it needs `may stand alone` as well.
 

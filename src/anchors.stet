@@ -21,7 +21,7 @@ pub fn find_all(
 
   // Nothing else keeps text from moving.
   claim every position in result {
-    (format is :markdown and markdown.openings(page).get(position) is some(:fence(_, _)))
+    (format is :markdown and markdown.openings(page).get(position) is some(:fence(_, _, _)))
       or any shortcode in found {
         (rules.has(shortcode.tag.name) or survey.is_shortcode(shortcode.tag.name))
           and (position == shortcode.tag.span.start or position == shortcode.closer?.span.start)
@@ -43,7 +43,7 @@ pub fn find_all(
   // A fence that no longer had its own line would turn a sample into text, or text into a sample.
   if format is :markdown {
     for start, opening in markdown.openings(page) {
-      if opening is :fence(_, _) { anchors.push(start) }
+      if opening is :fence(_, _, _) { anchors.push(start) }
     }
   }
 

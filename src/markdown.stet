@@ -2,10 +2,11 @@
 import ./spans { is_blank, whitespace }
 
 const line_breaks = ascii_set("\n\r")
-const indent = ascii_set(" \t")
+const margin = ascii_set(" \t>")
+const digits = ascii_set("0123456789")
 
-// A fence has the character that it repeats, and how many times.
-pub type Opening = fence(mark: u8, count: Size) | span(size: Size)
+// A fence has the character that it repeats, how many times, and whether it follows a > mark.
+pub type Opening = fence(mark: u8, count: Size, is_quoted: Bool) | span(size: Size)
 
 // Returns each place where code would begin, unless it's inside some earlier code. Finding them all
 // in one pass keeps a paragraph from being searched again for each run that has no partner.
@@ -14,8 +15,9 @@ pub fn openings(page: [u8]) -> Map<Size, Opening> {
   var at: Size = if page is [0xef, 0xbb, 0xbf, ..] { 3 } else { 0 }
   while at < page.size {
     line = first_line(page[at..])
-    if opening_fence(line) is some(fence) {
-      found[page.skip(at, indent)] = fence
+    prefix = line[..prefix_size(line)]
+    if opening_fence(line[prefix.size..], is_quoted: prefix.has('>')) is some(fence) {
+      found[at + prefix.size] = fence
       latest_runs = Map()
     } else if is_blank(line) {
       latest_runs = Map()
@@ -39,24 +41,38 @@ pub fn openings(page: [u8]) -> Map<Size, Opening> {
 pub fn Opening.code_size(self, rest: [u8]) -> Size {
   match self {
     :span(size) => size
-    :fence(mark, count) => fenced_size(rest, mark, count)
+    :fence(mark, count, is_quoted) => fenced_size(rest, mark, count, is_quoted)
   }
 }
 
-fn opening_fence(line: [u8]) -> Opening? {
-  text = line.trim_start_chars(indent)
+// Returns the size of the spaces, tabs, > marks and list markers that begin the line.
+fn prefix_size(line: [u8]) -> Size {
+  var at = line.skip(0, margin)
+  while list_marker_size(line[at..]) is some(size) { at = line.skip(at + size, margin) }
+  at
+}
+
+// A marker includes the space or tab after it.
+fn list_marker_size(rest: [u8]) -> Size? {
+  if rest is ['-' | '+' | '*', ' ' | '\t', ..] { return 2 }
+  end = rest.skip(0, digits)
+  if end > 0 and rest[end..] is ['.' | ')', ' ' | '\t', ..] { end + 2 } else { none }
+}
+
+fn opening_fence(text: [u8], is_quoted: Bool) -> Opening? {
   mark = try text.first()
   if mark is not '`' | '~' { return none }
   count = text.find_where(byte => byte != mark) else text.size
-  if count >= 3 and not text[count..].has('`') { :fence(mark, count) } else { none }
+  if count >= 3 and not text[count..].has('`') { :fence(mark, count, is_quoted) } else { none }
 }
 
-fn fenced_size(rest: [u8], mark: u8, count: Size) -> Size {
+fn fenced_size(rest: [u8], mark: u8, count: Size, is_quoted: Bool) -> Size {
   var at = first_line(rest).size
   while at < rest.size {
     line = first_line(rest[at..])
     at += line.size
-    text = line.trim_chars(whitespace)
+    unquoted = if is_quoted { line.trim_start_chars(margin) } else { line }
+    text = unquoted.trim_chars(whitespace)
     if text.size >= count and text.all(byte => byte == mark) { break }
   }
 

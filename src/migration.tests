@@ -347,7 +347,7 @@ test "text that holds a shortcode stays, and that shortcode follows its own rule
 }
 
 test "in Markdown, a backtick span moves with the text, and a fenced block doesn't" {
-  fence = each("```", " ~~~")
+  fence = each("```", " ~~~", "> ~~~")
   block = "{fence}\nls\n{fence}"
   sample = "[button]\n{each("", "Run\n")}{block}{each("", "\nnow")}\n[/button]"
   page = "{sample}\n[button]Run `ls`[/button]\n{block}"
