@@ -943,3 +943,23 @@ test "a fenced sample in a list or a quote is kept and reported" with scenarios 
     video          0      7          4          3
     """)
 }
+
+test "text that has a bracket stays, and its tag is reported" with scenarios {
+  page = """
+    [button url=a]Form [PDF][/button]
+    [button url=b]Fees [1][/button]
+    [button url=c]Type [[icon name=x]] here[/button]
+    [button url=d]Form (PDF)[/button]
+    """
+
+  expect_changes("[button]\nmove text to attribute label\n", page, exit_code: 1, printed: """
+    a.html:4:1: [button url=d] -> [button url=d label="Form (PDF)" /]
+
+    a.html:1:1: left [button] alone: its rule would lose the text that it encloses
+    a.html:2:1: left [button] alone: its rule would lose the text that it encloses
+    a.html:3:1: left [button] alone: its rule would lose the text that it encloses
+
+    tag     enclosing  alone  rewritten  remaining
+    button          4      0          1          3
+    """)
+}
