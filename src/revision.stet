@@ -371,12 +371,12 @@ pub spec fn keeps_all(rule: Rule, before: [Attribute], after: [Attribute]) -> Bo
   }
 }
 
-// The attribute at `at` holds all of the text but its outer whitespace, in quotes that nothing in
-// the text could end. No other attribute has its name.
+// The attribute at `at` holds all of the text but its outer whitespace, and nothing in the text
+// could end its quotes or its tag, or begin another. No other attribute has its name.
 pub spec fn keeps_text(content: [u8], attributes: [Attribute], at: Int) -> Bool {
   moved = attributes.get(at) else return false
   moved.value == "=\"".bytes + content.trim_chars(whitespace) + "\"".bytes
-    and is_quotable(content)
+    and (every byte in content { byte is not '"' | '[' | ']' })
     and moved.name is not none
     and every i, other in attributes { i == at or other.key() != moved.key() }
 }
