@@ -1,8 +1,6 @@
 # Notes
 
 ## Open questions about the spec
-- **Is it right to leave a tag alone if its text can't be a value?** The ticket moves any text. But a double quote or an unbalanced bracket wouldn't read back (rule 13), a shortcode would stop being one (rules 1 and 3), a fenced block would lose its fences (rule 9), and text would hide an attribute that already has NAME (rule 3). Those tags are left alone and reported.
-- **Should text with brackets in prose, such as `Form [PDF]` or `Fees [1]`, move?** It does, since this command reads `label="Form [PDF]"` back whole. WordPress itself ends a tag at its first `]`, so look for these in `--changes`.
 - **Should a phrase with an equals sign count towards whether other tags stand alone?** It still does, since the ticket only changes how the phrase itself is judged. So `[tab of the n=30 trial]` can tip the count, and an unclosed `[tab title=a]` is then rewritten.
 
 ## Rules that must always hold
@@ -20,7 +18,7 @@
 12. No value is changed, added or overwritten except as my rule declares.
 13. A rewritten tag reads back with exactly the names and values that its rule gave it.
 14. `--changes` lists each rewritten shortcode once, with the opening tag that `--out` writes.
-15. Text moves only where my rule says so, and isn't also left on the page.
+15. Text moves only where my rule says so, never holds a bracket, and isn't also left on the page.
 16. A rules file without `move text to attribute` gives the same pages and lists as it did before there was one.
 
 ## Other rules
@@ -58,7 +56,7 @@
 - A tag that's left alone gets one reason: a doubt, or else the first lost attribute as the page has it, two attributes with one name, lost text, or quotes inside an HTML tag, in that order. A clash of closing tags is only looked for among the tags that have none of those.
 - The nearest angle bracket before a tag is looked for on the original page, even in code or in another tag's value. The letter after it has to be ASCII.
 - A rule is refused at its heading's line if it unwraps and moves text or has an instruction about values, if it writes what its `allow` lines forbid, or if it sets, changes or limits the values of the attribute that its text moves to.
-- Text that can't be a value is reported as lost text. A shortcode in it counts even if it has no rule or is in code, and is still rewritten by its own rule. A word that's taken for prose moves with the text, and is still in prose.csv.
+- Text that can't be a value is reported as lost text. A shortcode in it is still rewritten by its own rule.
 - A tag that has text to move, and has NAME once its attributes are renamed and its values named, is reported as having two attributes with one name, even if the two values are the same.
 - `--changes` also lists a shortcode whose only change is that it joins a new group.
 - Whitespace is space, tab, line feed, carriage return and form feed. `&nbsp;` and `<br>` aren't.

@@ -55,7 +55,7 @@ A rule is a heading with the old tag's name, and an instruction on each line bel
 
 Wherever the lines stand, attributes are renamed first. Then values are named and changed, text is moved, and values are added and checked against `allow values`, in that order. So NAME is an attribute's new name, in any case. Moved text goes after the last attribute, and then the additions, in the rule's order.
 
-Moved text keeps its bytes, without the whitespace at its two ends, and is written in double quotes. A tag that stands alone or encloses only whitespace has none to move, and only then does a `default` for NAME apply. A tag with text is left alone and reported if it already has NAME, or if the text holds a double quote, brackets that don't balance, a shortcode or a fenced block in Markdown. A rule is refused if it moves text twice or unwraps too, if its `allow` lines forbid NAME, or if it has a `set`, `change` or `allow values` for NAME.
+Moved text keeps its bytes, without the whitespace at its two ends, and is written in double quotes. A tag that stands alone or encloses only whitespace has none to move, and only then does a `default` for NAME apply. A tag with text is left alone and reported if it already has NAME, or if the text holds a double quote, a `[` or `]`, or a fenced block in Markdown. A rule is refused if it moves text twice or unwraps too, if its `allow` lines forbid NAME, or if it has a `set`, `change` or `allow values` for NAME.
 
 A value in a rule is always in double quotes, with no escapes, and can't hold `"`, `[` or `]`. It matches a page's value byte for byte, apart from its quotes. A rule is refused if `name values`, `set` or `default` writes a name that its own `allow` lines forbid, if it writes a value that they forbid, or if it has an instruction about values and unwraps. The new name in `rename attribute` isn't checked, so `rename attribute a to b` is accepted with `allow attributes a`, and each tag that has `a` is left alone. It can have one `name values`, with no name twice, and for each NAME one `set` or `default`, one `allow values`, and one `change` from each value.
 
@@ -80,7 +80,7 @@ A *phrase* is a tag with no closing tag whose first value is unnamed, such as `[
 - The slash in `[link url=/fees/]` closes the tag, and is no part of the value. An addition goes before it, as in `[link url=/fees lang="en"/]`, and the tag isn't left alone for that.
 - `change attribute` is accepted even if `allow attributes` leaves its attribute out. It then never applies, as each tag that has the attribute is left alone and reported.
 - A change can finish a damaged tag around it. In `[b x='see [a t="it's"] here']`, the apostrophe damages `[b`, so `[a …]` is seen as a tag. A rule that changes `it's` to `its` is applied, and on the revised page the new tag is part of x's value.
-- Text moves with any HTML, line breaks and brackets in prose that it has, as in `label="Form [PDF]"`. WordPress, unlike this command, ends a tag at its first `]`.
+- Text moves with any HTML and line breaks that it has.
 - In Markdown, a blank line at either end of moved text leaves the page too. That joins two paragraphs, so a stray backtick in one can then pair with a backtick in the other.
 - Privacy goes by the permission bits of the pages' folder and what's in it. The folders above it aren't looked at, and groups and access lists aren't copied, so what a page's group may read, the copy's group may.
 
@@ -93,7 +93,7 @@ Within those bounds, this is proved for every page and rule:
 - **Tags.** Reading a tag and writing it out gives back its exact bytes. A closing tag only goes with an earlier tag of its name. Pairing loses no tag, and uses none twice.
 - **Rewriting.** A tag and its attributes are renamed just as the rule says. A tag is only unwrapped if its rule says so and it has no attributes. Any other tag that encloses text keeps its closing tag, unless the text moves. Only a tag that ends up standing alone can gain a slash.
 - **Attributes.** They keep their order and the spaces between them. A value keeps its bytes, unless the rule changes it to another. `set` and `default` add just the attributes that the tag lacks, in the rule's order. Two attributes never come to share a name, unless the rule repeats one in `name values`, or among its `set` and `default` lines. Refusing such a rule is only tested.
-- **Moved text.** Text moves only if its tag's rule says so. It becomes the value of the attribute that the rule names, in double quotes, byte for byte but for the whitespace at its ends. That attribute comes after the old ones and before any additions, and no other has its name. Text never moves if it has a double quote, brackets that don't balance, or a tag that was taken for a shortcode. A widget that was taken for prose, such as `[year]` with no rule, does move with the text. Keeping a fenced block from moving is only tested.
+- **Moved text.** Text moves only if its tag's rule says so. It becomes the value of the attribute that the rule names, in double quotes, byte for byte but for the whitespace at its ends. That attribute comes after the old ones and before any additions, and no other has its name. Text never moves if it has a double quote, a `[` or a `]`. Keeping a fenced block from moving is only tested.
 - **What's left alone.** A tag is never rewritten or grouped if it has no rule, is damaged, closes nothing, overlaps another, or is in the code or comments that were found. But a shortcode inside a damaged tag's quotes can still be rewritten. A tag that's inside an HTML tag, as Limits defines that, never gains double quotes. Counting its quotes is only tested.
 - **Losses.** A tag is never rewritten if its rule would lose an attribute or enclosed text, and a loss is never reported where there would be none. Losses include a value that isn't allowed, a value that `set` would overwrite, and text that can't move.
 - **Prose.** A bare word is never rewritten or grouped unless its rule says `may be a bare word`. Nor is a phrase like `[map not to scale]` without `may have unnamed values`. Neither holds for a word or phrase that gets paired with a later closing tag.

@@ -324,9 +324,9 @@ test "text doesn't move into quotes inside an HTML tag, or from a tag that's in 
   expect migrated(button_rules, page) == page
 }
 
-test "brackets in prose move with the text" {
+test "text with brackets in prose stays" {
   text = each("Fees [1]", "[PDF]", "Form [it's new]", "[[u]]", "[[u]b[/u]]", "[ [] ]")
-  expect migrated(button_rules, "[button]{text}[/button][u]c[/u]") == "[button label=\"{text}\" /]c"
+  expect migrated(button_rules, "[button]{text}[/button][u]c[/u]") == "[button]{text}[/button]c"
 }
 
 test "text that holds a shortcode stays, and that shortcode follows its own rule" {

@@ -338,14 +338,17 @@ fn value_end(page: [u8], start: Size) -> Size? {
   if end > start { end } else { none }
 }
 
-// Says whether `text` is read back whole if it's written in double quotes.
+// Says whether `text` can be written in double quotes. WordPress ends a tag at its first ].
 pub fn fits_in_quotes(text: [u8]) -> Bool {
   claim result == is_quotable(text)
 
-  not text.has('"') and has_balanced_brackets(text)
+  // Stopping at the first bracket keeps nested tags from each being read to the end.
+  text.all(byte => byte is not '"' | '[' | ']')
 }
 
-pub spec fn is_quotable(text: [u8]) -> Bool { not text.has('"') and is_balanced(text) }
+pub spec fn is_quotable(text: [u8]) -> Bool {
+  not text.has('"') and not text.has('[') and not text.has(']')
+}
 
 spec fn is_balanced(text: [u8]) -> Bool {
   open_brackets(text) == 0 and every end in 0..=text.size { open_brackets(text[..end]) >= 0 }

@@ -199,7 +199,7 @@ table Piece | text: Str         | is_blank: Bool | can_move: Bool {
   odd_space | "\u{a0}"          | false          | true
   markup    | "<b>&quot;</b>"   | false          | true
   slash     | "x=/"             | false          | true
-  prose     | "[1] [sic] [[c]]" | false          | true
+  prose     | "[1] [sic] [[c]]" | false          | false
   quote     | `"`               | false          | false
   bracket   | "(0, 1]"          | false          | false
   widget    | "[c id=1 /]"      | false          | false

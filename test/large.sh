@@ -62,12 +62,14 @@ repeat '[m] a [/m]' > texts/flat.html
 repeat '[m t="a" /]' > expected-texts/flat.html
 { repeat '[m]'; printf '[m]a[/m]'; repeat '[/m]'; } > texts/deep.html
 { repeat '[m]'; printf '[m t="a" /]'; repeat '[/m]'; } > expected-texts/deep.html
-{ printf '[m]'; repeat '[sic]'; printf '[/m]'; } > texts/long.md
-{ printf '[m t="'; repeat '[sic]'; printf '" /]'; } > expected-texts/long.md
+{ printf '[m]'; repeat '(sic)'; printf '[/m]'; } > texts/long.md
+{ printf '[m t="'; repeat '(sic)'; printf '" /]'; } > expected-texts/long.md
+{ printf '[m]'; repeat '[sic]'; printf '[/m]'; } > texts/brackets.md
+cp texts/brackets.md expected-texts
 
 code=0
 "$PROGRAM" texts --rules rules --changes --out new-texts > printed || code=$?
 test "$code" = 1
 diff -qr expected-texts new-texts/pages
 test "$(grep -c ' -> ' printed)" = 100002
-test "$(grep -c 'lose the text' printed)" = 100000
+test "$(grep -c 'lose the text' printed)" = 100001
