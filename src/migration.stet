@@ -9,7 +9,7 @@ import ./shortcodes { Shortcode, has_no_empty_tag, is_in_code, overlaps, share_n
 import ./spans { Span, are_apart }
 import ./survey { Survey }
 import ./tags { Tag, has_escaped_bracket, spelling }
-import ./verdicts { Finding, is_justified, loses_nothing, makes_no_guess, moves_only_prose }
+import ./verdicts { Finding, is_justified, loses_nothing, makes_no_guess, moves_no_tag }
 
 pub data Migration {
   revised: List<u8>,
@@ -19,7 +19,7 @@ pub data Migration {
 }
 
 pub fn migrate(page: [u8], format: Format, rules: Rules, survey: Survey) -> Migration {
-  spec anchored = anchors.find_all(page, format, shortcodes.find_all(page, format), rules, survey)
+  spec anchored = anchors.find_all(page, format, rules)
 
   // The edits write the accepted tags' revisions and the groups' containers, and nothing else.
   claim every change in result.edits {
@@ -39,7 +39,7 @@ pub fn migrate(page: [u8], format: Format, rules: Rules, survey: Survey) -> Migr
   claim every group in result.groups { are_neighbors(page, group.members) }
   claim every group in result.groups { is_asked_for(result.findings, rules, group) }
   claim every finding in result.findings { loses_nothing(page, rules, finding) }
-  claim moves_only_prose(result.findings)
+  claim moves_no_tag(result.findings)
 
   // Every tag is judged, none is accepted in doubt or on a guess, and only accepted tags are
   // grouped.
@@ -101,7 +101,7 @@ fn inserting(at: Size, text: Str) -> Edit {
 fn tag_edits(findings: [Finding]) -> List<Edit> {
   proved require every finding in findings { has_no_empty_tag(finding.shortcode) }
   proved require share_no_bytes(findings.map(finding => finding.shortcode))
-  proved require moves_only_prose(findings)
+  proved require moves_no_tag(findings)
   claim never_overlap(result)
   claim every change in result { is_tag_edit(findings, change) }
   claim every finding in findings { has_tag_edits(result, finding) }
@@ -213,7 +213,7 @@ proof fn containers_split_no_tag(
 ) {
   require share_no_bytes(findings.map(finding => finding.shortcode))
   require every finding in findings { has_no_empty_tag(finding.shortcode) }
-  require moves_only_prose(findings)
+  require moves_no_tag(findings)
   require every group in new_groups {
     every member in group.members { is_accepted(findings, member) }
   }

@@ -15,8 +15,7 @@ pub type Verdict = prose | no_rule | doubted(Doubt) | refused(Loss) | accepted(R
 pub data Finding { shortcode: Shortcode, verdict: Verdict }
 
 pub fn judge_page(page: [u8], format: Format, rules: Rules, survey: Survey) -> List<Finding> {
-  spec page_anchors =
-    anchors.find_all(page, format, shortcodes.find_all(page, format), rules, survey)
+  spec page_anchors = anchors.find_all(page, format, rules)
   claim result.map(finding => finding.shortcode) == shortcodes.find_all(page, format)
   claim every finding in result { loses_nothing(page, rules, finding) }
   claim every finding in result { makes_no_guess(page, format, rules, finding) }
@@ -24,7 +23,7 @@ pub fn judge_page(page: [u8], format: Format, rules: Rules, survey: Survey) -> L
     is_justified(page, format, page_anchors, rules, survey, finding)
   }
 
-  claim moves_only_prose(result)
+  claim moves_no_tag(result)
   claim every finding in result {
     not (finding.gains_quotes() and is_in_html_tag(page, finding.shortcode.tag.span.start))
   }
@@ -36,7 +35,7 @@ pub fn judge_page(page: [u8], format: Format, rules: Rules, survey: Survey) -> L
     List<Size>()
   }
 
-  anchored = anchors.find_all(page, format, found, rules, survey)
+  anchored = anchors.find_all(page, format, rules)
   var findings = found.map(shortcode => Finding {
     shortcode,
     verdict: judge(page, format, loose, anchored, shortcode, rules, survey),
@@ -70,13 +69,11 @@ pub spec fn loses_nothing(page: [u8], rules: Rules, finding: Finding) -> Bool {
   }
 }
 
-// No shortcode vanishes into an attribute's value.
-pub spec fn moves_only_prose(findings: [Finding]) -> Bool {
+// No tag vanishes into an attribute's value.
+pub spec fn moves_no_tag(findings: [Finding]) -> Bool {
   every outer in findings {
     every inner in findings {
-      if outer.verdict is :accepted(revised)
-          and revised.moves_text
-          and inner.verdict is not :prose {
+      if outer.verdict is :accepted(revised) and revised.moves_text {
         not encloses_tag_of(outer.shortcode, inner.shortcode)
       }
     }
