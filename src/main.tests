@@ -363,6 +363,7 @@ test "a tag whose closing tag is misspelled is kept and reported" with scenarios
     c.html:1:1: left [staff] alone: it's unclear which tag a closing tag belongs to
 
     tag    enclosing  alone  rewritten  remaining
+    Staff          0      2          0          2
     staff          0      5          2          3
 
     Read 4 pages, and passed over 0 other files.
@@ -961,5 +962,52 @@ test "text that has a bracket stays, and its tag is reported" with scenarios {
 
     tag     enclosing  alone  rewritten  remaining
     button          4      0          1          3
+    """)
+}
+
+test "a named attribute in code, or a stray closing tag, shows a widget" with scenarios {
+  files: List<(Str, [u8])> = [
+    ("site/a.html", `[source lang="js"]<pre>x = 1[/source]</pre>`),
+    (
+      "site/b.html",
+      """
+        Fees [sic] [/accordion]
+        <!-- [gallery id=1] -->
+        <code>[b]x[/b] [/i] a[href]</code>
+        """,
+    ),
+  ]
+
+  scenarios.run(main, autostart: false, files: files, () => {
+    expect run_command("site") == CommandResult {
+      stdout: """
+        tag        enclosing  alone  rewritten  remaining
+        accordion          0      1          0          1
+        gallery            0      1          0          1
+        source             1      0          0          1
+
+        Read 2 pages, and passed over 0 other files.
+
+        """,
+    }
+  })
+}
+
+test "uses in code don't show that a tag stands alone" with scenarios {
+  pages: List<(Str, Str)> = [
+    ("a.html", "[tab title=a]Fees[/tab]"),
+    ("b.html", "<code>[tab title=b] [tab title=c]</code>"),
+    ("c.html", "[tab title=d]Dates"),
+  ]
+
+  expect_report("[tab]\nrename to panel\n", pages, """
+    a.html:1:1: [tab title=a] -> [panel title=a]
+
+    b.html:1:7: left [tab] alone: it's in an HTML comment or in code
+    b.html:1:21: left [tab] alone: it's in an HTML comment or in code
+    c.html:1:1: left [tab] alone: it's never closed, though this tag usually encloses text
+
+    tag  enclosing  alone  rewritten  remaining
+    tab          1      3          1          3
     """)
 }
