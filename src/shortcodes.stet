@@ -96,11 +96,11 @@ pub spec fn doubts_code(found: [Shortcode], code: [Span]) -> Bool {
 }
 
 pub spec fn is_in_code(shortcode: Shortcode, code: [Span]) -> Bool {
-  if shortcode.tag.has_backslash or shortcode.closer?.has_backslash == true { return true }
-  any span in code {
-    span.start <= shortcode.tag.span.start < span.end
-      or (shortcode.closer is some(closer) and span.start <= closer.span.start < span.end)
-  }
+  counts_as_code(shortcode.tag, code) or counts_as_code(shortcode.closer else shortcode.tag, code)
+}
+
+pub spec fn counts_as_code(tag: Tag, code: [Span]) -> Bool {
+  tag.has_backslash or any span in code { span.start <= tag.span.start < span.end }
 }
 
 pub spec fn doubts_overlaps(found: [Shortcode]) -> Bool {

@@ -2,7 +2,8 @@
 // enclose text. One page can't show that [tab] has lost its closing tag, or that [sic] is prose.
 import ./markup { Format }
 import ./rule { Rule }
-import ./shortcodes { Doubt, Shortcode, is_in_code }
+import ./shortcodes { Doubt, Shortcode, counts_as_code, is_in_code }
+import ./spans { Span }
 import ./tags { Tag }
 
 // Counts only the uses that prose wouldn't have.
@@ -55,10 +56,17 @@ spec fn has_learned(
 
 spec fn shows_shortcode(page: [u8], format: Format, found: [Shortcode], name: Str) -> Bool {
   any shortcode in found {
-    shortcode.tag.name == name
-      and not is_in_code(shortcode, markup.code_spans(page, format))
-      and (not looks_like_prose(shortcode) or tags.is_damaged_widget(page, shortcode.tag))
+    shortcode.tag.name == name and is_evidence(page, markup.code_spans(page, format), shortcode)
   }
+}
+
+// A named attribute counts anywhere, and a closing tag wherever it isn't in code itself.
+spec fn is_evidence(page: [u8], code: [Span], shortcode: Shortcode) -> Bool {
+  last = shortcode.closer else shortcode.tag
+  if any attribute in shortcode.tag.attributes { attribute.name is not none } { return true }
+  if last.kind is :closing and not counts_as_code(last, code) { return true }
+  not is_in_code(shortcode, code)
+    and (not looks_like_prose(shortcode) or tags.is_damaged_widget(page, shortcode.tag))
 }
 
 // Prose has no closing tag, no slash and no named attribute.
