@@ -8,7 +8,7 @@
 2. Brackets in my prose aren't taken for a widget. If the command can't tell, it leaves them and says so, unless my rule says that the tag may look like that.
 3. No attribute and no enclosed text is lost. A tag whose rule would lose one is left as it was, and reported.
 4. Neighbors are grouped only when nothing but whitespace separates them.
-5. Every shortcode that wasn't rewritten is in the inventory.
+5. Every shortcode that wasn't rewritten is in the inventory. An undamaged tag with a named attribute is never listed as prose.
 6. My original pages are never written to, and I get the whole output or none of it.
 7. A bare word is never renamed, removed or made a member of a group unless its rule says `may be a bare word`. Nor is a phrase, unless it says `may have unnamed values`.
 8. Every bare word or phrase that has a rule and is left alone is reported.
@@ -27,7 +27,7 @@
 - A tag with no neighbor gets a container too, unless its rule asks for a larger group.
 - The inventory lists only the shortcodes that weren't rewritten, and not the new ones.
 - A tag's name is any run of letters, digits, `_` and `-` that has a letter and doesn't begin with `-`. So `[2nd ed.]` is listed as prose, and `[1]` and `[2026-27]` aren't listed. Its case matters. An attribute's case doesn't.
-- A name is a shortcode if it has a rule, or the site ever closes it, self-closes it or gives it a named attribute, outside code and comments. In a damaged tag, only the first attribute counts. A heading with no instructions is a rule too.
+- A name is a shortcode if it has a rule, if an undamaged tag anywhere gives it a named attribute, or if it has a closing slash or a closing tag, even a stray one, outside code and comments. In a damaged tag, only the first attribute counts, and only if neither that tag nor its closing tag is in code or a comment. A heading with no instructions is a rule too.
 - An unclosed tag with named attributes stands alone if the site has more of those than pairs of its name. A bare word or a phrase does only if the site has no such pairs and its rule doesn't unwrap.
 - `items[map]`, `[map](/campus)`, `[map]:` and a Markdown link's label may be prose, so they're left alone, even under `may be a bare word`. The same goes for a phrase, even under `may have unnamed values`.
 - A subscript comes straight after an ASCII letter, a digit or `_`, or straight after a subscript that holds nothing else, as in `x[1][map]` and `x[][map]`.

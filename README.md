@@ -97,7 +97,7 @@ Within those bounds, this is proved for every page and rule:
 - **What's left alone.** A tag is never rewritten or grouped if it has no rule, is damaged, closes nothing, overlaps another, or is in the code or comments that were found. But a shortcode inside a damaged tag's quotes can still be rewritten. A tag that's inside an HTML tag, as Limits defines that, never gains double quotes. Counting its quotes is only tested.
 - **Losses.** A tag is never rewritten if its rule would lose an attribute or enclosed text, and a loss is never reported where there would be none. Losses include a value that isn't allowed, a value that `set` would overwrite, and text that can't move.
 - **Prose.** A bare word is never rewritten or grouped unless its rule says `may be a bare word`. Nor is a phrase like `[map not to scale]` without `may have unnamed values`. Neither holds for a word or phrase that gets paired with a later closing tag.
-- **What's taken for prose.** A name is never taken for prose if it has a rule, or if the site uses it in a pair of tags, with a closing slash or with a named attribute. A use doesn't count if either of its tags is in code or a comment, and nor does a closing tag on its own. Seeing a named attribute in a damaged tag is only tested.
+- **What's taken for prose.** A name is never taken for prose if it has a rule, if an undamaged tag gives it a named attribute, even in code or a comment, or if it has a closing slash or a closing tag outside those, even a stray one. Seeing a named attribute in a damaged tag is only tested.
 - **Groups.** Nothing but whitespace separates the members. Each member's rule names that container, and the group is large enough for one of those rules.
 - **The inventory.** Each tag that wasn't rewritten or taken for prose is added once, with its page and its status, and is still there at the end of the run. If it has a rule, but is in doubt or would lose something, it's marked as left alone, with a reason. That includes bare words.
 - **Changes.** A page's list of changes has each rewritten shortcode once, in order, and nothing else. Each entry has the old opening tag, and the new one as it's spelled on the revised page. It's only tested that `--changes` prints these lists, and names the right container.

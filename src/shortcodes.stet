@@ -238,6 +238,11 @@ pub fn Shortcode.has_only_tags_in(self, code: [Span]) -> Bool {
   is_sample(@tag, code) and is_sample(@closer else @tag, code)
 }
 
+pub fn Shortcode.has_closing_tag_outside(self, code: [Span]) -> Bool {
+  last = @closer else @tag
+  last.kind is :closing and not is_sample(last, code)
+}
+
 fn is_sample(tag: Tag, code: [Span]) -> Bool { tag.has_backslash or begins_in(tag, code) }
 
 fn begins_in(tag: Tag, sorted: [Span]) -> Bool {

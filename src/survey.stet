@@ -9,9 +9,8 @@ import ./tags { Tag }
 // Counts only the uses that prose wouldn't have.
 type Usage {
   enclosing: Size = 0,
-  self_closing: Size = 0,
   alone_with_attributes: Size = 0,
-  damaged: Size = 0,
+  other: Size = 0,  // These don't count towards whether a tag stands alone.
 }
 
 pub type Survey { by_name: Map<Text, Usage> }
@@ -27,16 +26,19 @@ pub fn Survey.add_page(edit self, page: [u8], format: Format) {
   for at, shortcode in found {
     invariant has_learned(old self, self, page, format, found[..at])
 
-    if shortcode.has_tag_in(code) { continue }
     edit usage = @by_name.get_or_insert(shortcode.tag.name, Usage {})
-    if shortcode.closer is not none {
+    if shortcode.has_tag_in(code) {
+      if shortcode.tag.has_named_attribute() or shortcode.has_closing_tag_outside(code) {
+        usage.other += 1
+      }
+    } else if shortcode.closer is not none {
       usage.enclosing += 1
-    } else if shortcode.tag.kind is :self_closing {
-      usage.self_closing += 1
+    } else if shortcode.tag.kind is :self_closing | :closing {
+      usage.other += 1
     } else if shortcode.tag.has_named_attribute() {
       usage.alone_with_attributes += 1
     } else if tags.is_damaged_widget(page, shortcode.tag) {
-      usage.damaged += 1
+      usage.other += 1
     }
   }
 }

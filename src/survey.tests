@@ -11,17 +11,29 @@ fn doubt_about(page: Str, elsewhere: Str = "", rule: Rule = Rule {}) -> Doubt? {
 
 test "a name is a shortcode if it's ever closed or given a named attribute" {
   survey = survey_of(["[a]x[/a] [b /]", "[c id=1] [sic] [see below] [/tmp] <pre>[i j=1]</pre>"])
-  expect survey.is_shortcode(each("a", "b", "c"))
-  expect not survey.is_shortcode(each("sic", "see", "tmp", "i", "unseen"))
+  expect survey.is_shortcode(each("a", "b", "c", "tmp", "i"))
+  expect not survey.is_shortcode(each("sic", "see", "unseen"))
 }
 
-test "damage doesn't change whether a name is a shortcode" {
+test "a closing tag or slash only shows a shortcode if it's outside code itself" {
+  survey = survey_of(["<pre>[a]</pre>[/a] [b]<pre>[/b] [c]x[/c] [/d] [e /]</pre> [/ f]"])
+  expect survey.is_shortcode("a")
+  expect not survey.is_shortcode(each("b", "c", "d", "e", "f"))
+}
+
+test "a phrase with a named attribute or an address's slash still shows a shortcode" {
+  expect survey_of([each("[a of n=30]", "[a at uni.example/]")]).is_shortcode("a")
+}
+
+test "outside code, damage doesn't change whether a name is a shortcode" {
   space = each(" ", "\n", "&nbsp;", "\u{a0} ", "<br />\n")
   name = each("", "id=", "id = ")
   value = each("b", `"b"`, `"b`, "“b”", "b&nbsp;c", `"b","c"`, `<a href="b">c</a>`)
   page = "[a{space}{name}{value}]"
   expect survey_of([page]).is_shortcode("a") == (name != "")
-  expect not survey_of(["<pre>{page}</pre>"]).is_shortcode("a")
+
+  is_whole = space is " " | "\n" and value is "b" | `"b"`
+  expect survey_of(["<pre>{page}</pre>"]).is_shortcode("a") == (name != "" and is_whole)
 }
 
 test "a tag that's never closed anywhere stands alone" {
