@@ -2,6 +2,7 @@
 
 ## Open questions about the spec
 - **Should a phrase with an equals sign count towards whether other tags stand alone?** It still does, since the ticket only changes how the phrase itself is judged. So `[tab of the n=30 trial]` can tip the count, and an unclosed `[tab title=a]` is then rewritten.
+- **Should prose with an equals sign be suspected of taking another tag's closing tag?** It isn't, since the ticket's phrase has no closing tag. So in `[video id=1]See [video of n=30] here[/video]`, the second tag is rewritten, though `[video of the trial]` there is left alone.
 
 ## Rules that must always hold
 1. Nothing on my page changes outside the tags that were rewritten, not even one byte.
@@ -19,7 +20,7 @@
 13. A rewritten tag reads back with exactly the names and values that its rule gave it.
 14. `--changes` lists each rewritten shortcode once, with the opening tag that `--out` writes.
 15. Text moves only where my rule says so, never holds a bracket, and isn't also left on the page.
-16. A rules file without `move text to attribute` gives the same pages and lists as it did before there was one.
+16. Moving text has no effect on the pages or lists of a rules file that has no `move text to attribute`.
 
 ## Other rules
 - The syntax is WordPress's, within the limits in README.md.

@@ -76,13 +76,32 @@ A *phrase* is a tag with no closing tag whose first value is unnamed, such as `[
 - Files that end in .markdown are only pages with `--extension markdown`.
 - `--out` needs the folder's name, and refuses `.`.
 - Only the nearest brackets keep a shortcode from being unwrapped, so `[map x="[1]" [u]new[/u] id=1]` still becomes a tag.
-- A tag counts as inside an HTML tag just if the nearest angle bracket before it is a `<` followed by a letter. So the one in `<a title="a > b" href="[link id=5]">` can still gain double quotes, and one after `x<y` in prose can't. New apostrophes aren't looked for, and nothing in a rule's value is escaped for HTML or Markdown.
+- A tag counts as inside an HTML tag just if the nearest angle bracket before it is a `<` followed by a letter. So the one in `<a title="a > b" href="[link id=5]">` can still gain double quotes, and one after `x<y` in prose can't. One in Markdown's front matter or a link's title can gain them too. New apostrophes aren't looked for, and nothing in a rule's value is escaped for HTML or Markdown.
 - The slash in `[link url=/fees/]` closes the tag, and is no part of the value. An addition goes before it, as in `[link url=/fees lang="en"/]`, and the tag isn't left alone for that.
 - `change attribute` is accepted even if `allow attributes` leaves its attribute out. It then never applies, as each tag that has the attribute is left alone and reported.
 - A change can finish a damaged tag around it. In `[b x='see [a t="it's"] here']`, the apostrophe damages `[b`, so `[a …]` is seen as a tag. A rule that changes `it's` to `its` is applied, and on the revised page the new tag is part of x's value.
-- Text moves with any HTML and line breaks that it has.
+- Text moves with any HTML and line breaks that it has, even a `</strong>` or a quote's `>` marks that belong to the page. If a word in prose gets a stray closing tag, all the text between them can move.
 - In Markdown, a blank line at either end of moved text leaves the page too. That joins two paragraphs, so a stray backtick in one can then pair with a backtick in the other.
 - Privacy goes by the permission bits of the pages' folder and what's in it. The folders above it aren't looked at, and groups and access lists aren't copied, so what a page's group may read, the copy's group may.
+- A tag can get a second container if its own has a slip of case, ends in an address's slash, or has a commented-out closing tag before that tag.
+- Two rules with the same new name can nest a tag in one of its own name, which WordPress pairs differently.
+- A `<br />` after an unquoted value is read as values, so `change attribute` misses that value, and `name values` can write `<br q=/>`.
+- Rules are UTF-8, whatever the page is, so an accented value is written and matched as UTF-8. In Shift-JIS, an addition can split a letter. No tags are seen in UTF-16 that has no byte-order mark.
+- A lone carriage return doesn't end a line of rules, or count in a line number. A byte-order mark counts as a column.
+- `--changes` shows `�` for a line break, or a letter that isn't UTF-8. The CSV files add apostrophes so that a spreadsheet runs no formula, as in `51.5,'-0.12`. The pages get the right bytes.
+
+Telling prose and samples from widgets is a guess, which goes wrong in these ways:
+- Prose whose first value is named, such as `[video n=30]`, is rewritten unless it's in Markdown and `(` follows. That goes for a link's label too. A widget such as `[video x7 size=big]` or `[video intro.mp4/]` is a phrase.
+- Prose that gets a closing tag is no phrase. In `[video id=1]See [video of n=30] here[/video]`, the second tag is rewritten.
+- In Markdown, the widget in `[video id=2](new)` is left alone. The link `[video url=/talks/](/t)` has a closing slash, and is rewritten.
+- Under `may be a bare word`, `x["a"][video]` and the link `[video][1]` are rewritten, and the widget in `text[b][video]` isn't.
+- Backslashes aren't counted, so in Markdown `\\[video id=1]` and `[video dir=C:\]` are samples. `\[toc\]` and `\[/note\]` are plain text, and aren't listed.
+- A fenced block doesn't end with its list or quote. With no closing fence, it runs to the page's end, or to a later block's opening fence, whose sample is then rewritten.
+- A stray backtick in a heading or a list item can pair with one on the next line, and leave a sample there to be rewritten. Samples in `[code]`, `[sourcecode]`, `<tt>` and `<xmp>` are rewritten too.
+- Text that resembles a code element, as in `<img alt="The <style> tag">`, is taken for one, which may run to the page's end.
+- A closing tag such as `[\staff]`, `[ /staff]` or `[/staff id=1]` is text. It stays, unreported, when its opening tag is rewritten.
+- Tags aren't seen between the two samples `[[tab]` and `[/tab]]`, which make one escape, or if an invisible character such as U+FEFF follows the name.
+- With no rules, one `[/tmp]`, `[see n=30]` or `[see https://uni.example/]` puts each use of that name in the inventory. A widget is still in prose.csv if each use has a tag in code, no closing tag outside it, and no named attribute that can be read.
 
 ## What's proved, and what's tested
 
@@ -94,12 +113,12 @@ Within those bounds, this is proved for every page and rule:
 - **Rewriting.** A tag and its attributes are renamed just as the rule says. A tag is only unwrapped if its rule says so and it has no attributes. Any other tag that encloses text keeps its closing tag, unless the text moves. Only a tag that ends up standing alone can gain a slash.
 - **Attributes.** They keep their order and the spaces between them. A value keeps its bytes, unless the rule changes it to another. `set` and `default` add just the attributes that the tag lacks, in the rule's order. Two attributes never come to share a name, unless the rule repeats one in `name values`, or among its `set` and `default` lines. Refusing such a rule is only tested.
 - **Moved text.** Text moves only if its tag's rule says so. It becomes the value of the attribute that the rule names, in double quotes, byte for byte but for the whitespace at its ends. That attribute comes after the old ones and before any additions, and no other has its name. Text never moves if it has a double quote, a `[` or a `]`. Keeping a fenced block from moving is only tested.
-- **What's left alone.** A tag is never rewritten or grouped if it has no rule, is damaged, closes nothing, overlaps another, or is in the code or comments that were found. But a shortcode inside a damaged tag's quotes can still be rewritten. A tag that's inside an HTML tag, as Limits defines that, never gains double quotes. Counting its quotes is only tested.
+- **What's left alone.** A tag is never rewritten or grouped if it has no rule, is damaged, closes nothing, overlaps another, or is in the code or comments that were found. In Markdown, nor is one that was found to have a backslash before a bracket. But a shortcode inside a damaged tag's quotes can still be rewritten. A tag that's inside an HTML tag, as Limits defines that, never gains double quotes. Counting its quotes is only tested.
 - **Losses.** A tag is never rewritten if its rule would lose an attribute or enclosed text, and a loss is never reported where there would be none. Losses include a value that isn't allowed, a value that `set` would overwrite, and text that can't move.
-- **Prose.** A bare word is never rewritten or grouped unless its rule says `may be a bare word`. Nor is a phrase like `[map not to scale]` without `may have unnamed values`. Neither holds for a word or phrase that gets paired with a later closing tag.
+- **Prose.** A bare word is never rewritten or grouped unless its rule says `may be a bare word`. Nor is a phrase without `may have unnamed values`, even if it has an equals sign or ends in an address's slash. In Markdown, a tag with no closing slash never is if `(` comes straight after it. None of that holds for prose that gets paired with a later closing tag. Recognizing an address is only tested.
 - **What's taken for prose.** A name is never taken for prose if it has a rule, if an undamaged tag gives it a named attribute, even in code or a comment, or if it has a closing slash or a closing tag outside those, even a stray one. Seeing a named attribute in a damaged tag is only tested.
 - **Groups.** Nothing but whitespace separates the members. Each member's rule names that container, and the group is large enough for one of those rules.
-- **The inventory.** Each tag that wasn't rewritten or taken for prose is added once, with its page and its status, and is still there at the end of the run. If it has a rule, but is in doubt or would lose something, it's marked as left alone, with a reason. That includes bare words.
+- **The inventory.** Each tag that wasn't rewritten or taken for prose is added once, with its page and its status, and is still there at the end of the run. If it has a rule, but is in doubt or would lose something, it's marked as left alone, with a reason. That includes bare words, phrases and samples.
 - **Changes.** A page's list of changes has each rewritten shortcode once, in order, and nothing else. Each entry has the old opening tag, and the new one as it's spelled on the revised page. It's only tested that `--changes` prints these lists, and names the right container.
 - **Warnings.** A run that finishes prints a line for each tag that it left alone, with the place, name and reason that the inventory has. It exits with 0 if it left none alone and skipped no file, and otherwise with 1.
 - **Files.** Without `--out`, no file is changed. With it, nothing is saved until that folder has been found to be outside the pages.
@@ -108,11 +127,11 @@ Checked on every run: nothing is written but the `--out` folder, which is built 
 
 Only tested:
 - Reading the rules, and finding, reading and surveying the pages.
-- Finding every tag, escape, comment, code element, backtick span and fenced block, deciding that a tag is damaged, splitting a tag into its attributes, and choosing which tag of its name a closing tag goes to.
+- Finding every tag, escape, backslash before a bracket, comment, code element, backtick span and fenced block, deciding that a tag is damaged, splitting a tag into its attributes, and choosing which tag of its name a closing tag goes to.
 - That a rewritten tag reads back with the names and values that its rule gave it, taking the quotes off a page's value to match it, and the quotes and spacing that a changed value gets.
 - That a word in prose or a sample in code doesn't take a real tag's closing tag.
 - That a tag is left alone if a slip of case or spacing decides its closing tag.
-- The other doubts, such as a tag that's never closed, a subscript or a link.
+- The other doubts, such as a tag that's never closed, a subscript or a link's label.
 - That the tags which should be rewritten are.
 - That the revised page's brackets pair up as they should, which takes in adding slashes, holding back a tag that could clash or is between brackets, and the order of two containers that touch.
 - Finding every group, and each just once.
