@@ -96,7 +96,10 @@ pub fn Survey.doubt(self, page: [u8], format: Format, shortcode: Shortcode, rule
   }
 
   // The survey adds no doubt about a tag that's closed.
-  claim if is_closed(shortcode) { result == shortcode.doubt }
+  claim if shortcode.closer is not none { result == shortcode.doubt }
+  claim if shortcode.tag.kind is :self_closing and not shortcode.is_phrase() {
+    result == shortcode.doubt
+  }
 
   tag = shortcode.tag
   if shortcode.doubt is not none { return shortcode.doubt }

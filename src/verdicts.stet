@@ -3,7 +3,7 @@ import ./anchors { is_anchored }
 import ./markup { Format }
 import ./revision { Loss, Revision, follows_rule, keeps_all, keeps_text, would_lose }
 import ./rule { Rule, Rules }
-import ./shortcodes { Doubt, Shortcode }
+import ./shortcodes { Doubt, Shortcode, was_read_from }
 import ./spans { only_whitespace }
 import ./survey { Survey }
 import ./tags { Tag }
@@ -46,7 +46,9 @@ pub fn judge_page(page: [u8], format: Format, rules: Rules, survey: Survey) -> L
   // A tag that's held back keeps its old name, which may clash with another's new one.
   while hold_back_clashes(edit findings, rules) {}
   prove every finding in findings { loses_nothing(page, rules, finding) }
+  prove every finding in findings { is_justified(page, format, anchored, rules, survey, finding) }
   add_slashes(edit findings, rules)
+  proof brackets_keep_tags(page, rules, findings)
   findings
 }
 
@@ -77,6 +79,18 @@ pub spec fn moves_no_tag(findings: [Finding]) -> Bool {
         not encloses_tag_of(outer.shortcode, inner.shortcode)
       }
     }
+  }
+}
+
+// Each tag begins with a bracket, and text that moves has none.
+proof fn brackets_keep_tags(page: [u8], rules: Rules, findings: [Finding]) {
+  require every finding in findings { was_read_from(page, finding.shortcode) }
+  require every finding in findings { loses_nothing(page, rules, finding) }
+  claim moves_no_tag(findings)
+
+  prove every finding in findings {
+    page.get(finding.shortcode.tag.span.start) == '['
+      and page.get((finding.shortcode.closer else finding.shortcode.tag).span.start) == '['
   }
 }
 
