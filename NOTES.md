@@ -1,9 +1,5 @@
 # Notes
 
-## Open questions about the spec
-- **Should a phrase with an equals sign count towards whether other tags stand alone?** It still does, since the ticket only changes how the phrase itself is judged. So `[tab of the n=30 trial]` can tip the count, and an unclosed `[tab title=a]` is then rewritten.
-- **Should prose with an equals sign be suspected of taking another tag's closing tag?** It isn't, since the ticket's phrase has no closing tag. So in `[video id=1]See [video of n=30] here[/video]`, the second tag is rewritten, though `[video of the trial]` there is left alone.
-
 ## Rules that must always hold
 1. Nothing on my page changes outside the tags that were rewritten, not even one byte.
 2. Brackets in my prose aren't taken for a widget. If the command can't tell, it leaves them and says so, unless my rule says that the tag may look like that.

@@ -92,7 +92,8 @@ A *phrase* is a tag with no closing tag whose first value is unnamed, such as `[
 
 Telling prose and samples from widgets is a guess, which goes wrong in these ways:
 - Prose whose first value is named, such as `[video n=30]`, is rewritten unless it's in Markdown and `(` follows. That goes for a link's label too. A widget such as `[video x7 size=big]` or `[video intro.mp4/]` is a phrase.
-- Prose that gets a closing tag is no phrase. In `[video id=1]See [video of n=30] here[/video]`, the second tag is rewritten.
+- Prose that gets a closing tag is no phrase. In `[video id=1]See [video of n=30] here[/video]`, the second tag is rewritten, though `[video of the trial]` there is left alone.
+- A phrase with a named attribute counts towards whether other tags stand alone. So `[tab of the n=30 trial]` can tip the count, and an unclosed `[tab title=a]` is then rewritten.
 - In Markdown, the widget in `[video id=2](new)` is left alone. The link `[video url=/talks/](/t)` has a closing slash, and is rewritten.
 - Under `may be a bare word`, `x["a"][video]` and the link `[video][1]` are rewritten, and the widget in `text[b][video]` isn't.
 - Backslashes aren't counted, so in Markdown `\\[video id=1]` and `[video dir=C:\]` are samples. `\[toc\]` and `\[/note\]` are plain text, and aren't listed.
