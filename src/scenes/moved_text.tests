@@ -161,3 +161,27 @@ test "a rule that can't move text exits with 2" with scenarios {
     expect run_command("site --rules rules --changes") == refusal("rules:{message}")
   })
 }
+
+test "a fenced block stays, in a Markdown page that --extension chose" with scenarios {
+  rules = "[button]\nmove text to attribute label\n"
+  pages: List<(Str, Str)> = [
+    ("a.markdown", "[button url=a]\n~~~\nls\n~~~\n[/button]\n[button url=b]Run `ls`[/button]\n"),
+    ("b.PHP", "[button url=c]Go[/button]\n"),
+    ("c.html", "[button url=d]Go[/button]\n"),
+  ]
+
+  with_site(rules, pages, () => {
+    extensions = "--extension markdown --extension .php"
+    expect_run("site --rules rules --changes {extensions}", exit_code: 1, printed: """
+      a.markdown:6:1: [button url=b] -> [button url=b label="Run `ls`" /]
+      b.PHP:1:1: [button url=c] -> [button url=c label="Go" /]
+
+      a.markdown:1:1: left [button] alone: its rule would lose the text that it encloses
+
+      tag     enclosing  alone  rewritten  remaining
+      button          3      0          2          1
+
+      Read 2 pages, and passed over 1 other file.
+      """)
+  })
+}

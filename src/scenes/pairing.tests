@@ -1,5 +1,5 @@
 // Which tags pair up, on the original page and on the revised one.
-import server/scenarios { read_file }
+import server/scenarios { CommandResult, read_file, run_command }
 import ./setup { expect_run, with_site }
 
 test "a tag in a value is just text, and a closing tag goes to the nearest" with scenarios {
@@ -91,5 +91,89 @@ test "a shortcode between brackets isn't unwrapped" with scenarios {
       """)
 
     expect read_file("new/pages/a.html") == revised
+  })
+}
+
+test "a tag that overlaps, is damaged or closes nothing is reported" with scenarios {
+  rules = "[notice]\nrename to callout\n[center]\nunwrap\n"
+  page = """
+    [center][notice]a[/center][/notice]
+    [notice type=“red”]b[/notice]
+    c[/center]
+    [notice type=info]d[/notice]
+
+    """
+
+  with_site(rules, [("a.html", page)], () => {
+    expect_run("site --rules rules --changes", exit_code: 1, printed: """
+      a.html:4:1: [notice type=info] -> [callout type=info]
+
+      a.html:1:1: left [center] alone: it overlaps another shortcode
+      a.html:1:9: left [notice] alone: it overlaps another shortcode
+      a.html:2:1: left [notice] alone: its attributes can't be read
+      a.html:3:2: left [center] alone: it closes a tag that wasn't opened
+
+      tag     enclosing  alone  rewritten  remaining
+      center          1      1          0          2
+      notice          3      0          1          2
+
+      Read 1 page, and passed over 0 other files.
+      """)
+  })
+}
+
+test "a renamed tag doesn't pair with one that had its new name" with scenarios {
+  rules = "[notice]\nrename to callout\n[staff]\nrename to person\n"
+  pages: List<(Str, Str)> = [
+    ("a.html", "[notice]See the [callout] below.[/notice]\n"),
+    ("b.html", "[person][staff id=1]Dean[/person]\n"),
+    ("c.html", "[notice]Closed.[/notice] [callout]\n"),
+  ]
+
+  with_site(rules, pages, () => {
+    expect_run("site --rules rules --changes", exit_code: 1, printed: """
+      b.html:1:9: [staff id=1] -> [person id=1 /]
+      c.html:1:1: [notice] -> [callout]
+
+      a.html:1:1: left [notice] alone: a closing tag that its rule writes could pair with another tag on the page
+
+      tag     enclosing  alone  rewritten  remaining
+      notice          2      0          1          1
+      person          1      0          0          1
+      staff           0      1          1          0
+
+      Read 3 pages, and passed over 0 other files.
+      """)
+  })
+}
+
+test "a later run pairs each new container's tags" with scenarios {
+  rules = "[tab]\nrename to panel\ngroup in tabs\n[tabset]\nrename to tabs\n"
+  page = "[tabset][tab]a[/tab][/tabset]\r\n[tab]b[/tab]\r\n[tab]c[/tab]<br />[tab]d[/tab]\r\n"
+  with_site(rules, [("law/a.html", page)], () => {
+    expect_run("site --rules rules --changes --out new", exit_code: 0, printed: """
+      law/a.html:1:1: [tabset] -> [tabs]
+      law/a.html:1:9: [tab] -> [panel]
+      law/a.html:2:1: [tab] -> [panel] in [tabs]
+      law/a.html:3:1: [tab] -> [panel] in [tabs]
+      law/a.html:3:19: [tab] -> [panel] in [tabs]
+
+      tag     enclosing  alone  rewritten  remaining
+      tab             4      0          4          0
+      tabset          1      0          1          0
+
+      Read 1 page, and passed over 0 other files.
+      """)
+
+    expect run_command("site --out new")
+      == CommandResult { exit_code: 3, stderr: "shortcodes: new: it already exists\n" }
+
+    expect_run("new/pages", exit_code: 0, printed: """
+      tag    enclosing  alone  rewritten  remaining
+      panel          4      0          0          4
+      tabs           3      0          0          3
+
+      Read 1 page, and passed over 0 other files.
+      """)
   })
 }

@@ -191,3 +191,32 @@ test "a second subscript or a link's label may be prose, whatever the rule allow
       """)
   })
 }
+
+test "a phrase's named attribute can tip the count, or take a closing tag" with scenarios {
+  rules = "[tab]\nrename to panel\n[video]\nrename to media\n"
+  pages: List<(Str, Str)> = [
+    ("a.html", "[tab title=a]Fees[/tab]\n[tab of the n=30 trial]\n"),
+    ("b.html", "[tab title=b]Dates\n"),
+    ("c.html", "[video id=1]See [video of n=30] here[/video]\n"),
+    ("d.html", "[video id=2]See [video of the trial] here[/video]\n"),
+  ]
+
+  with_site(rules, pages, () => {
+    expect_run("site --rules rules --changes", exit_code: 1, printed: """
+      a.html:1:1: [tab title=a] -> [panel title=a]
+      b.html:1:1: [tab title=b] -> [panel title=b]
+      c.html:1:17: [video of n=30] -> [media of n=30]
+
+      a.html:2:1: left [tab] alone: it may be prose
+      c.html:1:1: left [video] alone: it's never closed, though this tag usually encloses text
+      d.html:1:1: left [video] alone: it's unclear which tag a closing tag belongs to
+      d.html:1:17: left [video] alone: it's unclear which tag a closing tag belongs to
+
+      tag    enclosing  alone  rewritten  remaining
+      tab            1      2          2          1
+      video          2      2          1          3
+
+      Read 4 pages, and passed over 0 other files.
+      """)
+  })
+}

@@ -96,3 +96,28 @@ test "a tag whose bracket Markdown escapes is a sample" with scenarios {
       """)
   })
 }
+
+test "doubled brackets hide a tag, and backslashes make a sample in Markdown" with scenarios {
+  rules = "[video]\nrename to media\n"
+  pages: List<(Str, Str)> = [
+    (
+      "a.md",
+      "[[video id=1]] [[note][video id=2][/note]]\n\\[video id=\"3\"\\] and \\[video\\]\n[video id=4]\n",
+    ),
+    ("b.html", "\\[video id=\"5\"\\]\n"),
+  ]
+
+  with_site(rules, pages, () => {
+    expect_run("site --rules rules --changes", exit_code: 1, printed: """
+      a.md:3:1: [video id=4] -> [media id=4]
+
+      a.md:2:2: left [video] alone: it's in an HTML comment or in code
+      b.html:1:2: left [video] alone: its attributes can't be read
+
+      tag    enclosing  alone  rewritten  remaining
+      video          0      3          1          2
+
+      Read 2 pages, and passed over 0 other files.
+      """)
+  })
+}
