@@ -1,6 +1,7 @@
 // Finds the runs of neighbors that go into a new container.
 import ./markup { Format }
 import ./rule { Grouping, Rules }
+import ./shortcodes { has_only_sample_tags }
 import ./spans { Span, only_whitespace, whitespace }
 import ./verdicts { Finding }
 
@@ -110,7 +111,7 @@ fn candidates(findings: [Finding], rules: Rules, code: [Span]) -> Map<Size, Cand
       if not is_contained { by_start[span.start] = Candidate { span, grouping } }
     }
 
-    if finding.closing_name() is not none and not finding.shortcode.has_only_tags_in(code) {
+    if finding.closing_name() is not none and not has_only_sample_tags(finding.shortcode, code) {
       ancestors.push(index)
     }
   }

@@ -5,10 +5,10 @@ import ./groups { Group, are_neighbors, is_accepted, is_asked_for }
 import ./markup { Format }
 import ./revision { Revision }
 import ./rule { Rules }
-import ./shortcodes { Shortcode, has_no_empty_tag, is_in_code, overlaps, share_no_bytes }
+import ./shortcodes { Shortcode, has_no_empty_tag, involves_sample, overlaps, share_no_bytes }
 import ./spans { Span, are_apart }
 import ./survey { Survey }
-import ./tags { Tag, has_escaped_bracket, spelling }
+import ./tags { Tag, has_backslash_before_bracket, spelling }
 import ./verdicts { Finding, is_justified, loses_nothing, makes_no_guess, moves_no_tag }
 
 pub data Migration {
@@ -128,12 +128,12 @@ fn replacing(span: Span, replacement: Tag?) -> Edit {
   Edit { span, bytes: replacement?.written() else [] }
 }
 
-// The shortcode isn't damaged, stray, in code or escaped by Markdown, and doesn't overlap another.
+// The shortcode isn't damaged, stray, in code or behind a backslash, and doesn't overlap another.
 spec fn is_sound(page: [u8], format: Format, findings: [Finding], shortcode: Shortcode) -> Bool {
   shortcode.tag.kind is :opening | :self_closing
-    and not is_in_code(shortcode, markup.code_spans(page, format))
-    and not has_escaped_bracket(page, format, shortcode.tag.span)
-    and not has_escaped_bracket(page, format, (shortcode.closer else shortcode.tag).span)
+    and not involves_sample(shortcode, markup.code_spans(page, format))
+    and not has_backslash_before_bracket(page, format, shortcode.tag.span)
+    and not has_backslash_before_bracket(page, format, (shortcode.closer else shortcode.tag).span)
     and every other in findings {
       not overlaps(shortcode, other.shortcode) and not overlaps(other.shortcode, shortcode)
     }

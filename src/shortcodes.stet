@@ -5,7 +5,7 @@ import ./tags { Tag, are_in_order, is_on_page, notes_backslash }
 
 // Why it isn't safe to rewrite a shortcode, apart from what its rule would lose.
 pub table Doubt         | message: Str {
-  in_code               | "it's in an HTML comment or in code"
+  sample                | "it's in an HTML comment or in code"
   unreadable            | "its attributes can't be read"
   never_opened          | "it closes a tag that wasn't opened"
   ambiguous             | "it's unclear which tag a closing tag belongs to"
@@ -43,13 +43,13 @@ pub fn find_all(page: [u8], format: Format) -> List<Shortcode> {
   claim every shortcode in result { notes_backslashes(page, format, shortcode) }
   claim every shortcode in result { is_well_paired(shortcode) }
   claim share_no_bytes(result)
-  claim doubts_code(result, markup.code_spans(page, format))
+  claim doubts_samples(result, markup.code_spans(page, format))
   claim doubts_overlaps(result)
 
-  all_tags = unescaped_tags(page, format)
+  all_tags = tags_outside_doubled_brackets(page, format)
   code = markup.code_spans(page, format)
   var found = pair(well_spaced(all_tags))
-  mark_in_code(edit found, code)
+  mark_samples(edit found, code)
   mark_link_references(edit found, page)
   mark_ambiguous(edit found, all_tags.filter(tag => not is_sample(tag, code)))
   mark_misspelled(edit found, all_tags)
@@ -89,17 +89,18 @@ pub spec fn has_tags_apart(first: Shortcode, second: Shortcode) -> Bool {
     and if second.closer is some(other) { are_apart(closer.span, other.span) } else { true }
 }
 
-pub spec fn doubts_code(found: [Shortcode], code: [Span]) -> Bool {
+pub spec fn doubts_samples(found: [Shortcode], code: [Span]) -> Bool {
   every shortcode in found {
-    if is_in_code(shortcode, code) { shortcode.doubt is not none }
+    if involves_sample(shortcode, code) { shortcode.doubt is not none }
   }
 }
 
-pub spec fn is_in_code(shortcode: Shortcode, code: [Span]) -> Bool {
-  counts_as_code(shortcode.tag, code) or counts_as_code(shortcode.closer else shortcode.tag, code)
+pub spec fn involves_sample(shortcode: Shortcode, code: [Span]) -> Bool {
+  counts_as_sample(shortcode.tag, code)
+    or counts_as_sample(shortcode.closer else shortcode.tag, code)
 }
 
-pub spec fn counts_as_code(tag: Tag, code: [Span]) -> Bool {
+pub spec fn counts_as_sample(tag: Tag, code: [Span]) -> Bool {
   tag.has_backslash or any span in code { span.start <= tag.span.start < span.end }
 }
 
@@ -127,16 +128,16 @@ fn Shortcode.mark(edit self, doubt: Doubt) {
 }
 
 // All of [[a]…[/a]] is text, so the tags outside it are paired again without the ones in it.
-fn unescaped_tags(page: [u8], format: Format) -> List<Tag> {
+fn tags_outside_doubled_brackets(page: [u8], format: Format) -> List<Tag> {
   claim every tag in result { tag.is_misspaced or is_on_page(page, tag) }
   claim every tag in result { notes_backslash(page, format, tag) }
   claim are_in_order(result)
 
-  var live = tags.find_all(page, format)
+  var kept = tags.find_all(page, format)
   loop {
-    escaped = escaped_spans(page, pair(well_spaced(copy live)))
-    if escaped.is_empty() { return live }
-    live.retain(tag => not begins_in(tag, escaped))
+    doubled = pairs_in_doubled_brackets(page, pair(well_spaced(copy kept)))
+    if doubled.is_empty() { return kept }
+    kept.retain(tag => not begins_in(tag, doubled))
   }
 }
 
@@ -145,15 +146,15 @@ fn well_spaced(take all_tags: List<Tag>) -> List<Tag> {
   all_tags
 }
 
-fn escaped_spans(page: [u8], found: [Shortcode]) -> List<Span> {
-  var escaped = List<Span>()
+fn pairs_in_doubled_brackets(page: [u8], found: [Shortcode]) -> List<Span> {
+  var doubled = List<Span>()
   for shortcode in found {
     span = shortcode.span()
-    if escaped.last() is some(outer) and span.start < outer.end { continue }
-    if shortcode.closer is not none and tags.is_escaped(page, span) { escaped.push(span) }
+    if doubled.last() is some(outer) and span.start < outer.end { continue }
+    if shortcode.closer is not none and tags.has_doubled_brackets(page, span) { doubled.push(span) }
   }
 
-  escaped
+  doubled
 }
 
 // The positions of the shortcodes of one name that a closing tag might belong to.
@@ -218,28 +219,29 @@ spec fn awaits_closer(shortcode: Shortcode, name: Str) -> Bool {
     and shortcode.closer is none
 }
 
-fn mark_in_code(edit found: List<Shortcode>, code: [Span]) {
+fn mark_samples(edit found: List<Shortcode>, code: [Span]) {
   proved require are_ascending(code)
   claim only_adds_doubts(old found, found)
-  claim doubts_code(found, code)
+  claim doubts_samples(found, code)
 
   for edit shortcode in found {
-    if shortcode.has_tag_in(code) { shortcode.mark(:in_code) }
+    if has_sample_tag(shortcode, code) { shortcode.mark(:sample) }
   }
 }
 
-pub fn Shortcode.has_tag_in(self, code: [Span]) -> Bool {
-  claim if are_ascending(code) { result == is_in_code(self, code) }
+pub fn has_sample_tag(shortcode: Shortcode, code: [Span]) -> Bool {
+  claim if are_ascending(code) { result == involves_sample(shortcode, code) }
 
-  is_sample(@tag, code) or (@closer is some(closer) and is_sample(closer, code))
+  is_sample(shortcode.tag, code) or (shortcode.closer is some(closer) and is_sample(closer, code))
 }
 
-pub fn Shortcode.has_only_tags_in(self, code: [Span]) -> Bool {
-  is_sample(@tag, code) and is_sample(@closer else @tag, code)
+pub fn has_only_sample_tags(shortcode: Shortcode, code: [Span]) -> Bool {
+  is_sample(shortcode.tag, code) and is_sample(shortcode.closer else shortcode.tag, code)
 }
 
-pub fn Shortcode.has_closing_tag_outside(self, code: [Span]) -> Bool {
-  last = @closer else @tag
+// A live tag is one that's no sample.
+pub fn has_live_closing_tag(shortcode: Shortcode, code: [Span]) -> Bool {
+  last = shortcode.closer else shortcode.tag
   last.kind is :closing and not is_sample(last, code)
 }
 
@@ -298,17 +300,17 @@ pub fn Shortcode.is_phrase(self) -> Bool {
     and (@tag.kind is :opening or @tag.slash_ends_address())
 }
 
-// Pairs the tags that aren't in code in each other way that their author may have meant. A
+// Pairs the tags that aren't samples in each other way that their author may have meant. A
 // shortcode is in doubt unless it has the same closing tag every time.
-fn mark_ambiguous(edit found: List<Shortcode>, outside_code: [Tag]) {
-  proved require are_in_order(outside_code)
+fn mark_ambiguous(edit found: List<Shortcode>, live_tags: [Tag]) {
+  proved require are_in_order(live_tags)
   claim only_adds_doubts(old found, found)
 
   phrases = Set.of(found.filter_map(shortcode => {
     if shortcode.is_phrase() { some(shortcode.tag.span.start) } else { none }
   }))
 
-  for reading in [copy outside_code, outside_code.map(with_slash_in_address)] {
+  for reading in [copy live_tags, live_tags.map(with_slash_in_address)] {
     paired = pair(well_spaced(reading))
     mark_paired_otherwise(edit found, paired)
     mark_misspelled(edit found, reading)

@@ -31,7 +31,7 @@ test "a closing tag that could belong to another tag" {
 
 test "tags that would pair the same way on any reading aren't in doubt" {
   expect outline("[a id=1][a id=2][a]x[/a]") == "a, a ambiguous, a(x) ambiguous"
-  expect outline("[a id=1]<pre>[a]x[/a]</pre>") == "a, a(x) in_code"
+  expect outline("[a id=1]<pre>[a]x[/a]</pre>") == "a, a(x) sample"
   expect outline("[a url=/b/][a url=c]x[/a]") == "a, a(x)"
 
   card = each("[a id=1/]", "[a url=/b/ /]", `[a url="/b/"/]`)
@@ -99,8 +99,8 @@ test "otherwise names differ by case, and a misspaced closing tag is text" {
 }
 
 test "a shortcode is in code if either of its tags is" {
-  expect outline("<kbd>[a]</kbd>[b]<pre>x</pre>[/b]") == "a in_code, b(<pre>x</pre>)"
-  expect outline("[a]<!--[/a]-->") == "a(<!--) in_code"
+  expect outline("<kbd>[a]</kbd>[b]<pre>x</pre>[/b]") == "a sample, b(<pre>x</pre>)"
+  expect outline("[a]<!--[/a]-->") == "a(<!--) sample"
 }
 
 test "a Markdown link's label may be prose wherever it's used" {

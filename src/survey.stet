@@ -2,7 +2,7 @@
 // enclose text. One page can't show that [tab] has lost its closing tag, or that [sic] is prose.
 import ./markup { Format }
 import ./rule { Rule }
-import ./shortcodes { Doubt, Shortcode, counts_as_code, is_in_code }
+import ./shortcodes { Doubt, Shortcode, counts_as_sample, involves_sample }
 import ./spans { Span }
 import ./tags { Tag }
 
@@ -27,8 +27,8 @@ pub fn Survey.add_page(edit self, page: [u8], format: Format) {
     invariant has_learned(old self, self, page, format, found[..at])
 
     edit usage = @by_name.get_or_insert(shortcode.tag.name, Usage {})
-    if shortcode.has_tag_in(code) {
-      if shortcode.tag.has_named_attribute() or shortcode.has_closing_tag_outside(code) {
+    if shortcodes.has_sample_tag(shortcode, code) {
+      if shortcode.tag.has_named_attribute() or shortcodes.has_live_closing_tag(shortcode, code) {
         usage.other += 1
       }
     } else if shortcode.closer is not none {
@@ -66,8 +66,8 @@ spec fn shows_shortcode(page: [u8], format: Format, found: [Shortcode], name: St
 spec fn is_evidence(page: [u8], code: [Span], shortcode: Shortcode) -> Bool {
   last = shortcode.closer else shortcode.tag
   if any attribute in shortcode.tag.attributes { attribute.name is not none } { return true }
-  if last.kind is :closing and not counts_as_code(last, code) { return true }
-  not is_in_code(shortcode, code)
+  if last.kind is :closing and not counts_as_sample(last, code) { return true }
+  not involves_sample(shortcode, code)
     and (not looks_like_prose(shortcode) or tags.is_damaged_widget(page, shortcode.tag))
 }
 

@@ -24,7 +24,7 @@ pub data Tag {
   ending: List<u8> = [],        // All that follows the attributes, such as " /]".
   is_misspaced: Bool = false,   // [/ tab] is only text, but may have been meant as a closing tag.
   is_subscript: Bool = false,   // As in items[map] and items[0][map].
-  has_backslash: Bool = false,  // Markdown escapes one of its brackets, so it counts as code.
+  has_backslash: Bool = false,  // As in Markdown's \[map id=1\], which makes it a sample.
 }
 
 const name_bytes = ascii_set_where(c => c is 'a'..='z' | 'A'..='Z' | '0'..='9' | '_' | '-')
@@ -43,7 +43,7 @@ pub fn ends_in_unfinished_name(bytes: [u8]) -> Bool {
   before_name.ends_with("[") or before_name.ends_with("[/")
 }
 
-// Returns everything that's written like a tag, in order, apart from escaped ones such as [[tab]].
+// Returns all that's written like a tag, in order, unless its brackets are doubled, as in [[tab]].
 pub fn find_all(page: [u8], format: Format = :html) -> List<Tag> {
   claim every tag in result { tag.is_misspaced or is_on_page(page, tag) }
   claim every tag in result { notes_backslash(page, format, tag) }
@@ -61,8 +61,10 @@ pub fn find_all(page: [u8], format: Format = :html) -> List<Tag> {
 
     if (read_tag(page, format, at) else read_misspaced_closer(page, at)) is some(tag) {
       at = tag.span.end
-      has_backslash = has_escaped_bracket(page, format, tag.span)
-      if not is_escaped(page, tag.span) { found.push(Tag { ..tag, is_subscript, has_backslash }) }
+      has_backslash = has_backslash_before_bracket(page, format, tag.span)
+      if not has_doubled_brackets(page, tag.span) {
+        found.push(Tag { ..tag, is_subscript, has_backslash })
+      }
     } else {
       at += 1
     }
@@ -77,7 +79,7 @@ pub spec fn is_on_page(page: [u8], tag: Tag) -> Bool {
 }
 
 pub spec fn notes_backslash(page: [u8], format: Format, tag: Tag) -> Bool {
-  tag.has_backslash == has_escaped_bracket(page, format, tag.span)
+  tag.has_backslash == has_backslash_before_bracket(page, format, tag.span)
 }
 
 pub spec fn are_in_order(all_tags: [Tag]) -> Bool {
@@ -97,12 +99,12 @@ spec fn attribute_spelling(attribute: Attribute) -> [u8] {
 }
 
 // A second pair of brackets makes a page show a shortcode, and not run it.
-pub fn is_escaped(page: [u8], span: Span) -> Bool {
+pub fn has_doubled_brackets(page: [u8], span: Span) -> Bool {
   page[..span.start].ends_with("[") and page[span.end..].starts_with("]")
 }
 
 // Markdown shows a bracket that has a backslash before it as text.
-pub fn has_escaped_bracket(page: [u8], format: Format, span: Span) -> Bool {
+pub fn has_backslash_before_bracket(page: [u8], format: Format, span: Span) -> Bool {
   format is :markdown and (page.get(span.start - 1) == '\\' or page.get(span.end - 2) == '\\')
 }
 

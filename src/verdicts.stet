@@ -198,7 +198,8 @@ fn judge(
   :accepted(revised)
 }
 
-// Unwrapping "[map [u]new[/u] id=1]" would make a tag, and grouping "[[a/] [a/]]" an escape.
+// Unwrapping "[map [u]new[/u] id=1]" would make a tag, and grouping "[[a/] [a/]]" would put the
+// container in doubled brackets.
 fn disturbs_brackets(page: [u8], loose: [Size], shortcode: Shortcode, rule: Rule) -> Bool {
   if rule.unwraps {
     is_by_brackets(page, loose, shortcode.tag)
