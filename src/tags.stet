@@ -271,27 +271,26 @@ fn read_opening(page: [u8], format: Format, start: Size, name: Str) -> Tag? {
     invariant page[name_end..at] == attributes.flat_map(attribute_spelling)
 
     next = page.skip(at, whitespace)
-    if (end_of(page, next, "]") else end_of(page, next, "/]")) is some(end) {
+    touches_value = next == at and not attributes.is_empty()
+    if opening_end(page, format, next, touches_value) is some(end) {
       kind: Kind = if page[next] == '/' { :self_closing } else { :opening }
       return Tag { span: Span { start, end }, kind, name, attributes, ending: page[at..end] }
     }
 
-    if next == at {
-      // The backslash in \[video id="7"\] escapes the bracket, and doesn't damage the tag.
-      if format is not :markdown or attributes.is_empty() { return none }
-      end = try end_of(page, at, `\]`)
-      return Tag {
-        span: Span { start, end },
-        kind: :opening,
-        name,
-        attributes,
-        ending: page[at..end],
-      }
-    }
-
+    if next == at { return none }
     (attribute, attribute_end) = try read_attribute(page, next, space: page[at..next])
     attributes.push(attribute)
     at = attribute_end
+  }
+}
+
+// Returns where an opening tag ends, if only its ], /] or \] is left at `start`. That last one only
+// counts in Markdown, straight after a value, so \[video id="7"\] is a tag and \[toc\] is text.
+fn opening_end(page: [u8], format: Format, start: Size, touches_value: Bool) -> Size? {
+  match try page.get(start) {
+    '/' => end_of(page, start, "/]")
+    '\\' if format is :markdown and touches_value => end_of(page, start, `\]`)
+    else => end_of(page, start, "]")
   }
 }
 
