@@ -5,7 +5,8 @@ import ./groups { Group, are_neighbors, is_accepted, is_asked_for }
 import ./markup { Format }
 import ./revision { Revision }
 import ./rule { Rules }
-import ./shortcodes { Shortcode, has_no_empty_tag, involves_sample, overlaps, share_no_bytes }
+import ./shortcode { Shortcode, has_no_empty_tag, share_no_bytes }
+import ./shortcodes { involves_sample, overlaps }
 import ./spans { Span, are_apart }
 import ./survey { Survey }
 import ./tags { Tag, has_backslash_before_bracket, spelling }

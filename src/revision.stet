@@ -1,6 +1,6 @@
 // Applies a rule to one shortcode, unless that would lose something.
 import ./rule { Rule, Value }
-import ./shortcodes { Shortcode }
+import ./shortcode { Shortcode }
 import ./spans { is_blank, only_whitespace, whitespace }
 import ./tags { Attribute, Tag, closes_itself, is_quotable }
 

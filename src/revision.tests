@@ -1,4 +1,5 @@
 import ./rules_file
+import ./shortcodes
 
 // Applies the instructions to a page that's one [a] shortcode. Returns the page, or what's lost.
 fn revised(instructions: Str, page: Str) -> Text {

@@ -1,40 +1,9 @@
 // Pairs a page's opening and closing tags, to find which enclose text and which stand alone.
+import ./doubt { Doubt }
 import ./markup { Format }
-import ./spans { Span, are_apart, are_ascending }
+import ./shortcode { Shortcode, has_no_empty_tag, only_adds_doubts, share_no_bytes, was_read_from }
+import ./spans { Span, are_ascending }
 import ./tags { Tag, are_in_order, is_on_page, notes_backslash }
-
-// Why it isn't safe to rewrite a shortcode, apart from what its rule would lose.
-pub table Doubt         | message: Str {
-  sample                | "it's in an HTML comment or in code"
-  unreadable            | "its attributes can't be read"
-  never_opened          | "it closes a tag that wasn't opened"
-  ambiguous             | "it's unclear which tag a closing tag belongs to"
-  overlapping           | "it overlaps another shortcode"
-  never_closed          | "it's never closed, though this tag usually encloses text"
-  may_be_prose          | "it may be prose"
-  prose_or_never_closed | "it's either prose or never closed"
-  name_clash            | "a closing tag that its rule writes could pair with another tag on the page"
-  beside_bracket        | "its rule could make a bracket beside it part of a tag or an escape"
-  quotes_in_html        | "its rule would put quotes inside an HTML tag"
-}
-
-// `tag` is the opening tag, unless this is a closing tag that has none.
-pub data Shortcode { tag: Tag, closer: Tag? = none, doubt: Doubt? = none }
-  where if closer is some(last) { tag.span.end <= last.span.start }
-
-pub fn Shortcode.span(self) -> Span {
-  // The claims about groups and losses rely on this and on `content` to reach just to the tags.
-  claim result.start == @tag.span.start and result.end == (@closer else @tag).span.end
-
-  Span { start: @tag.span.start, end: @closer?.span.end else @tag.span.end }
-}
-
-pub fn Shortcode.content(self) -> Span {
-  claim result.start == @tag.span.end
-  claim result.end == if @closer is some(closer) { closer.span.start } else { result.start }
-
-  Span { start: @tag.span.end, end: @closer?.span.start else @tag.span.end }
-}
 
 // Returns all that may be a shortcode, in the order that they begin. That includes prose like
 // [sic].
@@ -57,11 +26,6 @@ pub fn find_all(page: [u8], format: Format) -> List<Shortcode> {
   found
 }
 
-pub spec fn was_read_from(page: [u8], shortcode: Shortcode) -> Bool {
-  is_on_page(page, shortcode.tag)
-    and if shortcode.closer is some(closer) { is_on_page(page, closer) } else { true }
-}
-
 spec fn notes_backslashes(page: [u8], format: Format, shortcode: Shortcode) -> Bool {
   notes_backslash(page, format, shortcode.tag)
     and notes_backslash(page, format, shortcode.closer else shortcode.tag)
@@ -73,20 +37,6 @@ pub spec fn is_well_paired(shortcode: Shortcode) -> Bool {
   if tag.kind is :unreadable | :closing and shortcode.doubt is none { return false }
   closer = shortcode.closer else return true
   tag.kind is :opening | :unreadable and closer.kind is :closing and closer.name == tag.name
-}
-
-// The opening tags are in order, and no byte is in two tags.
-pub spec fn share_no_bytes(found: [Shortcode]) -> Bool {
-  every j in 0..found.size {
-    every i in 0..j { has_tags_apart(found[i], found[j]) }
-  }
-}
-
-pub spec fn has_tags_apart(first: Shortcode, second: Shortcode) -> Bool {
-  if first.tag.span.end > second.tag.span.start { return false }
-  closer = first.closer else return true
-  are_apart(closer.span, second.tag.span)
-    and if second.closer is some(other) { are_apart(closer.span, other.span) } else { true }
 }
 
 pub spec fn doubts_samples(found: [Shortcode], code: [Span]) -> Bool {
@@ -120,11 +70,6 @@ pub spec fn overlaps(first: Shortcode, second: Shortcode) -> Bool {
       < second.tag.span.start
       < first_closer.span.start
       < second_closer.span.start
-}
-
-// The first doubt is the one that's reported.
-fn Shortcode.mark(edit self, doubt: Doubt) {
-  if @doubt is none { @doubt = doubt }
 }
 
 // All of [[a]…[/a]] is text, so the tags outside it are paired again without the ones in it.
@@ -264,13 +209,13 @@ fn mark_link_references(edit found: List<Shortcode>, page: [u8]) {
   for shortcode in found {
     span = shortcode.tag.span
     if page[span.end..].starts_with(":") and begins_line(page[..span.start]) {
-      if shortcode.link_label(page) is some(label) { labels.add(label) }
+      if link_label(page, shortcode) is some(label) { labels.add(label) }
     }
   }
 
   if labels.is_empty() { return }
   for edit shortcode in found {
-    if shortcode.link_label(page) is some(label) and labels.has(label) {
+    if link_label(page, shortcode) is some(label) and labels.has(label) {
       shortcode.mark(:may_be_prose)
     }
   }
@@ -283,21 +228,10 @@ fn begins_line(before: [u8]) -> Bool {
 }
 
 // Markdown compares labels by their words, in any case.
-fn Shortcode.link_label(self, page: [u8]) -> List<u8>? {
-  if not @is_bare_word() and not @is_phrase() { return none }
-  page[@tag.span.start + 1..@tag.span.end - 1].words().list().join(" ").lower_ascii()
-}
-
-pub fn Shortcode.is_bare_word(self) -> Bool {
-  @closer is none and @tag.kind is :opening and @tag.attributes.is_empty()
-}
-
-// Prose such as [video of the n=30 trial] may have an equals sign, or end in an address's slash.
-pub fn Shortcode.is_phrase(self) -> Bool {
-  @closer is none
-    and @tag.attributes.first() is some(first)
-    and first.name is none
-    and (@tag.kind is :opening or @tag.slash_ends_address())
+fn link_label(page: [u8], shortcode: Shortcode) -> List<u8>? {
+  if not shortcode.is_bare_word() and not shortcode.is_phrase() { return none }
+  span = shortcode.tag.span
+  page[span.start + 1..span.end - 1].words().list().join(" ").lower_ascii()
 }
 
 // Pairs the tags that aren't samples in each other way that their author may have meant. A
@@ -472,19 +406,6 @@ fn sorted_boundaries(found: [Shortcode]) -> List<(Size, Size)> {
   boundaries.sort()
 
   boundaries
-}
-
-pub spec fn has_no_empty_tag(shortcode: Shortcode) -> Bool {
-  shortcode.tag.span.start < shortcode.tag.span.end
-    and if shortcode.closer is some(closer) { closer.span.start < closer.span.end } else { true }
-}
-
-spec fn only_adds_doubts(before: [Shortcode], after: [Shortcode]) -> Bool {
-  after.size == before.size and every i in 0..before.size {
-    after[i].tag == before[i].tag
-      and after[i].closer == before[i].closer
-      and (before[i].doubt is none or after[i].doubt == before[i].doubt)
-  }
 }
 
 spec fn is_open_at(shortcode: Shortcode, position: Int) -> Bool {

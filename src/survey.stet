@@ -1,8 +1,10 @@
 // Works out, from how a whole site uses each name, which names are shortcodes and which of those
 // enclose text. One page can't show that [tab] has lost its closing tag, or that [sic] is prose.
+import ./doubt { Doubt }
 import ./markup { Format }
 import ./rule { Rule }
-import ./shortcodes { Doubt, Shortcode, counts_as_sample, involves_sample }
+import ./shortcode { Shortcode }
+import ./shortcodes { counts_as_sample, involves_sample }
 import ./spans { Span }
 import ./tags { Tag }
 

@@ -1,9 +1,11 @@
 // Decides what happens to each shortcode on a page.
 import ./anchors { is_anchored }
+import ./doubt { Doubt }
 import ./markup { Format }
 import ./revision { Loss, Revision, follows_rule, keeps_all, keeps_text, would_lose }
 import ./rule { Rule, Rules }
-import ./shortcodes { Doubt, Shortcode, was_read_from }
+import ./shortcode { Shortcode, was_read_from }
+import ./shortcodes
 import ./spans { only_whitespace }
 import ./survey { Survey }
 import ./tags { Tag }
