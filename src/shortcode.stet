@@ -58,15 +58,3 @@ pub spec fn has_tags_apart(first: Shortcode, second: Shortcode) -> Bool {
   are_apart(closer.span, second.tag.span)
     and if second.closer is some(other) { are_apart(closer.span, other.span) } else { true }
 }
-
-pub fn Shortcode.is_bare_word(self) -> Bool {
-  @closer is none and @tag.kind is :opening and @tag.attributes.is_empty()
-}
-
-// Prose such as [video of the n=30 trial] may have an equals sign, or end in an address's slash.
-pub fn Shortcode.is_phrase(self) -> Bool {
-  @closer is none
-    and @tag.attributes.first() is some(first)
-    and first.name is none
-    and (@tag.kind is :opening or @tag.slash_ends_address())
-}

@@ -1,6 +1,7 @@
 // Pairs a page's opening and closing tags, to find which enclose text and which stand alone.
 import ./doubt { Doubt }
 import ./markup { Format }
+import ./prose
 import ./shortcode { Shortcode, has_no_empty_tag, only_adds_doubts, share_no_bytes, was_read_from }
 import ./spans { Span, are_ascending }
 import ./tags { Tag, are_in_order, is_on_page, notes_backslash }
@@ -229,7 +230,7 @@ fn begins_line(before: [u8]) -> Bool {
 
 // Markdown compares labels by their words, in any case.
 fn link_label(page: [u8], shortcode: Shortcode) -> List<u8>? {
-  if not shortcode.is_bare_word() and not shortcode.is_phrase() { return none }
+  if prose.shape_of(shortcode) is not :bare_word | :phrase { return none }
   span = shortcode.tag.span
   page[span.start + 1..span.end - 1].words().list().join(" ").lower_ascii()
 }
@@ -240,18 +241,13 @@ fn mark_ambiguous(edit found: List<Shortcode>, live_tags: [Tag]) {
   proved require are_in_order(live_tags)
   claim only_adds_doubts(old found, found)
 
-  phrases = Set.of(found.filter_map(shortcode => {
-    if shortcode.is_phrase() { some(shortcode.tag.span.start) } else { none }
-  }))
-
   for reading in [copy live_tags, live_tags.map(with_slash_in_address)] {
     paired = pair(well_spaced(reading))
     mark_paired_otherwise(edit found, paired)
     mark_misspelled(edit found, reading)
 
-    // In "[tab id=1]Press [tab] now[/tab]", the nearest tag is prose, and took the other's closer.
     left_open = first_left_open([found, paired])
-    without_prose = reading.filter(tag => not may_be_prose(tag, phrases, left_open))
+    without_prose = reading.filter(tag => not is_suspect(tag, found, left_open))
     mark_misspelled(edit found, without_prose)
     mark_paired_otherwise(edit found, pair(well_spaced(without_prose)))
   }
@@ -310,12 +306,16 @@ fn first_left_open(pairings: [[Shortcode]]) -> Map<Text, Size> {
   first
 }
 
-// A tag that has a closing tag is only suspected if an earlier one could use that.
-fn may_be_prose(tag: Tag, phrases: Set<Size>, left_open: Map<Text, Size>) -> Bool {
+// A tag is only suspected of being prose if it, or an earlier one of its name, is left open.
+fn is_suspect(tag: Tag, found: [Shortcode], left_open: Map<Text, Size>) -> Bool {
   tag.kind is :opening | :unreadable
-    and (not tag.has_named_attribute() or phrases.has(tag.span.start))
     and left_open.get(tag.name) is some(start)
     and start <= tag.span.start
+    and prose.may_take_closer(opened_by(tag, found))
+}
+
+fn opened_by(tag: Tag, found: [Shortcode]) -> read Shortcode {
+  found[found.partition_point(shortcode => shortcode.tag.span.start < tag.span.start)]
 }
 
 // Marks both shortcodes in [a][b][/a][/b].

@@ -2,13 +2,15 @@
 // enclose text. One page can't show that [tab] has lost its closing tag, or that [sic] is prose.
 import ./doubt { Doubt }
 import ./markup { Format }
+import ./prose
 import ./rule { Rule }
 import ./shortcode { Shortcode }
 import ./shortcodes { counts_as_sample, involves_sample }
 import ./spans { Span }
 import ./tags { Tag }
 
-// Counts only the uses that prose wouldn't have.
+// Counts the uses that show a name to be a shortcode's. A phrase is among them if it has a named
+// attribute or a slash, though that doesn't clear the phrase itself of being prose.
 type Usage {
   enclosing: Size = 0,
   alone_with_attributes: Size = 0,
@@ -20,7 +22,7 @@ pub type Survey { by_name: Map<Text, Usage> }
 pub fn Survey.new() -> Survey { Survey { by_name: Map() } }
 
 pub fn Survey.add_page(edit self, page: [u8], format: Format) {
-  // A name that's used as prose wouldn't be is a shortcode, whatever pages come before or after.
+  // One piece of evidence makes a name a shortcode, whatever pages come before or after.
   claim has_learned(old self, self, page, format, shortcodes.find_all(page, format))
 
   found = shortcodes.find_all(page, format)
@@ -70,11 +72,11 @@ spec fn is_evidence(page: [u8], code: [Span], shortcode: Shortcode) -> Bool {
   if any attribute in shortcode.tag.attributes { attribute.name is not none } { return true }
   if last.kind is :closing and not counts_as_sample(last, code) { return true }
   not involves_sample(shortcode, code)
-    and (not looks_like_prose(shortcode) or tags.is_damaged_widget(page, shortcode.tag))
+    and (not is_only_words(shortcode) or tags.is_damaged_widget(page, shortcode.tag))
 }
 
-// Prose has no closing tag, no slash and no named attribute.
-spec fn looks_like_prose(shortcode: Shortcode) -> Bool {
+// As in [sic] and [see below]. This leaves out a phrase that has a named attribute or a slash.
+spec fn is_only_words(shortcode: Shortcode) -> Bool {
   shortcode.closer is none
     and shortcode.tag.kind is not :self_closing
     and every attribute in shortcode.tag.attributes { attribute.name is none }
@@ -89,7 +91,7 @@ pub fn Survey.doubt(self, page: [u8], format: Format, shortcode: Shortcode, rule
   claim if shortcode.doubt is not none { result is not none }
 
   // A word or a phrase in brackets is in doubt, unless its rule says that it may look like that.
-  claim if looks_like_prose(shortcode) and result is none {
+  claim if is_only_words(shortcode) and result is none {
     if shortcode.tag.attributes.is_empty() {
       rule.may_be_bare_word or shortcode.tag.kind is not :opening
     } else {
@@ -99,34 +101,36 @@ pub fn Survey.doubt(self, page: [u8], format: Format, shortcode: Shortcode, rule
 
   // The survey adds no doubt about a tag that's closed.
   claim if shortcode.closer is not none { result == shortcode.doubt }
-  claim if shortcode.tag.kind is :self_closing and not shortcode.is_phrase() {
-    result == shortcode.doubt
-  }
+  claim if is_closed_by_slash(shortcode.tag) { result == shortcode.doubt }
 
-  tag = shortcode.tag
   if shortcode.doubt is not none { return shortcode.doubt }
-  if is_closed(shortcode) { return none }
-  if format is :markdown and page.get(tag.span.end) == '(' { return :may_be_prose }
+  if prose.is_subscript_or_link(page, format, shortcode) { return :may_be_prose }
 
-  usage = @usage(tag.name)
-  if tag.has_named_attribute() and not shortcode.is_phrase() {
-    usually_alone = usage.alone_with_attributes > usage.enclosing
-    return if usually_alone or rule.may_stand_alone { none } else { :never_closed }
+  name = shortcode.tag.name
+  match prose.shape_of(shortcode) {
+    :named if not @usage(name).lets_named_stand_alone(rule) => :never_closed
+    :phrase if not rule.may_have_unnamed_values => :may_be_prose
+    :phrase | :bare_word if not @usage(name).lets_words_stand_alone(rule) => :prose_or_never_closed
+    :bare_word if not rule.may_be_bare_word => :may_be_prose
+    :closed | :named | :phrase | :bare_word => none
+    :damaged => :unreadable
+    :stray => :never_opened
   }
-
-  if reads_as_code_or_link(page, tag) { return :may_be_prose }
-  if not tag.attributes.is_empty() and not rule.may_have_unnamed_values { return :may_be_prose }
-  is_meant_to_enclose = usage.enclosing > 0 or rule.unwraps
-  if is_meant_to_enclose and not rule.may_stand_alone { return :prose_or_never_closed }
-  if shortcode.is_bare_word() and not rule.may_be_bare_word { :may_be_prose } else { none }
 }
 
-fn is_closed(shortcode: Shortcode) -> Bool {
-  shortcode.closer is not none
-    or (shortcode.tag.kind is :self_closing and not shortcode.is_phrase())
+// A phrase's last slash may only be the end of an address.
+spec fn is_closed_by_slash(tag: Tag) -> Bool {
+  if tag.kind is not :self_closing { return false }
+  first = tag.attributes.first() else return true
+  first.name is not none or not tag.slash_ends_address()
 }
 
-// Recognizes a subscript, as in items[map], and Markdown's [map](/campus) and [map]: /campus.
-fn reads_as_code_or_link(page: [u8], tag: Tag) -> Bool {
-  tag.is_subscript or page.get(tag.span.end) is some('(' | ':')
+// A tag with named attributes goes by the majority, and a tie is in doubt.
+fn Usage.lets_named_stand_alone(self, rule: Rule) -> Bool {
+  rule.may_stand_alone or @alone_with_attributes > @enclosing
+}
+
+// For a word or a phrase, one pair anywhere casts doubt, and so does a rule that unwraps.
+fn Usage.lets_words_stand_alone(self, rule: Rule) -> Bool {
+  rule.may_stand_alone or (@enclosing == 0 and not rule.unwraps)
 }
