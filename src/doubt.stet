@@ -8,7 +8,7 @@ pub table Doubt         | message: Str {
   ambiguous             | "it's unclear which tag a closing tag belongs to"
   overlapping           | "it overlaps another shortcode"
 
-  // These are for a tag that has no closing tag. See survey.stet.
+  // These are for a tag that has no closing tag. See survey.stet, and prose.stet for link labels.
   never_closed          | "it's never closed, though this tag usually encloses text"
   may_be_prose          | "it may be prose"
   prose_or_never_closed | "it's either prose or never closed"

@@ -1,8 +1,8 @@
-// Reads Markdown's fenced blocks and backtick spans.
-import ./spans { is_blank, whitespace }
+// Reads Markdown's fenced blocks, backtick spans and link labels.
+import ./spans { Span, is_blank, whitespace }
 
 const line_breaks = ascii_set("\n\r")
-const margin = ascii_set(" \t>")
+const margin = ascii_set(" \t>")  // That takes in a block quote's marks.
 const digits = ascii_set("0123456789")
 
 // A fence has the character that it repeats, how many times, and whether it follows a > mark.
@@ -12,7 +12,7 @@ pub type Opening = fence(mark: u8, count: Size, is_quoted: Bool) | span(size: Si
 // in one pass keeps a paragraph from being searched again for each run that has no partner.
 pub fn openings(page: [u8]) -> Map<Size, Opening> {
   var found = Map<Size, Opening>(), latest_runs = Map<Size, Size>()
-  var at: Size = if page is [0xef, 0xbb, 0xbf, ..] { 3 } else { 0 }
+  var at = first_line_start(page)
   while at < page.size {
     line = first_line(page[at..])
     prefix = line[..prefix_size(line)]
@@ -77,6 +77,23 @@ fn fenced_size(rest: [u8], mark: u8, count: Size, is_quoted: Bool) -> Size {
   }
 
   at
+}
+
+// Says whether `brackets` is the [map] in a line such as "[map]: /campus".
+pub fn defines_link(page: [u8], brackets: Span) -> Bool {
+  if not page[brackets.end..].starts_with(":") { return false }
+  before = page[first_line_start(page)..brackets.start]
+  before.trim_end_chars(margin) is [] | [.., '\n' | '\r']
+}
+
+// Labels are compared by their words, in any case.
+pub fn label_key(page: [u8], brackets: Span) -> List<u8> {
+  page[brackets.start + 1..brackets.end - 1].words().list().join(" ").lower_ascii()
+}
+
+// A byte-order mark is no part of the first line.
+fn first_line_start(page: [u8]) -> Size {
+  if page is [0xef, 0xbb, 0xbf, ..] { 3 } else { 0 }
 }
 
 // The line includes its ending, which is LF, CR LF or CR.

@@ -4,8 +4,9 @@
 // - May it have taken another's closing tag? `may_take_closer` suspects some closed tags too.
 // - Is its name a shortcode's, and does it usually stand alone? survey.stet counts any named
 //   attribute, even a phrase's, so that no widget is missing from the inventory.
+import ./markdown
 import ./markup { Format }
-import ./shortcode { Shortcode }
+import ./shortcode { Shortcode, only_adds_doubts }
 
 pub type Shape =
   | closed     // [tab]…[/tab] or [staff id=7 /]
@@ -39,6 +40,29 @@ pub fn is_subscript_or_link(page: [u8], format: Format, shortcode: Shortcode) ->
     :named => is_link and format is :markdown
     :closed | :damaged | :stray => false
   }
+}
+
+// On any page that has the line "[map]: /campus", each [map] may be a Markdown link.
+pub fn mark_link_labels(edit found: List<Shortcode>, page: [u8]) {
+  claim only_adds_doubts(old found, found)
+
+  var labels = Set<List<u8>>()
+  for shortcode in found {
+    if not markdown.defines_link(page, shortcode.tag.span) { continue }
+    if link_label(page, shortcode) is some(label) { labels.add(label) }
+  }
+
+  if labels.is_empty() { return }
+  for edit shortcode in found {
+    if link_label(page, shortcode) is some(label) and labels.has(label) {
+      shortcode.mark(:may_be_prose)
+    }
+  }
+}
+
+fn link_label(page: [u8], shortcode: Shortcode) -> List<u8>? {
+  if shape_of(shortcode) is not :bare_word | :phrase { return none }
+  markdown.label_key(page, shortcode.tag.span)
 }
 
 // In "[tab id=1]Press [tab] now[/tab]", the second tag is prose, and took the first one's closing

@@ -20,7 +20,7 @@ pub fn find_all(page: [u8], format: Format) -> List<Shortcode> {
   code = markup.code_spans(page, format)
   var found = pair(well_spaced(all_tags))
   mark_samples(edit found, code)
-  mark_link_references(edit found, page)
+  prose.mark_link_labels(edit found, page)
   mark_ambiguous(edit found, all_tags.filter(tag => not is_sample(tag, code)))
   mark_misspelled(edit found, all_tags)
   mark_overlapping(edit found)
@@ -200,39 +200,6 @@ fn begins_in(tag: Tag, sorted: [Span]) -> Bool {
 
   next = sorted.partition_point(span => span.end <= tag.span.start)
   sorted.get(next) is some(span) and span.start <= tag.span.start
-}
-
-// On a Markdown page that has the line "[map]: /campus", each [map] is a link.
-fn mark_link_references(edit found: List<Shortcode>, page: [u8]) {
-  claim only_adds_doubts(old found, found)
-
-  var labels = Set<List<u8>>()
-  for shortcode in found {
-    span = shortcode.tag.span
-    if page[span.end..].starts_with(":") and begins_line(page[..span.start]) {
-      if link_label(page, shortcode) is some(label) { labels.add(label) }
-    }
-  }
-
-  if labels.is_empty() { return }
-  for edit shortcode in found {
-    if link_label(page, shortcode) is some(label) and labels.has(label) {
-      shortcode.mark(:may_be_prose)
-    }
-  }
-}
-
-const indent = ascii_set(" \t>")  // That takes in a block quote's marks.
-
-fn begins_line(before: [u8]) -> Bool {
-  before.trim_end_chars(indent) is [] | [0xef, 0xbb, 0xbf] | [.., '\n' | '\r']
-}
-
-// Markdown compares labels by their words, in any case.
-fn link_label(page: [u8], shortcode: Shortcode) -> List<u8>? {
-  if prose.shape_of(shortcode) is not :bare_word | :phrase { return none }
-  span = shortcode.tag.span
-  page[span.start + 1..span.end - 1].words().list().join(" ").lower_ascii()
 }
 
 // Pairs the tags that aren't samples in each other way that their author may have meant. A
