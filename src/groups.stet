@@ -1,7 +1,7 @@
 // Finds the runs of neighbors that go into a new container.
 import ./markup { Format }
 import ./rule { Grouping, Rules }
-import ./shortcodes { has_only_sample_tags }
+import ./samples { has_only_sample_tags }
 import ./spans { Span, only_whitespace, whitespace }
 import ./verdicts { Finding }
 

@@ -3,10 +3,12 @@ import ./anchors
 import ./edits { Edit, adds_nothing_else, keeps_the_rest, writes_each }
 import ./groups { Group, are_neighbors, is_accepted, is_asked_for }
 import ./markup { Format }
+import ./nesting { overlaps }
 import ./revision { Revision }
 import ./rule { Rules }
+import ./samples { involves_sample }
 import ./shortcode { Shortcode, has_no_empty_tag, share_no_bytes }
-import ./shortcodes { involves_sample, overlaps }
+import ./shortcodes
 import ./spans { Span, are_apart }
 import ./survey { Survey }
 import ./tags { Tag, has_backslash_before_bracket, spelling }

@@ -1,9 +1,11 @@
 // Pairs a page's opening and closing tags, to find which enclose text and which stand alone.
 import ./doubt { Doubt }
 import ./markup { Format }
+import ./nesting { doubts_overlaps }
 import ./prose
-import ./shortcode { Shortcode, has_no_empty_tag, only_adds_doubts, share_no_bytes, was_read_from }
-import ./spans { Span, are_ascending }
+import ./samples { doubts_samples, is_sample }
+import ./shortcode { Shortcode, only_adds_doubts, share_no_bytes, was_read_from }
+import ./spans { Span }
 import ./tags { Tag, are_in_order, is_on_page, notes_backslash }
 
 // Returns all that may be a shortcode, in the order that they begin. That includes prose like
@@ -19,11 +21,11 @@ pub fn find_all(page: [u8], format: Format) -> List<Shortcode> {
   all_tags = tags_outside_doubled_brackets(page, format)
   code = markup.code_spans(page, format)
   var found = pair(well_spaced(all_tags))
-  mark_samples(edit found, code)
+  samples.mark_samples(edit found, code)
   prose.mark_link_labels(edit found, page)
   mark_ambiguous(edit found, all_tags.filter(tag => not is_sample(tag, code)))
   mark_misspelled(edit found, all_tags)
-  mark_overlapping(edit found)
+  nesting.mark_overlapping(edit found)
   found
 }
 
@@ -40,39 +42,6 @@ pub spec fn is_well_paired(shortcode: Shortcode) -> Bool {
   tag.kind is :opening | :unreadable and closer.kind is :closing and closer.name == tag.name
 }
 
-pub spec fn doubts_samples(found: [Shortcode], code: [Span]) -> Bool {
-  every shortcode in found {
-    if involves_sample(shortcode, code) { shortcode.doubt is not none }
-  }
-}
-
-pub spec fn involves_sample(shortcode: Shortcode, code: [Span]) -> Bool {
-  counts_as_sample(shortcode.tag, code)
-    or counts_as_sample(shortcode.closer else shortcode.tag, code)
-}
-
-pub spec fn counts_as_sample(tag: Tag, code: [Span]) -> Bool {
-  tag.has_backslash or any span in code { span.start <= tag.span.start < span.end }
-}
-
-pub spec fn doubts_overlaps(found: [Shortcode]) -> Bool {
-  every first in found {
-    every second in found {
-      if overlaps(first, second) { first.doubt is not none and second.doubt is not none }
-    }
-  }
-}
-
-// The second begins inside the first, and ends outside it.
-pub spec fn overlaps(first: Shortcode, second: Shortcode) -> Bool {
-  first.closer is some(first_closer)
-    and second.closer is some(second_closer)
-    and first.tag.span.start
-      < second.tag.span.start
-      < first_closer.span.start
-      < second_closer.span.start
-}
-
 // All of [[a]…[/a]] is text, so the tags outside it are paired again without the ones in it.
 fn tags_outside_doubled_brackets(page: [u8], format: Format) -> List<Tag> {
   claim every tag in result { tag.is_misspaced or is_on_page(page, tag) }
@@ -83,7 +52,7 @@ fn tags_outside_doubled_brackets(page: [u8], format: Format) -> List<Tag> {
   loop {
     doubled = pairs_in_doubled_brackets(page, pair(well_spaced(copy kept)))
     if doubled.is_empty() { return kept }
-    kept.retain(tag => not begins_in(tag, doubled))
+    kept.retain(tag => not tag.begins_in(doubled))
   }
 }
 
@@ -163,43 +132,6 @@ spec fn awaits_closer(shortcode: Shortcode, name: Str) -> Bool {
   shortcode.tag.name == name
     and shortcode.tag.kind is :opening | :unreadable
     and shortcode.closer is none
-}
-
-fn mark_samples(edit found: List<Shortcode>, code: [Span]) {
-  proved require are_ascending(code)
-  claim only_adds_doubts(old found, found)
-  claim doubts_samples(found, code)
-
-  for edit shortcode in found {
-    if has_sample_tag(shortcode, code) { shortcode.mark(:sample) }
-  }
-}
-
-pub fn has_sample_tag(shortcode: Shortcode, code: [Span]) -> Bool {
-  claim if are_ascending(code) { result == involves_sample(shortcode, code) }
-
-  is_sample(shortcode.tag, code) or (shortcode.closer is some(closer) and is_sample(closer, code))
-}
-
-pub fn has_only_sample_tags(shortcode: Shortcode, code: [Span]) -> Bool {
-  is_sample(shortcode.tag, code) and is_sample(shortcode.closer else shortcode.tag, code)
-}
-
-// A live tag is one that's no sample.
-pub fn has_live_closing_tag(shortcode: Shortcode, code: [Span]) -> Bool {
-  last = shortcode.closer else shortcode.tag
-  last.kind is :closing and not is_sample(last, code)
-}
-
-fn is_sample(tag: Tag, code: [Span]) -> Bool { tag.has_backslash or begins_in(tag, code) }
-
-fn begins_in(tag: Tag, sorted: [Span]) -> Bool {
-  claim if are_ascending(sorted) {
-    result == any span in sorted { span.start <= tag.span.start < span.end }
-  }
-
-  next = sorted.partition_point(span => span.end <= tag.span.start)
-  sorted.get(next) is some(span) and span.start <= tag.span.start
 }
 
 // Pairs the tags that aren't samples in each other way that their author may have meant. A
@@ -283,107 +215,4 @@ fn is_suspect(tag: Tag, found: [Shortcode], left_open: Map<Text, Size>) -> Bool 
 
 fn opened_by(tag: Tag, found: [Shortcode]) -> read Shortcode {
   found[found.partition_point(shortcode => shortcode.tag.span.start < tag.span.start)]
-}
-
-// Marks both shortcodes in [a][b][/a][/b].
-fn mark_overlapping(edit found: List<Shortcode>) {
-  proved require share_no_bytes(found)
-  proved require every shortcode in found { has_no_empty_tag(shortcode) }
-  claim only_adds_doubts(old found, found)
-  claim doubts_overlaps(found)
-
-  boundaries = sorted_boundaries(found)
-
-  // `unmarked` is a part of `open`. Keeping it apart means that no shortcode is visited twice.
-  var open = List<Size>(), unmarked = List<Size>()
-  spec given = found
-  spec var reached = -1
-  for at, (position, index) in boundaries {
-    invariant reached == if at == 0 { -1 } else { boundaries[at - 1].0 }
-    invariant is_stack_of(given, open, reached) and is_stack_of(given, unmarked, reached)
-    invariant every i, shortcode in given {
-      if is_open_at(shortcode, reached) {
-        open.has(i) and (unmarked.has(i) or found[i].doubt is not none)
-      }
-    }
-
-    // Both are marked by the time that the first is closed.
-    invariant every i, first in given {
-      every j, second in given {
-        if overlaps(first, second) and first.content().end <= reached {
-          found[i].doubt is not none and found[j].doubt is not none
-        }
-      }
-    }
-
-    prove every i, shortcode in given {
-      if shortcode.closer is some(closer) and i != index {
-        not reached < shortcode.tag.span.start <= position
-          and not reached < closer.span.start <= position
-      }
-    }
-
-    spec reached = position
-    if position == found[index].tag.span.start {
-      open.push(index)
-      unmarked.push(index)
-      continue
-    }
-
-    while open.last() is some(last) and found[last].content().end <= position { _ = open.pop() }
-    if open.last() is some(last) and last > index { found[index].mark(:overlapping) }
-
-    spec marked = found
-    while unmarked.last() is some(last) and last >= index {
-      invariant only_adds_doubts(marked, found)
-      invariant every i, shortcode in given {
-        if is_open_at(shortcode, position) { unmarked.has(i) or found[i].doubt is not none }
-      }
-
-      if last > index { found[last].mark(:overlapping) }
-      _ = unmarked.pop()
-    }
-  }
-}
-
-// Returns where each tag of a pair begins, with its shortcode's index.
-fn sorted_boundaries(found: [Shortcode]) -> List<(Size, Size)> {
-  claim every j in 0..result.size {
-    every i in 0..j { result[i].0 <= result[j].0 }
-  }
-
-  claim every (position, index) in result {
-    found.get(index) is some(shortcode)
-      and shortcode.closer is some(closer)
-      and (position == shortcode.tag.span.start or position == closer.span.start)
-  }
-
-  claim every index, shortcode in found {
-    if shortcode.closer is some(closer) {
-      result.has((shortcode.tag.span.start, index)) and result.has((closer.span.start, index))
-    }
-  }
-
-  var boundaries = List<(Size, Size)>()
-  for index, shortcode in found {
-    closer = shortcode.closer else continue
-    boundaries.extend([(shortcode.tag.span.start, index), (closer.span.start, index)])
-  }
-
-  boundaries.sort()
-
-  boundaries
-}
-
-spec fn is_open_at(shortcode: Shortcode, position: Int) -> Bool {
-  shortcode.closer is some(closer) and shortcode.tag.span.start <= position < closer.span.start
-}
-
-// The stack has the indexes of shortcodes that began by `position`, in order.
-spec fn is_stack_of(found: [Shortcode], stack: [Size], position: Int) -> Bool {
-  every j, index in stack {
-    index < found.size
-      and found[index].tag.span.start <= position
-      and every i in 0..j { stack[i] <= index }
-  }
 }

@@ -4,8 +4,9 @@ import ./doubt { Doubt }
 import ./markup { Format }
 import ./prose
 import ./rule { Rule }
+import ./samples { counts_as_sample, has_live_closing_tag, has_sample_tag, involves_sample }
 import ./shortcode { Shortcode }
-import ./shortcodes { counts_as_sample, involves_sample }
+import ./shortcodes
 import ./spans { Span }
 import ./tags { Tag }
 
@@ -31,8 +32,8 @@ pub fn Survey.add_page(edit self, page: [u8], format: Format) {
     invariant has_learned(old self, self, page, format, found[..at])
 
     edit usage = @by_name.get_or_insert(shortcode.tag.name, Usage {})
-    if shortcodes.has_sample_tag(shortcode, code) {
-      if shortcode.tag.has_named_attribute() or shortcodes.has_live_closing_tag(shortcode, code) {
+    if has_sample_tag(shortcode, code) {
+      if shortcode.tag.has_named_attribute() or has_live_closing_tag(shortcode, code) {
         usage.other += 1
       }
     } else if shortcode.closer is not none {

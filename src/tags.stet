@@ -1,7 +1,7 @@
 // Reads and writes single tags. Whether one is a shortcode or just prose is decided elsewhere.
 import ./characters
 import ./markup { Format }
-import ./spans { Span, only_whitespace, whitespace }
+import ./spans { Span, are_ascending, only_whitespace, whitespace }
 
 pub type Kind =
   | opening       // [tab title="Fees"]
@@ -150,6 +150,15 @@ fn quote_for(text: [u8], old_value: [u8]) -> Str {
     some('\'') => if text.has('\'') { "\"" } else { "'" }
     else => if not text.is_empty() and text.all(byte => name_bytes.has(byte)) { "" } else { "\"" }
   }
+}
+
+pub fn Tag.begins_in(self, sorted: [Span]) -> Bool {
+  claim if are_ascending(sorted) {
+    result == any span in sorted { span.start <= @span.start < span.end }
+  }
+
+  next = sorted.partition_point(span => span.end <= @span.start)
+  sorted.get(next) is some(span) and span.start <= @span.start
 }
 
 pub fn Tag.has_named_attribute(self) -> Bool {
