@@ -1,0 +1,88 @@
+// Casts doubt on shortcodes whose tags could be paired in more than one way.
+import ./pairing { pair, well_spaced }
+import ./prose
+import ./shortcode { Shortcode, only_adds_doubts }
+import ./tags { Tag, are_in_order }
+
+// Pairs the tags that aren't samples in each other way that their author may have meant. A
+// shortcode is in doubt unless it has the same closing tag every time.
+pub fn mark_ambiguous(edit found: List<Shortcode>, live_tags: [Tag]) {
+  proved require are_in_order(live_tags)
+  claim only_adds_doubts(old found, found)
+
+  for reading in [copy live_tags, live_tags.map(with_slash_in_address)] {
+    paired = pair(well_spaced(reading))
+    mark_paired_otherwise(edit found, paired)
+    mark_misspelled(edit found, reading)
+
+    left_open = first_left_open([found, paired])
+    without_prose = reading.filter(tag => not is_suspect(tag, found, left_open))
+    mark_misspelled(edit found, without_prose)
+    mark_paired_otherwise(edit found, pair(well_spaced(without_prose)))
+  }
+}
+
+fn with_slash_in_address(tag: Tag) -> Tag {
+  Tag { ..tag, kind: if tag.slash_ends_address() { :opening } else { tag.kind } }
+}
+
+fn mark_paired_otherwise(edit found: List<Shortcode>, other: [Shortcode]) {
+  claim only_adds_doubts(old found, found)
+
+  closers = Map.of(other, shortcode => (shortcode.tag.span.start, shortcode.closer?.span))
+  for edit shortcode in found {
+    if shortcode.closer?.span != (closers.get(shortcode.tag.span.start) else none) {
+      shortcode.mark(:ambiguous)
+    }
+  }
+}
+
+// Pairs the tags again as if [/Staff] and [/ staff] were [/staff].
+pub fn mark_misspelled(edit found: List<Shortcode>, reading: [Tag]) {
+  proved require are_in_order(reading)
+  claim only_adds_doubts(old found, found)
+
+  if not has_slips(reading) { return }
+  mark_paired_otherwise(edit found, pair(reading.map(tag => Tag {
+    ..tag,
+    name: tag.name.lower_ascii(),
+  })))
+}
+
+// Most pages have none, and needn't be paired again.
+fn has_slips(reading: [Tag]) -> Bool {
+  var names = Set<Text>()
+  for tag in reading {
+    if tag.is_misspaced { return true }
+    names.add(tag.name)
+  }
+
+  Set.of(names.map(name => name.lower_ascii())).size < names.size
+}
+
+// Returns where each name first has a tag that one of the pairings never closes.
+fn first_left_open(pairings: [[Shortcode]]) -> Map<Text, Size> {
+  var first = Map<Text, Size>()
+  for found in pairings {
+    for shortcode in found {
+      tag = shortcode.tag
+      if shortcode.closer is not none or tag.kind is :closing | :self_closing { continue }
+      edit start = first.get_or_insert(tag.name, tag.span.start)
+      start = min(start, tag.span.start)
+    }
+  }
+
+  first
+}
+
+// A tag is only suspected of being prose if it, or an earlier one of its name, is left open.
+fn is_suspect(tag: Tag, found: [Shortcode], left_open: Map<Text, Size>) -> Bool {
+  tag.kind is :opening | :unreadable
+    and left_open.get(tag.name) is some(start)
+    and start <= tag.span.start
+    and prose.may_take_closer(opened_by(tag, found))
+}
+
+fn opened_by(tag: Tag, found: [Shortcode]) -> read Shortcode {
+  found[found.partition_point(shortcode => shortcode.tag.span.start < tag.span.start)]
+}
