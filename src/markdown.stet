@@ -45,6 +45,20 @@ pub fn Opening.code_size(self, rest: [u8]) -> Size {
   }
 }
 
+// Returns where each fence begins, in order.
+pub fn fence_starts(page: [u8]) -> List<Size> {
+  claim result.is_sorted()
+  claim every position: Size { result.has(position) == is_fence_at(page, position) }
+
+  openings(page)
+    .filter_map((start, opening) => if opening is :fence(_, _, _) { some(start) } else { none })
+    .sorted()
+}
+
+pub spec fn is_fence_at(page: [u8], position: Size) -> Bool {
+  openings(page).get(position) is some(:fence(_, _, _))
+}
+
 // Returns the size of the spaces, tabs, > marks and list markers that begin the line.
 fn prefix_size(line: [u8]) -> Size {
   var at = line.skip(0, margin)

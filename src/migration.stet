@@ -1,5 +1,4 @@
 // Migrates one page.
-import ./anchors
 import ./edits { Edit, adds_nothing_else, keeps_the_rest, writes_each }
 import ./groups { Group, are_neighbors, is_accepted, is_asked_for }
 import ./markup { Format }
@@ -22,8 +21,6 @@ pub data Migration {
 }
 
 pub fn migrate(page: [u8], format: Format, rules: Rules, survey: Survey) -> Migration {
-  spec anchored = anchors.find_all(page, format, rules)
-
   // The edits write the accepted tags' revisions and the groups' containers, and nothing else.
   claim every change in result.edits {
     is_container_edit(result.groups, change) or is_tag_edit(result.findings, change)
@@ -48,10 +45,7 @@ pub fn migrate(page: [u8], format: Format, rules: Rules, survey: Survey) -> Migr
   // grouped.
   claim result.findings.map(finding => finding.shortcode) == shortcodes.find_all(page, format)
   claim every finding in result.findings { makes_no_guess(page, format, rules, finding) }
-  claim every finding in result.findings {
-    is_justified(page, format, anchored, rules, survey, finding)
-  }
-
+  claim every finding in result.findings { is_justified(page, format, rules, survey, finding) }
   claim every group in result.groups {
     every member in group.members { is_accepted(result.findings, member) }
   }

@@ -24,10 +24,11 @@ pub fn Loss.message(self) -> Text {
   }
 }
 
-// `content` is what the shortcode encloses. It's anchored if some of it has to stay on the page.
-pub fn revise(rule: Rule, shortcode: Shortcode, content: [u8], is_anchored: Bool) -> Revision {
+// `content` is what the shortcode encloses. It can't move if it has a Markdown fence, since a fence
+// that no longer had its own line would turn a sample into text, or text into a sample.
+pub fn revise(rule: Rule, shortcode: Shortcode, content: [u8], has_fence: Bool) -> Revision {
   spec before = shortcode.tag.attributes
-  claim fails == would_lose(rule, before, content, is_anchored)
+  claim fails == would_lose(rule, before, content, has_fence)
   claim if succeeds { follows_rule(rule, shortcode, content, result) }
 
   // Every attribute is still there, and text that was enclosed still is, unless it's unwrapped
@@ -39,7 +40,7 @@ pub fn revise(rule: Rule, shortcode: Shortcode, content: [u8], is_anchored: Bool
   }
 
   claim if succeeds and result.moves_text {
-    not is_anchored
+    not has_fence
       and rule.text_attribute is not none
       and result.opener is some(opener)
       and keeps_text(content, opener.attributes, before.size)
@@ -64,11 +65,7 @@ pub fn revise(rule: Rule, shortcode: Shortcode, content: [u8], is_anchored: Bool
 
   if collision(tag.attributes, kept) is some(name) { fail Loss.collision(name) }
   moves_text = not rule.allows_text and not is_blank(content)
-  given = if moves_text {
-    kept + [text_as_attribute(rule, kept, content, is_anchored)]
-  } else {
-    kept
-  }
+  given = if moves_text { kept + [text_as_attribute(rule, kept, content, has_fence)] } else { kept }
 
   if rule.unwraps { return Revision { opener: none, closer: none } }
 
@@ -143,13 +140,13 @@ fn has_place(rule: Rule, attribute: Attribute) -> Bool {
 }
 
 // Fails unless the rule has a place for the text, from which it would read back.
-fn text_as_attribute(rule: Rule, kept: [Attribute], content: [u8], is_anchored: Bool) -> Attribute {
+fn text_as_attribute(rule: Rule, kept: [Attribute], content: [u8], has_fence: Bool) -> Attribute {
   claim if succeeds { is_moved_text(rule, content, result) }
 
   name = rule.text_attribute else fail Loss.text
   key = name.lower_ascii()
   if kept.any(attribute => attribute.key() == key) { fail Loss.collision(key) }
-  if is_anchored or not tags.fits_in_quotes(content) { fail Loss.text }
+  if has_fence or not tags.fits_in_quotes(content) { fail Loss.text }
   new_attribute(name, content.trim_chars(whitespace))
 }
 
@@ -306,15 +303,14 @@ pub spec fn would_lose(
   rule: Rule,
   attributes: [Attribute],
   content: [u8],
-  is_anchored: Bool,
+  has_fence: Bool,
 ) -> Bool {
   (rule.unwraps and not attributes.is_empty())
     or not are_allowed(rule, attributes)
     or has_forbidden_value(rule, attributes)
     or would_overwrite(rule, attributes)
     or not stay_distinct(rule, attributes)
-    or (has_unwanted_text(rule, content)
-      and (is_anchored or not can_move(rule, attributes, content)))
+    or (has_unwanted_text(rule, content) and (has_fence or not can_move(rule, attributes, content)))
 }
 
 spec fn can_move(rule: Rule, attributes: [Attribute], content: [u8]) -> Bool {

@@ -7,9 +7,7 @@ fn revised(instructions: Str, page: Str) -> Text {
   rule = rules.get("a") else panic("it was just declared")
   shortcode = shortcodes.find_all(page, :html)[0]
   content = page.bytes[shortcode.content().start..shortcode.content().end]
-  revision = revise(rule, shortcode, content, is_anchored: false) catch loss {
-    return loss.message()
-  }
+  revision = revise(rule, shortcode, content, has_fence: false) catch loss { return loss.message() }
 
   opener = revision.opener?.written() else []
   closer = revision.closer?.written() else []

@@ -1,12 +1,12 @@
 // Decides what happens to each shortcode on a page.
-import ./anchors { is_anchored }
 import ./doubt { Doubt }
+import ./markdown { is_fence_at }
 import ./markup { Format }
 import ./revision { Loss, Revision, follows_rule, keeps_all, keeps_text, would_lose }
 import ./rule { Rule, Rules }
 import ./shortcode { Shortcode, was_read_from }
 import ./shortcodes
-import ./spans { only_whitespace }
+import ./spans { Span, only_whitespace }
 import ./survey { Survey }
 import ./tags { Tag }
 
@@ -17,38 +17,26 @@ pub type Verdict = prose | no_rule | doubted(Doubt) | refused(Loss) | accepted(R
 pub data Finding { shortcode: Shortcode, verdict: Verdict }
 
 pub fn judge_page(page: [u8], format: Format, rules: Rules, survey: Survey) -> List<Finding> {
-  spec page_anchors = anchors.find_all(page, format, rules)
   claim result.map(finding => finding.shortcode) == shortcodes.find_all(page, format)
   claim every finding in result { loses_nothing(page, rules, finding) }
   claim every finding in result { makes_no_guess(page, format, rules, finding) }
-  claim every finding in result {
-    is_justified(page, format, page_anchors, rules, survey, finding)
-  }
-
+  claim every finding in result { is_justified(page, format, rules, survey, finding) }
   claim moves_no_tag(result)
   claim every finding in result {
     not (finding.gains_quotes() and is_in_html_tag(page, finding.shortcode.tag.span.start))
   }
 
   found = shortcodes.find_all(page, format)
-  loose = if rules.any((_, rule) => rule.unwraps) {
-    loose_brackets(page, found)
-  } else {
-    List<Size>()
-  }
-
-  anchored = anchors.find_all(page, format, rules)
-  var findings = found.map(shortcode => Finding {
-    shortcode,
-    verdict: judge(page, format, loose, anchored, shortcode, rules, survey),
-  })
+  layout = layout_of(page, format, found, rules)
+  var findings =
+    found.map(shortcode => Finding { shortcode, verdict: judge(layout, shortcode, rules, survey) })
 
   hold_back_new_quotes(edit findings, page)
 
   // A tag that's held back keeps its old name, which may clash with another's new one.
   while hold_back_clashes(edit findings, rules) {}
   prove every finding in findings { loses_nothing(page, rules, finding) }
-  prove every finding in findings { is_justified(page, format, anchored, rules, survey, finding) }
+  prove every finding in findings { is_justified(page, format, rules, survey, finding) }
   add_slashes(edit findings, rules)
   proof brackets_keep_tags(page, rules, findings)
   findings
@@ -119,7 +107,6 @@ pub spec fn makes_no_guess(page: [u8], format: Format, rules: Rules, finding: Fi
 pub spec fn is_justified(
   page: [u8],
   format: Format,
-  anchored: [Size],
   rules: Rules,
   survey: Survey,
   finding: Finding,
@@ -134,27 +121,27 @@ pub spec fn is_justified(
   content = shortcode.content()
   match finding.verdict {
     :prose | :no_rule => false
-    :doubted(:quotes_in_html) if doubt is none => not is_lossy(page, anchored, shortcode, rule)
-      and is_in_html_tag(page, shortcode.tag.span.start)
+    :doubted(:quotes_in_html) if doubt is none =>
+      not is_lossy(page, format, shortcode, rule) and is_in_html_tag(page, shortcode.tag.span.start)
     :doubted(reason) =>
       doubt == reason or (doubt is none and reason is :name_clash | :beside_bracket)
-    :refused(_) => doubt is none and is_lossy(page, anchored, shortcode, rule)
+    :refused(_) => doubt is none and is_lossy(page, format, shortcode, rule)
     :accepted(revised) => shortcode.doubt is none
       and doubt is none
-      and not is_lossy(page, anchored, shortcode, rule)
+      and not is_lossy(page, format, shortcode, rule)
       and content.end <= page.size
       and follows_rule(rule, shortcode, page[content.start..content.end], revised)
   }
 }
 
-spec fn is_lossy(page: [u8], anchored: [Size], shortcode: Shortcode, rule: Rule) -> Bool {
+spec fn is_lossy(page: [u8], format: Format, shortcode: Shortcode, rule: Rule) -> Bool {
   content = shortcode.content()
   content.end <= page.size
     and would_lose(
       rule,
       shortcode.tag.attributes,
       page[content.start..content.end],
-      is_anchored(anchored, content),
+      format is :markdown and any at in content.start..content.end { is_fence_at(page, at) },
     )
 }
 
@@ -167,33 +154,56 @@ spec fn is_in_html_tag(page: [u8], position: Int) -> Bool {
   }
 }
 
-fn judge(
-  page: [u8],
-  format: Format,
-  loose: [Size],
-  anchored: [Size],
-  shortcode: Shortcode,
-  rules: Rules,
-  survey: Survey,
-) -> Verdict {
-  proved require anchored.is_sorted()
-  claim loses_nothing(page, rules, Finding { shortcode, verdict: result })
-  claim makes_no_guess(page, format, rules, Finding { shortcode, verdict: result })
-  claim is_justified(page, format, anchored, rules, survey, Finding { shortcode, verdict: result })
+// A page, with the places on it that can keep a rule from being applied.
+type Layout { page: [u8], format: Format, loose_brackets: List<Size>, fences: List<Size> }
 
+// Each kind of place is only looked for if some rule needs it.
+fn layout_of(page: [u8], format: Format, found: [Shortcode], rules: Rules) -> Layout {
+  claim result.page == page and result.format == format and lists_fences(result, rules)
+
+  var layout = Layout { page, format, loose_brackets: [], fences: [] }
+  if rules.any((_, rule) => rule.unwraps) { layout.loose_brackets = loose_brackets(page, found) }
+  if format is :markdown and rules.any((_, rule) => rule.text_attribute is not none) {
+    layout.fences = markdown.fence_starts(page)
+  }
+
+  layout
+}
+
+spec fn lists_fences(layout: Layout, rules: Rules) -> Bool {
+  are_needed = layout.format is :markdown
+    and any _, rule in rules { rule.text_attribute is not none }
+  layout.fences.is_sorted() and every position: Size {
+    layout.fences.has(position) == (are_needed and is_fence_at(layout.page, position))
+  }
+}
+
+fn Layout.has_fence_in(self, span: Span) -> Bool {
+  proved require @fences.is_sorted()
+  claim result == any position in @fences { span.start <= position < span.end }
+
+  next = @fences.partition_point(position => position < span.start)
+  @fences.get(next) is some(position) and position < span.end
+}
+
+fn judge(layout: Layout, shortcode: Shortcode, rules: Rules, survey: Survey) -> Verdict {
+  proved require lists_fences(layout, rules)
+  claim loses_nothing(layout.page, rules, Finding { shortcode, verdict: result })
+  claim makes_no_guess(layout.page, layout.format, rules, Finding { shortcode, verdict: result })
+  claim is_justified(layout.page, layout.format, rules, survey, Finding {
+    shortcode,
+    verdict: result,
+  })
+
+  page = layout.page
   name = shortcode.tag.name
   rule = rules.get(name) else return if survey.is_shortcode(name) { :no_rule } else { :prose }
-  if survey.doubt(page, format, shortcode, rule) is some(doubt) { return :doubted(doubt) }
-  if disturbs_brackets(page, loose, shortcode, rule) { return :doubted(:beside_bracket) }
+  if survey.doubt(page, layout.format, shortcode, rule) is some(doubt) { return :doubted(doubt) }
+  if disturbs_brackets(layout, shortcode, rule) { return :doubted(:beside_bracket) }
 
   content = shortcode.content()
   enclosed = page[content.start..content.end]
-  revised = revision.revise(
-    rule,
-    shortcode,
-    enclosed,
-    anchors.any_in(anchored, content),
-  ) catch loss {
+  revised = revision.revise(rule, shortcode, enclosed, layout.has_fence_in(content)) catch loss {
     return :refused(loss)
   }
 
@@ -202,26 +212,27 @@ fn judge(
 
 // Unwrapping "[map [u]new[/u] id=1]" would make a tag, and grouping "[[a/] [a/]]" would put the
 // container in doubled brackets.
-fn disturbs_brackets(page: [u8], loose: [Size], shortcode: Shortcode, rule: Rule) -> Bool {
+fn disturbs_brackets(layout: Layout, shortcode: Shortcode, rule: Rule) -> Bool {
   if rule.unwraps {
-    is_by_brackets(page, loose, shortcode.tag)
-      or (shortcode.closer is some(closer) and is_by_brackets(page, loose, closer))
+    is_by_brackets(layout, shortcode.tag)
+      or (shortcode.closer is some(closer) and is_by_brackets(layout, closer))
   } else {
-    rule.grouping is not none and page[..shortcode.tag.span.start].ends_with("[")
+    rule.grouping is not none and layout.page[..shortcode.tag.span.start].ends_with("[")
   }
 }
 
-fn is_by_brackets(page: [u8], loose: [Size], tag: Tag) -> Bool {
-  touches_bracket(page, tag) or is_between_brackets(page, loose, tag)
+fn is_by_brackets(layout: Layout, tag: Tag) -> Bool {
+  touches_bracket(layout.page, tag) or is_between_brackets(layout, tag)
 }
 
 fn touches_bracket(page: [u8], tag: Tag) -> Bool {
   tags.ends_in_unfinished_name(page[..tag.span.start]) or page[tag.span.end..].starts_with("]")
 }
 
-fn is_between_brackets(page: [u8], loose: [Size], tag: Tag) -> Bool {
+fn is_between_brackets(layout: Layout, tag: Tag) -> Bool {
+  loose = layout.loose_brackets
   next = loose.partition_point(position => position < tag.span.start)
-  0 < next < loose.size and page[loose[next - 1]] == '[' and page[loose[next]] == ']'
+  0 < next < loose.size and layout.page[loose[next - 1]] == '[' and layout.page[loose[next]] == ']'
 }
 
 // Returns where the page has a bracket that's no part of a whole tag, in order.
