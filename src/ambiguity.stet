@@ -15,8 +15,7 @@ pub fn mark_ambiguous(edit found: List<Shortcode>, live_tags: [Tag]) {
     mark_paired_otherwise(edit found, paired)
     mark_misspelled(edit found, reading)
 
-    left_open = first_left_open([found, paired])
-    without_prose = reading.filter(tag => not is_suspect(tag, found, left_open))
+    without_prose = without_suspects(reading, found, first_left_open([found, paired]))
     mark_misspelled(edit found, without_prose)
     mark_paired_otherwise(edit found, pair(well_spaced(without_prose)))
   }
@@ -75,14 +74,23 @@ fn first_left_open(pairings: [[Shortcode]]) -> Map<Text, Size> {
   first
 }
 
-// A tag is only suspected of being prose if it, or an earlier one of its name, is left open.
-fn is_suspect(tag: Tag, found: [Shortcode], left_open: Map<Text, Size>) -> Bool {
+// Leaves out each tag that may be prose, and may have taken another's closing tag.
+fn without_suspects(reading: [Tag], found: [Shortcode], left_open: Map<Text, Size>) -> List<Tag> {
+  proved require are_in_order(reading)
+  claim are_in_order(result)
+
+  // Both lists are in order, so one pass finds each opening tag's shortcode.
+  var at = 0
+  reading.filter(tag => {
+    if not is_contested(tag, left_open) { return true }
+    while found[at].tag.span.start < tag.span.start { at += 1 }
+    not prose.may_take_closer(found[at])
+  })
+}
+
+// An opening tag is only suspected if it, or an earlier one of its name, is left open.
+fn is_contested(tag: Tag, left_open: Map<Text, Size>) -> Bool {
   tag.kind is :opening | :unreadable
     and left_open.get(tag.name) is some(start)
     and start <= tag.span.start
-    and prose.may_take_closer(opened_by(tag, found))
-}
-
-fn opened_by(tag: Tag, found: [Shortcode]) -> read Shortcode {
-  found[found.partition_point(shortcode => shortcode.tag.span.start < tag.span.start)]
 }

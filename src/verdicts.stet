@@ -187,22 +187,20 @@ fn Layout.has_fence_in(self, span: Span) -> Bool {
 }
 
 fn judge(layout: Layout, shortcode: Shortcode, rules: Rules, survey: Survey) -> Verdict {
+  spec page = layout.page
   proved require lists_fences(layout, rules)
-  claim loses_nothing(layout.page, rules, Finding { shortcode, verdict: result })
-  claim makes_no_guess(layout.page, layout.format, rules, Finding { shortcode, verdict: result })
-  claim is_justified(layout.page, layout.format, rules, survey, Finding {
-    shortcode,
-    verdict: result,
-  })
+  claim loses_nothing(page, rules, Finding { shortcode, verdict: result })
+  claim makes_no_guess(page, layout.format, rules, Finding { shortcode, verdict: result })
+  claim is_justified(page, layout.format, rules, survey, Finding { shortcode, verdict: result })
 
-  page = layout.page
   name = shortcode.tag.name
   rule = rules.get(name) else return if survey.is_shortcode(name) { :no_rule } else { :prose }
-  if survey.doubt(page, layout.format, shortcode, rule) is some(doubt) { return :doubted(doubt) }
+  doubt = survey.doubt(layout.page, layout.format, shortcode, rule)
+  if doubt is some(reason) { return :doubted(reason) }
   if disturbs_brackets(layout, shortcode, rule) { return :doubted(:beside_bracket) }
 
   content = shortcode.content()
-  enclosed = page[content.start..content.end]
+  enclosed = layout.page[content.start..content.end]
   revised = revision.revise(rule, shortcode, enclosed, layout.has_fence_in(content)) catch loss {
     return :refused(loss)
   }
