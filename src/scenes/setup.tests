@@ -1,5 +1,5 @@
 // Runs the real main on a simulated machine. Each other file in this folder has the scenes for one
-// kind of page or rule, and main.tests has those for the command's options, files and exit codes.
+// topic, and main.tests has those for the command's options, files and exit codes.
 import server/scenarios { CommandResult, run_command, write_file }
 import ../main
 
