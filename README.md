@@ -156,7 +156,7 @@ Each tag that has a rule and is left alone gets a line with its page, line and c
 | its rule would lose the text that it encloses | The rule says `allow no text`, or it moves text that can't be a value. Such text holds a double quote, a `[` or a `]`, or a fenced block in Markdown. |
 | it may be prose | The tag is [a bare word or a phrase](#widgets-that-look-like-prose), and its rule doesn't allow that. Even where it does, a word or a phrase is left alone if it reads as a subscript or a link, as in `items[map]`, `[map](/campus)` and `[map]:`, or is a link's label. In Markdown, so is any tag with no closing tag or closing slash that has `(` straight after it, as in `[video n=30](/t.mp4)`. |
 | it's either prose or never closed | The tag is a bare word or a phrase, and its rule unwraps it or the site closes that tag somewhere. If it's a widget, its rule needs `may stand alone`, as well as `may be a bare word` or `may have unnamed values`. |
-| it's never closed, though this tag usually encloses text | The tag has no closing tag, and the site has at least as many pairs of its name as unclosed tags with named attributes. Close it, or add `may stand alone`. |
+| it's never closed, though this tag usually encloses text | The tag has no closing tag, and the site has at least as many pairs of its name as unclosed tags with named attributes, leaving samples out of the count. Close it, or add `may stand alone`. |
 | it's in an HTML comment or in code | One of its tags is a *sample*, which the page only shows. It's in a comment, or in a code, kbd, pre, samp, script, style or textarea element. In Markdown, backtick spans and fenced blocks count too, even in lists and quotes, but blocks that are only indented don't. There, a backslash straight before either bracket also makes a sample, as in `\[video id=7\]`. |
 | its attributes can't be read | The tag is *damaged*, perhaps by an unfinished quote, by curly quotes or a no-break space from a word processor, or by a `<br>` after its name. |
 | it closes a tag that wasn't opened | This closing tag has no opening tag. |
