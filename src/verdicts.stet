@@ -35,6 +35,8 @@ pub fn judge_page(page: [u8], format: Format, rules: Rules, survey: Survey) -> L
 
   // A tag that's held back keeps its old name, which may clash with another's new one.
   while hold_back_clashes(edit findings, rules) {}
+
+  // Holding a tag back keeps both of these. Saying so splits up the slowest proof.
   prove every finding in findings { loses_nothing(page, rules, finding) }
   prove every finding in findings { is_justified(page, format, rules, survey, finding) }
   add_slashes(edit findings, rules)
