@@ -205,7 +205,7 @@ table Filler | text: Str         | brackets: Str {
   left       | " [ "             | "["
   right      | " ] "             | "]"
   footnote   | " [1] "           | "[]"
-  escaped    | " [[b]] "         | "[]"
+  doubled    | " [[b]] "         | "[]"
   damaged    | " [b x=“1”] "     | "[]"
   word       | " [sic] "         | ""
   widget     | " [b x='[1]' /] " | ""

@@ -125,7 +125,7 @@ test "a tag is in doubt just if the page defines its label, wherever Markdown al
     == labels.map(label => label == defined)
 }
 
-test "escaped shortcodes are text" {
+test "shortcodes in doubled brackets are text" {
   expect outline("[[a][b /][/a]] [[c]] [d]") == "d"
   expect outline("[b][[a]x[/b][/a]]") == "b"
   expect outline("[[a]x[/a], too]") == "a(x)"

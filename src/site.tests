@@ -43,9 +43,13 @@ table Plain    | text: Str {
 
 type Brackets = left | right | both
 
-type Piece = live(Written) | sample(Wrapper, Written) | escaped(Brackets, Written) | plain(Plain)
+type Piece =
+  | live(Written)
+  | sample(Wrapper, Written)
+  | backslashed(Brackets, Written)
+  | plain(Plain)
 
-// Only a value can come before an escaped right bracket, since \[new\] is no tag.
+// Only a value can come before a backslashed right bracket, since \[new\] is no tag.
 fn with_backslashes(brackets: Brackets, tag: Str) -> Text {
   if brackets is :left or not tag.has('=') { return `\` + tag }
   (if brackets is :both { `\` } else { "" }) + tag.replace("]", `\]`)
@@ -55,7 +59,7 @@ fn markdown(piece: Piece) -> Text {
   match piece {
     :live(tag) => tag.text
     :sample(wrapper, tag) => "." + wrapper.start + tag.text + wrapper.end
-    :escaped(brackets, tag) => with_backslashes(brackets, tag.text)
+    :backslashed(brackets, tag) => with_backslashes(brackets, tag.text)
     :plain(plain) => "." + plain.text
   }
 }
@@ -63,7 +67,7 @@ fn markdown(piece: Piece) -> Text {
 fn html(piece: Piece) -> Text {
   match piece {
     :live(tag) => tag.text
-    :sample(_, tag) | :escaped(_, tag) => "<code>{tag.text}</code>"
+    :sample(_, tag) | :backslashed(_, tag) => "<code>{tag.text}</code>"
     :plain(_) => "."
   }
 }

@@ -67,7 +67,7 @@ spec fn shows_shortcode(page: [u8], format: Format, found: [Shortcode], name: St
   }
 }
 
-// A named attribute counts anywhere, and a closing tag wherever it isn't in code itself.
+// A named attribute counts anywhere, and a closing tag wherever it isn't a sample itself.
 spec fn is_evidence(page: [u8], code: [Span], shortcode: Shortcode) -> Bool {
   last = shortcode.closer else shortcode.tag
   if any attribute in shortcode.tag.attributes { attribute.name is not none } { return true }

@@ -148,7 +148,7 @@ test "a tag with an unfinished quote is damaged, and hides no tag" (after: List<
     == after.map(neighbor => neighbor.name).filter(name => not name.is_empty())
 }
 
-test "an escaped right bracket makes no tag of a word, and only HTML's tags are damaged by one" {
+test "a backslash before ] makes no tag of a word, and only HTML's tags are damaged by one" {
   expect find_all(each(`\[toc\]`, `\[/note\]`), :markdown).is_empty()
   expect kinds(`\[a b="c"\]`) == "unreadable a"
 }
