@@ -10,15 +10,24 @@ pub fn mark_ambiguous(edit found: List<Shortcode>, live_tags: [Tag]) {
   proved require are_in_order(live_tags)
   claim only_adds_doubts(old found, found)
 
-  for reading in [copy live_tags, live_tags.map(with_slash_in_address)] {
-    paired = pair(well_spaced(reading))
-    mark_paired_otherwise(edit found, paired)
-    mark_misspelled(edit found, reading)
-
-    without_prose = without_suspects(reading, found, first_left_open([found, paired]))
-    mark_misspelled(edit found, without_prose)
-    mark_paired_otherwise(edit found, pair(well_spaced(without_prose)))
+  mark_by_reading(edit found, live_tags)
+  if live_tags.any(tag => tag.slash_ends_address()) {
+    mark_by_reading(edit found, live_tags.map(with_slash_in_address))
   }
+}
+
+// Pairs these tags both with and without the ones that may be prose.
+fn mark_by_reading(edit found: List<Shortcode>, reading: [Tag]) {
+  proved require are_in_order(reading)
+  claim only_adds_doubts(old found, found)
+
+  paired = pair(well_spaced(reading))
+  mark_paired_otherwise(edit found, paired)
+  mark_misspelled(edit found, reading)
+
+  without_prose = without_suspects(reading, found, first_left_open([found, paired]))
+  mark_misspelled(edit found, without_prose)
+  mark_paired_otherwise(edit found, pair(well_spaced(without_prose)))
 }
 
 fn with_slash_in_address(tag: Tag) -> Tag {
